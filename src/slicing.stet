@@ -1,0 +1,109 @@
+// Where one level cuts one triangle. Both ways of extracting contours are built on `slice`.
+must only panic explicitly
+
+import ./geometry { Height, Point, turn }
+
+pub data Triangle {
+  low: Point,
+  middle: Point,
+  high: Point,
+
+  // A top edge that lies along a level can belong to two triangles, and only one may draw it.
+  draws_top_edge: Bool = true,
+} where low.z <= middle.z <= high.z, turn(low, middle, high) != 0
+
+// The exact place (x / scale, y / scale) on the plan.
+pub data Position { x: Int, y: Int, scale: Int }
+
+pub data Segment { level: Height, start: Position, end: Position }
+
+// A vertex exactly on the level counts as just above it.
+pub fn Triangle.spans(self, level: Height) -> Bool { @low.z < level <= @high.z }
+
+pub fn Triangle.slice(self, level: Height) -> Segment? {
+  // There's a segment just when the level passes through the inside of the triangle, or along a top
+  // edge that's this triangle's to draw.
+  claim (result is not none)
+    == (@low.z < level < @high.z
+      or (@draws_top_edge and @low.z < level and @middle.z == level == @high.z))
+  claim if result is some(segment) {
+    segment.level == level
+      and is_on_outline(segment.start, self, level)
+      and is_on_outline(segment.end, self, level)
+  }
+
+  claim if result is some(segment) { not is_same_place(segment.start, segment.end) }
+
+  if not @spans(level) { return none }
+
+  // At the very top there's either a lone vertex, which has no length, or a whole edge.
+  if level == @high.z and not (level == @middle.z and @draws_top_edge) { return none }
+
+  (below, above) = if level <= @middle.z { (@low, @middle) } else { (@middle, @high) }
+  (start, end) = (crossing(@low, @high, level), crossing(below, above, level))
+  prove not is_same_place(start, end) by {
+    if level <= @middle.z {
+      edges_part(@low, @high, @middle, start, end, level - @low.z)
+    } else {
+      edges_part(@high, @low, @middle, start, end, @high.z - level)
+    }
+  }
+
+  Segment { level, start, end }
+}
+
+fn crossing(below: Point, above: Point, level: Height) -> Position {
+  proved require below.z < level <= above.z
+  claim is_on_edge(result, below, above, level)
+
+  (climbed, remaining) = (Int(level) - below.z, Int(above.z) - level)
+  Position {
+    x: below.x * remaining + above.x * climbed,
+    y: below.y * remaining + above.y * climbed,
+    scale: climbed + remaining,
+  }
+}
+
+// The position is as far along the edge from a to b as the level is up it.
+spec fn is_on_edge(position: Position, a: Point, b: Point, level: Int) -> Bool {
+  a.z < level <= b.z
+    and position.scale == b.z - a.z
+    and position.x - a.x * position.scale == (b.x - a.x) * (level - a.z)
+    and position.y - a.y * position.scale == (b.y - a.y) * (level - a.z)
+}
+
+pub spec fn is_on_outline(position: Position, triangle: Triangle, level: Int) -> Bool {
+  is_on_edge(position, triangle.low, triangle.middle, level)
+    or is_on_edge(position, triangle.middle, triangle.high, level)
+    or is_on_edge(position, triangle.low, triangle.high, level)
+}
+
+pub spec fn is_same_place(a: Position, b: Position) -> Bool {
+  a.x * b.scale == b.x * a.scale and a.y * b.scale == b.y * a.scale
+}
+
+// Two edges that leave a corner in different directions never meet again.
+proof fn edges_part(corner: Point, a: Point, b: Point, on_a: Position, on_b: Position, along: Int) {
+  require turn(corner, a, b) != 0, along > 0, on_b.scale > 0
+  require on_a.x == corner.x * on_a.scale + (a.x - corner.x) * along
+  require on_a.y == corner.y * on_a.scale + (a.y - corner.y) * along
+  require on_b.x == corner.x * on_b.scale + (b.x - corner.x) * along
+  require on_b.y == corner.y * on_b.scale + (b.y - corner.y) * along
+  claim not is_same_place(on_a, on_b)
+
+  (east, north) =
+    (on_a.x * on_b.scale - on_b.x * on_a.scale, on_a.y * on_b.scale - on_b.y * on_a.scale)
+  prove east * (b.y - corner.y) - north * (b.x - corner.x)
+    == turn(corner, a, b) * along * on_b.scale
+  product_is_not_zero(turn(corner, a, b), along, on_b.scale)
+  prove east != 0 or north != 0 by { zeros_cancel(east, north, b.y - corner.y, b.x - corner.x) }
+}
+
+proof fn product_is_not_zero(a: Int, b: Int, c: Int) {
+  require a != 0, b > 0, c > 0
+  claim a * b * c != 0
+}
+
+proof fn zeros_cancel(a: Int, b: Int, c: Int, d: Int) {
+  claim if a == 0 and b == 0 { a * c - b * d == 0 }
+}
