@@ -1,0 +1,39 @@
+// The plain way to extract contours, which the sweep is timed and proved against.
+must only panic explicitly
+
+import ./geometry { Height }
+import ./levels { Levels }
+import ./slicing { Segment, Triangle }
+
+// Slices every triangle at every level.
+pub fn contours(triangles: [Triangle], levels: Levels) -> List<Segment> {
+  claim result == all_segments(triangles, levels.heights)
+
+  var segments = List<Segment>()
+  for done, level in levels.heights {
+    invariant segments == all_segments(triangles, levels.heights[..done])
+
+    add_slices(edit segments, triangles, level)
+  }
+
+  segments
+}
+
+pub fn add_slices(edit segments: List<Segment>, triangles: [Triangle], level: Height) {
+  claim segments == old segments + segments_at(triangles, level)
+
+  for done, triangle in triangles {
+    invariant segments == old segments + segments_at(triangles[..done], level)
+
+    if triangle.slice(level) is some(segment) { segments.push(segment) }
+  }
+}
+
+pub spec fn all_segments(triangles: [Triangle], heights: [Height]) -> [Segment] {
+  heights.flat_map(level => segments_at(triangles, level))
+}
+
+// Each triangle contributes one segment or none.
+pub spec fn segments_at(triangles: [Triangle], level: Height) -> [Segment] {
+  triangles.filter_map(triangle => triangle.slice(level))
+}
