@@ -3,6 +3,8 @@ must only panic explicitly
 
 import ./geometry { Height, Point, turn }
 
+part proofs/slicing
+
 pub data Triangle {
   low: Point,
   middle: Point,
@@ -16,6 +18,9 @@ pub data Triangle {
 pub data Position { x: Int, y: Int, scale: Int }
 
 pub data Segment { level: Height, start: Position, end: Position }
+
+pub Position is Ordered
+pub Segment is Ordered
 
 // A vertex exactly on the level counts as just above it.
 pub fn Triangle.spans(self, level: Height) -> Bool { @low.z < level <= @high.z }
@@ -80,30 +85,4 @@ pub spec fn is_on_outline(position: Position, triangle: Triangle, level: Int) ->
 
 pub spec fn is_same_place(a: Position, b: Position) -> Bool {
   a.x * b.scale == b.x * a.scale and a.y * b.scale == b.y * a.scale
-}
-
-// Two edges that leave a corner in different directions never meet again.
-proof fn edges_part(corner: Point, a: Point, b: Point, on_a: Position, on_b: Position, along: Int) {
-  require turn(corner, a, b) != 0, along > 0, on_b.scale > 0
-  require on_a.x == corner.x * on_a.scale + (a.x - corner.x) * along
-  require on_a.y == corner.y * on_a.scale + (a.y - corner.y) * along
-  require on_b.x == corner.x * on_b.scale + (b.x - corner.x) * along
-  require on_b.y == corner.y * on_b.scale + (b.y - corner.y) * along
-  claim not is_same_place(on_a, on_b)
-
-  (east, north) =
-    (on_a.x * on_b.scale - on_b.x * on_a.scale, on_a.y * on_b.scale - on_b.y * on_a.scale)
-  prove east * (b.y - corner.y) - north * (b.x - corner.x)
-    == turn(corner, a, b) * along * on_b.scale
-  product_is_not_zero(turn(corner, a, b), along, on_b.scale)
-  prove east != 0 or north != 0 by { zeros_cancel(east, north, b.y - corner.y, b.x - corner.x) }
-}
-
-proof fn product_is_not_zero(a: Int, b: Int, c: Int) {
-  require a != 0, b > 0, c > 0
-  claim a * b * c != 0
-}
-
-proof fn zeros_cancel(a: Int, b: Int, c: Int, d: Int) {
-  claim if a == 0 and b == 0 { a * c - b * d == 0 }
 }
