@@ -1,0 +1,43 @@
+// The ground as triangles that are ready to slice.
+import ./delaunay
+import ./geometry { Height, Point }
+import ./levels { Interval, Levels }
+import ./slicing { Triangle }
+
+pub type Mesh {
+  pub readonly triangles: List<Triangle>,
+  pub readonly lowest: Height,
+  pub readonly highest: Height,
+}
+
+pub type NoSurface {}
+
+NoSurface is Shown {
+  fn text(self) -> LogLine { "a surface needs three points that aren't on one line" }
+}
+
+// No two points may have the same x and y.
+pub fn Mesh.new(points: [Point]) -> Mesh {
+  var triangles = List<Triangle>(), drawn = Set<(Point, Point)>()
+  for corners in delaunay.triangulate(points) {
+    (low, middle, high) = by_height(corners)
+
+    // The first triangle to meet a level top edge draws it, so that a ridge is drawn once.
+    has_level_top = low.z < middle.z == high.z
+    draws_top_edge = has_level_top and drawn.add((middle, high))
+    triangles.push(Triangle { low, middle, high, draws_top_edge })
+  }
+
+  low = triangles.min_by(triangle => triangle.low.z) else fail NoSurface {}
+  high = triangles.max_by(triangle => triangle.high.z) else fail NoSurface {}
+  (lowest, highest) = (low.low.z, high.high.z)
+  Mesh { triangles, lowest, highest }
+}
+
+pub fn Mesh.levels(self, interval: Interval) -> Levels { Levels(@lowest, @highest, interval) }
+
+// Ties go by position, so that both triangles beside an edge list its ends in the same order.
+fn by_height(take corners: [Point; 3]) -> (Point, Point, Point) {
+  corners.sort_by(point => (point.z, point.x, point.y))
+  (corners[0], corners[1], corners[2])
+}
