@@ -1,7 +1,7 @@
 // Where one level cuts one triangle. Both ways of extracting contours are built on `slice`.
 must only panic explicitly
 
-import ./geometry { Height, Point, turn }
+import ./geometry { Height, Point, max_height, turn }
 
 part proofs/slicing
 
@@ -14,8 +14,11 @@ pub data Triangle {
   draws_top_edge: Bool = true,
 } where low.z <= middle.z <= high.z, turn(low, middle, high) != 0
 
+// How much higher one end of a cut edge is than the other.
+pub type Rise = Int where 1 <= it <= 2 * max_height
+
 // The exact place (x / scale, y / scale) on the plan.
-pub data Position { x: Int, y: Int, scale: Int }
+pub data Position { x: Int, y: Int, scale: Rise }
 
 pub data Segment { level: Height, start: Position, end: Position }
 
