@@ -5,6 +5,7 @@ import ./levels { Interval, Levels }
 import ./slicing { Triangle }
 
 pub type Mesh {
+  pub readonly point_count: Size,
   pub readonly triangles: List<Triangle>,
   pub readonly lowest: Height,
   pub readonly highest: Height,
@@ -31,7 +32,7 @@ pub fn Mesh.new(points: [Point]) -> Mesh {
   low = triangles.min_by(triangle => triangle.low.z) else fail NoSurface {}
   high = triangles.max_by(triangle => triangle.high.z) else fail NoSurface {}
   (lowest, highest) = (low.low.z, high.high.z)
-  Mesh { triangles, lowest, highest }
+  Mesh { point_count: points.size, triangles, lowest, highest }
 }
 
 pub fn Mesh.levels(self, interval: Interval) -> Levels { Levels(@lowest, @highest, interval) }
