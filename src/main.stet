@@ -6,10 +6,12 @@ import ./mesh { Mesh }
 import ./race { Rounds }
 import ./segment_csv
 import ./survey
+import ./terrain { PointCount }
 
 // Draws contours by a sweep and by naive slicing, and times the two. All lengths are millimetres.
 type Command =
   | trace(Trace)  // write a survey's contour segments as CSV
+  | bench(Bench)  // time the two methods on made-up hills of several sizes
 
 data Trace {
   file: cli.File?,     // lines of x, y and z (default: standard input)
@@ -17,19 +19,41 @@ data Trace {
   rounds: Rounds = 5,  // how many times to time each method
 }
 
+data Bench {
+  points: List<PointCount> = [1000, 10_000, 100_000],  // a number of points to try
+  intervals: List<Interval> = [5000, 1000, 250, 50],   // a contour interval to try
+  rounds: Rounds = 5,                                  // how many times to time each method
+  seed: Int = 1,                                       // chooses where the points fall
+}
+
 Command is cli.Cli
 Trace is cli.Cli { file as "FILE", interval as "-i --interval MM" }
+Bench is cli.Cli { points as "-n --points", intervals as "-i --interval MM" }
 
-fn trace_survey(options: Trace) {
+fn run_trace(options: Trace) {
   site = survey.parse(io.reader_or_stdin(options.file?.path()).read_all())
   (segments, score) = race.run(Mesh(site.points), options.interval, options.rounds)
   io.with_stdout(add => segment_csv.write(segments, site.origin, add))
   io.print_error(race.report([score]).trim_end())
 }
 
+fn run_bench(options: Bench) {
+  var scores = List<race.Score>()
+  for count in options.points {
+    ground = Mesh(terrain.scatter(count, options.seed))
+    for interval in options.intervals {
+      (_, score) = race.run(ground, interval, options.rounds)
+      scores.push(score)
+    }
+  }
+
+  io.with_stdout(add => add(race.report(scores)))
+}
+
 fn run(command: Command) {
   match command {
-    :trace(options) => trace_survey(options)
+    :trace(options) => run_trace(options)
+    :bench(options) => run_bench(options)
   }
 }
 

@@ -59,3 +59,15 @@ test "an interval has to be given, and has to be positive" with scenarios {
     }
   })
 }
+
+test "bench has a line for each point count at each interval" with scenarios {
+  with_tool(() => {
+    timed = run_command("bench -n 10 -n 50 -i 5000 -i 1000 --rounds 1")
+    expect (timed.exit_code, timed.stderr) == (0, "")
+
+    rows = timed.stdout.lines().map(line => line.words().list())
+    expect rows.map(row => "{row[0]} {row[2]}")
+      == ["points interval", "10 5,000", "10 1,000", "50 5,000", "50 1,000"]
+    expect run_command("bench -n 2").exit_code == 2
+  })
+}

@@ -23,3 +23,8 @@ awk -F, 'NR > 1 {
   if (start == end) { print "no length: " $0; exit 1 }
   if (seen[$1, start < end ? start " " end : end " " start]++) { print "twice: " $0; exit 1 }
 }' segments.csv
+
+# With a real clock, each line of the benchmark ends in a speedup.
+"$PROGRAM" bench -n 1000 -n 50000 -i 2000 -i 250 > table
+cat table
+test "$(grep -c '[0-9]x$' table)" = 4
