@@ -2,7 +2,7 @@
 must only panic explicitly
 
 import ./geometry { Height, max_height }
-import ./levels { Levels }
+import ./levels { Interval, Levels }
 import ./naive { all_segments, segments_at }
 import ./slicing { Segment, Triangle }
 
@@ -12,10 +12,23 @@ part proofs/sweep
 pub fn contours(triangles: [Triangle], levels: Levels) -> List<Segment> {
   claim is_permutation(result, all_segments(triangles, levels.heights))
 
-  var sorted = triangles.list()
-  sorted.sort_by_int(triangle => triangle.low.z)
-  proof order_is_ignored(sorted, triangles, levels.heights)
-  sweep_sorted(sorted, levels)
+  // The sort is most of the work, and a triangle that lies between two levels is never active.
+  var crossed = triangles.filter(triangle => is_crossed(triangle, levels.interval))
+  proof uncrossed_add_nothing(triangles, levels)
+
+  spec unsorted = crossed
+  crossed.sort_by_int(triangle => triangle.low.z)
+  proof order_is_ignored(crossed, unsorted, levels.heights)
+  sweep_sorted(crossed, levels)
+}
+
+// Whether the triangle spans any multiple of the interval.
+fn is_crossed(triangle: Triangle, interval: Interval) -> Bool {
+  claim every level: Height {
+    if Int(level).floor_mod(interval) == 0 and triangle.spans(level) { result }
+  }
+
+  Int(triangle.high.z).floor_mod(interval) < Int(triangle.high.z) - triangle.low.z
 }
 
 fn sweep_sorted(triangles: [Triangle], levels: Levels) -> List<Segment> {

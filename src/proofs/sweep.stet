@@ -27,6 +27,28 @@ proof fn others_add_nothing(triangles: [Triangle], level: Height) {
   claim segments_at(spanning(triangles, level), level) == segments_at(triangles, level)
 }
 
+// Leaving out the triangles that no level crosses changes no level's active set, and so no segment.
+proof fn uncrossed_add_nothing(triangles: [Triangle], levels: Levels) {
+  spec crossed = triangles.filter(triangle => is_crossed(triangle, levels.interval))
+  claim every level in levels.heights { spanning(crossed, level) == spanning(triangles, level) }
+  claim all_segments(crossed, levels.heights) == all_segments(triangles, levels.heights)
+
+  prove every level in levels.heights {
+    spanning(crossed, level) == spanning(triangles, level)
+      and segments_at(crossed, level) == segments_at(triangles, level)
+  } by {
+    spanning_are_crossed(triangles, levels.interval, level)
+    others_add_nothing(crossed, level)
+    others_add_nothing(triangles, level)
+  }
+}
+
+proof fn spanning_are_crossed(triangles: [Triangle], interval: Interval, level: Height) {
+  require Int(level).floor_mod(interval) == 0
+  claim spanning(triangles.filter(triangle => is_crossed(triangle, interval)), level)
+    == spanning(triangles, level)
+}
+
 // Reordering the triangles only reorders their segments.
 proof fn order_is_ignored(a: [Triangle], b: [Triangle], heights: [Height]) {
   require is_permutation(a, b)
