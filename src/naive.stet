@@ -10,11 +10,7 @@ pub fn contours(triangles: [Triangle], levels: Levels) -> List<Segment> {
   claim result == all_segments(triangles, levels.heights)
 
   var segments = List<Segment>()
-  for done, level in levels.heights {
-    invariant segments == all_segments(triangles, levels.heights[..done])
-
-    add_slices(edit segments, triangles, level)
-  }
+  for level in levels.heights { add_slices(edit segments, triangles, level) }
 
   segments
 }
@@ -22,9 +18,7 @@ pub fn contours(triangles: [Triangle], levels: Levels) -> List<Segment> {
 pub fn add_slices(edit segments: List<Segment>, triangles: [Triangle], level: Height) {
   claim segments == old segments + segments_at(triangles, level)
 
-  for done, triangle in triangles {
-    invariant segments == old segments + segments_at(triangles[..done], level)
-
+  for triangle in triangles {
     if triangle.slice(level) is some(segment) { segments.push(segment) }
   }
 }

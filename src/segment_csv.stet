@@ -46,14 +46,12 @@ pub proof fn rounding_keeps_apart(a: Int, a_scale: Int, b: Int, b_scale: Int, un
   require a * b_scale < b * a_scale
   claim rounded(a, a_scale, unit) < rounded(b, b_scale, unit)
 
-  // They're at least 1 / both apart, which is at least one unit.
+  // They're at least 1 / (a_scale * b_scale) apart, which is at least one unit.
+  prove a_scale * b_scale <= unit by { cases a_scale <= b_scale }
+
   (low, high) = (rounded(a, a_scale, unit), rounded(b, b_scale, unit))
-  both = a_scale * b_scale
-  prove both <= unit by { cases a_scale <= b_scale }
-  mul_monotonic(a * b_scale + 1, b * a_scale, unit)
   mul_monotonic(2 * a_scale * low, 2 * a * unit + a_scale, b_scale)
   mul_monotonic(2 * b * unit + b_scale + 1, 2 * b_scale * (high + 1), a_scale)
-  prove low * both < high * both
 }
 
 fn add_position(edit row: List<u8>, position: Position, origin: Origin, unit: Int) {

@@ -38,9 +38,11 @@ fn sweep_sorted(triangles: [Triangle], levels: Levels) -> List<Segment> {
 
   var front = Front {}, segments = List<Segment>()
   for done, level in levels.heights {
+    // After each level, the sweep has written just what naive slicing has.
     invariant segments == naive.contours.after(done).segments
+
+    // The active set is right for the last level, so it only needs the changes since then.
     invariant front.follows(triangles)
-    invariant every later in levels.heights[done..] { front.level <= later }
 
     front.rise_to(level, triangles)
     proof others_add_nothing(triangles, level)
@@ -65,12 +67,7 @@ fn Front.rise_to(edit self, level: Height, triangles: [Triangle]) {
   claim @active == triangles.filter(triangle => triangle.low.z < level <= triangle.high.z)
 
   var end = @reached
-  while end < triangles.size and triangles[end].low.z < level {
-    invariant @reached <= end <= triangles.size
-    invariant every i in 0..end { triangles[i].low.z < level }
-
-    end += 1
-  }
+  while end < triangles.size and triangles[end].low.z < level { end += 1 }
 
   @active.extend(triangles[@reached..end])
   @active.retain(triangle => level <= triangle.high.z)

@@ -15,14 +15,9 @@ proof fn edges_part(corner: Point, a: Point, b: Point, on_a: Position, on_b: Pos
   prove east * (b.y - corner.y) - north * (b.x - corner.x)
     == turn(corner, a, b) * along * on_b.scale
   product_is_not_zero(turn(corner, a, b), along, on_b.scale)
-  prove east != 0 or north != 0 by { zeros_cancel(east, north, b.y - corner.y, b.x - corner.x) }
 }
 
 proof fn product_is_not_zero(a: Int, b: Int, c: Int) {
   require a != 0, b > 0, c > 0
   claim a * b * c != 0
-}
-
-proof fn zeros_cancel(a: Int, b: Int, c: Int, d: Int) {
-  claim if a == 0 and b == 0 { a * c - b * d == 0 }
 }

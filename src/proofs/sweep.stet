@@ -38,6 +38,8 @@ proof fn uncrossed_add_nothing(triangles: [Triangle], levels: Levels) {
       and segments_at(crossed, level) == segments_at(triangles, level)
   } by {
     spanning_are_crossed(triangles, levels.interval, level)
+
+    // In both lists, only the spanning triangles give segments.
     others_add_nothing(crossed, level)
     others_add_nothing(triangles, level)
   }
@@ -59,8 +61,6 @@ proof fn order_is_ignored(a: [Triangle], b: [Triangle], heights: [Height]) {
     lower = heights[..heights.size - 1]
     order_is_ignored(a, b, lower)
     order_is_ignored_at(a, b, level)
-    prove all_segments(a, heights) == all_segments(a, lower) + segments_at(a, level)
-    prove all_segments(b, heights) == all_segments(b, lower) + segments_at(b, level)
   }
 }
 
@@ -71,6 +71,7 @@ proof fn order_is_ignored_at(a: [Triangle], b: [Triangle], level: Height) {
   prove every segment: Segment {
     segments_at(a, level).count_of(segment) == segments_at(b, level).count_of(segment)
   } by {
+    // Each count is the number of triangles that give this segment, which no order changes.
     count_sources(a, level, segment)
     count_sources(b, level, segment)
   }
