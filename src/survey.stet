@@ -11,14 +11,18 @@ pub data Survey { origin: Origin, points: List<Point> }
 
 pub data Invalid { line: Int, problem: Problem }
 
-pub type Problem = malformed | height_out_of_range | site_too_wide | conflicts_with(line: Int)
+pub type Problem =
+  | malformed
+  | height_out_of_range
+  | too_far_from(line: Int)
+  | conflicts_with(line: Int)
 
 pub Invalid is Shown {
   fn text(self) -> LogLine {
     reason: LogLine = match @problem {
       :malformed => "expected x, y and z in whole millimetres"
       :height_out_of_range => "the height is more than {max_height} mm from zero"
-      :site_too_wide => "the site would be more than {max_offset} mm across"
+      :too_far_from(line) => "this point is more than {max_offset} mm from the one on line {line}"
       :conflicts_with(line) => "line {line} gives this place a different height"
     }
 
@@ -30,25 +34,23 @@ type Reading { line: Int, x: Int, y: Int, z: Height }
 
 pub fn parse(input: [u8]) -> Survey {
   readings = parse_lines(input)
-  origin = Origin {
-    x: readings.min_by(reading => reading.x)?.x else 0,
-    y: readings.min_by(reading => reading.y)?.y else 0,
-  }
+  west = readings.min_by(reading => reading.x)
+    else return Survey { origin: Origin { x: 0, y: 0 }, points: [] }
+  south = readings.min_by(reading => reading.y) else panic("there's a reading")
 
   var points = List<Point>(), seen = Map<(Offset, Offset), (Int, Height)>()
   for Reading { line, x, y, z } in readings {
-    point = Point { x: offset(x, origin.x, line), y: offset(y, origin.y, line), z }
-    (first_line, first_z) = seen.get_or_insert((point.x, point.y), (line, z))
+    east = offset(x, west.x) else fail Invalid { line, problem: :too_far_from(west.line) }
+    north = offset(y, south.y) else fail Invalid { line, problem: :too_far_from(south.line) }
+    (first_line, first_z) = seen.get_or_insert((east, north), (line, z))
     if first_z != z { fail Invalid { line, problem: :conflicts_with(first_line) } }
-    if first_line == line { points.push(point) }
+    if first_line == line { points.push(Point { x: east, y: north, z }) }
   }
 
-  Survey { origin, points }
+  Survey { origin: Origin { x: west.x, y: south.y }, points }
 }
 
-fn offset(coordinate: Int, origin: Int, line: Int) -> Offset {
-  Offset.of(i128(coordinate) - origin) else fail Invalid { line, problem: :site_too_wide }
-}
+fn offset(coordinate: Int, origin: Int) -> Offset? { Offset.of(i128(coordinate) - origin) }
 
 fn parse_lines(input: [u8]) -> List<Reading> {
   var readings = List<Reading>(), line = 0

@@ -32,7 +32,14 @@ test "the limits on heights and on the site's width" {
   }
 
   too_wide = each("-1 0 0\n1000000000 0 0", "0 -9223372036854775808 0\n0 9223372036854775807 0")
-  expect parse(too_wide) fails Invalid { line: 2, problem: :site_too_wide }
+  expect parse(too_wide) fails Invalid { line: 2, problem: :too_far_from(1) }
+}
+
+test "a stray point far to the south is named, and not only the first good one" {
+  expect parse("5 5400000000 0\n6 5400000001 0\n7 0 0") fails Invalid {
+    line: 1,
+    problem: :too_far_from(3),
+  }
 }
 
 test "any points that are written out read back" (points: List<Point>, east: i32, north: i32) {
