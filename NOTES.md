@@ -15,3 +15,18 @@
    height.
 5. At each level, the sweep's active set is exactly the triangles whose height range spans it.
 6. The triangles use every surveyed point, and cover the site with no gap and no overlap.
+
+## Other rules
+- Since a vertex on a level is above it, a plateau on a level is outlined, and a valley floor or a
+  pit on a level draws nothing.
+- The surface fills the points' convex hull. Fewer than three points, or points all on one line, are
+  refused.
+- A point that's repeated counts once. Two heights for one place are refused, naming both lines.
+- Blank lines, `#` comments and an `x,y,z` heading are skipped. Any other line that isn't three whole
+  numbers is refused.
+- The order of the input's lines doesn't change the output.
+- Segments aren't joined into lines, and a segment's direction means nothing.
+- Coordinates are rounded to the nearest 10^-n mm, with trailing zeros dropped. n is the least for
+  which 10^n is at least the square of the greatest rise along a cut edge, so steeper surveys get
+  more decimals, up to 17.
+- If the two methods differ, no segments and no report are written.
