@@ -31,7 +31,7 @@ Trace is cli.Cli { file as "FILE", interval as "-i --interval MM" }
 Bench is cli.Cli { points as "-n --points", intervals as "-i --interval MM" }
 
 fn run_trace(options: Trace) {
-  site = survey.parse(io.reader_or_stdin(options.file?.path()).read_all())
+  site = survey.parse(io.reader_or_stdin(options.file?.path()), (edit reader) => reader.next())
   (segments, score) = race.run(Mesh(site.points), options.interval, options.rounds)
   io.with_stdout(add => segment_csv.write(segments, site.origin, add))
   io.print_error(race.report([score]).trim_end())
