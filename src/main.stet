@@ -1,6 +1,7 @@
 // The command line. Only this module reads or writes anything.
 import cli
 import io
+import ./cuts
 import ./levels { Interval }
 import ./mesh { Mesh }
 import ./race { Rounds }
@@ -32,7 +33,9 @@ Bench is cli.Cli { points as "-n --points", intervals as "-i --interval MM" }
 
 fn run_trace(options: Trace) {
   site = survey.parse(io.reader_or_stdin(options.file?.path()), (edit reader) => reader.next())
-  (segments, score) = race.run(Mesh(site.points), options.interval, options.rounds)
+  ground = Mesh(site.points)
+  (found, score) = race.run(ground, options.interval, options.rounds)
+  segments = cuts.segments(found, ground.patches, ground.points)
   io.with_stdout(add => segment_csv.write(segments, site.origin, add))
   io.print_error(race.report([score]).trim_end())
 }
@@ -42,8 +45,7 @@ fn run_bench(options: Bench) {
   for count in options.points {
     ground = Mesh(terrain.scatter(count, options.seed))
     for interval in options.intervals {
-      (_, score) = race.run(ground, interval, options.rounds)
-      scores.push(score)
+      scores.push(race.benchmark(ground, interval, options.rounds))
     }
   }
 

@@ -2,11 +2,13 @@
 import ./delaunay
 import ./geometry { Height, Point }
 import ./levels { Interval, Levels }
+import ./patch { Patch }
 import ./slicing { Triangle }
 
 pub type Mesh {
   pub readonly point_count: Size,
-  pub readonly triangles: List<Triangle>,
+  pub readonly points: List<Point>,
+  pub readonly patches: List<Patch>,
   pub readonly lowest: Height,
   pub readonly highest: Height,
 }
@@ -29,11 +31,14 @@ pub fn Mesh.new(points: [Point]) -> Mesh {
     triangles.push(Triangle { low, middle, high, draws_top_edge })
   }
 
-  low = triangles.min_by(triangle => triangle.low.z) else fail NoSurface {}
-  high = triangles.max_by(triangle => triangle.high.z) else fail NoSurface {}
-  (lowest, highest) = (low.low.z, high.high.z)
-  Mesh { point_count: points.size, triangles, lowest, highest }
+  var corners = List<Point>()
+  patches = patch.pack_loose(triangles, edit corners)
+  lowest = patches.map(part => part.lowest).min() else fail NoSurface {}
+  highest = patches.map(part => part.highest).max() else fail NoSurface {}
+  Mesh { point_count: points.size, points: corners, patches, lowest, highest }
 }
+
+pub fn Mesh.triangle_count(self) -> Size { @patches.sum(part => Int(part.corners.size)) }
 
 pub fn Mesh.levels(self, interval: Interval) -> Levels { Levels(@lowest, @highest, interval) }
 

@@ -1,4 +1,6 @@
 import random
+import ./cuts
+import ./fixtures
 import ./geometry { Offset }
 import ./naive
 import ./slicing { Position, Segment }
@@ -38,9 +40,11 @@ fn model(mesh: Mesh, interval: Int) -> List<(Int, Place, Place)> {
   var found = Set<(Int, Place, Place)>()
   for level in Int(mesh.lowest) - 1..=Int(mesh.highest) + 1 {
     if level % interval != 0 { continue }
-    for Triangle { low: a, middle: b, high: c, .. } in mesh.triangles {
-      cuts = [(a, b), (b, c), (c, a)].filter_map(((from, to)) => model_cut(from, to, level))
-      if cuts is [p, q] and place(p) != place(q) { found.add(undirected(level, p, q)) }
+    for Triangle { low: a, middle: b, high: c, .. } in fixtures.triangles(
+      mesh.patches, mesh.points,
+    ) {
+      ends = [(a, b), (b, c), (c, a)].filter_map(((from, to)) => model_cut(from, to, level))
+      if ends is [p, q] and place(p) != place(q) { found.add(undirected(level, p, q)) }
     }
   }
 
@@ -58,7 +62,15 @@ fn model_cut(a: Point, b: Point, level: Int) -> Position? {
 }
 
 fn swept(mesh: Mesh, interval: Interval) -> List<(Int, Place, Place)> {
-  drawn(sweep.contours(mesh.triangles, mesh.levels(interval)))
+  drawn(
+    cuts.segments(sweep.contours(mesh.patches, mesh.levels(interval)), mesh.patches, mesh.points)
+  )
+}
+
+fn sliced(mesh: Mesh, interval: Interval) -> List<(Int, Place, Place)> {
+  drawn(
+    cuts.segments(naive.contours(mesh.patches, mesh.levels(interval)), mesh.patches, mesh.points)
+  )
 }
 
 test "a peak on a level draws nothing" {
@@ -101,7 +113,7 @@ test "with many vertices on a level, both ways match a model" (
   mesh = grid(List.filled_by(side, _ => List.filled_by(side, _ => Height(rng.below(relief) - 2))))
   expected = model(mesh, interval)
   expect swept(mesh, interval) == expected
-  expect drawn(naive.contours(mesh.triangles, mesh.levels(interval))) == expected
+  expect sliced(mesh, interval) == expected
 }
 
 test "contours close, unless they reach the edge of the site" (seed: u32) {

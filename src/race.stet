@@ -1,10 +1,11 @@
 // Runs naive slicing and the sweep on one mesh, checks that they agree, and times them.
+import parallel
 import unicode
 import extra/timing
-import ./levels { Interval }
+import ./cuts { Cuts }
+import ./levels { Interval, Levels }
 import ./mesh { Mesh }
 import ./naive
-import ./slicing { Segment }
 import ./sweep
 
 pub type Rounds = Int where it >= 1
@@ -28,41 +29,74 @@ pub Disagreement is Shown {
   }
 }
 
-// Returns the segments that both ways gave, and how long each took. The sweep's time includes its
-// sort, and neither's includes the triangulation.
-pub fn run(mesh: Mesh, interval: Interval, rounds: Rounds) -> (List<Segment>, Score) {
+// Returns the segments that both ways gave in each patch, and how long each way took. The sweep's
+// time includes its sort, and neither's includes the triangulation. A round is one call of each.
+pub fn run(mesh: Mesh, interval: Interval, rounds: Rounds) -> (List<Cuts>, Score) {
   levels = mesh.levels(interval)
-  segments = agreed(naive.contours(mesh.triangles, levels), sweep.contours(mesh.triangles, levels))
+  var naive_ns = List<F64>(), sweep_ns = List<F64>()
+  found = agreed(
+    timed(edit naive_ns, () => naive.contours(mesh.patches, levels)),
+    timed(edit sweep_ns, () => sweep.contours(mesh.patches, levels)),
+  )
+
+  // Using the later rounds' results keeps the compiler from leaving out their work.
+  for _ in 1..rounds {
+    naive_count = cuts.count(timed(edit naive_ns, () => naive.contours(mesh.patches, levels)))
+    sweep_count = cuts.count(timed(edit sweep_ns, () => sweep.contours(mesh.patches, levels)))
+    if naive_count != sweep_count { fail Disagreement { naive_count, sweep_count } }
+  }
+
+  naive_case = timing.Case { name: "naive", samples_ns: naive_ns }
+  sweep_case = timing.Case { name: "sweep", samples_ns: sweep_ns }
+  (found, score_of(mesh, levels, found, naive_case, sweep_case))
+}
+
+// Like `run`, but warms up first and makes many calls in a round, which is slower and steadier.
+pub fn benchmark(mesh: Mesh, interval: Interval, rounds: Rounds) -> Score {
+  levels = mesh.levels(interval)
+  found = agreed(naive.contours(mesh.patches, levels), sweep.contours(mesh.patches, levels))
 
   inputs = timing.inputs([levels])
   report = timing.run(timing.Options { time_per_case: 100ms, rounds }, (edit bench) => {
-    bench.time("naive", inputs, input => naive.contours(mesh.triangles, input))
-    bench.time("sweep", inputs, input => sweep.contours(mesh.triangles, input))
+    bench.time("naive", inputs, input => naive.contours(mesh.patches, input))
+    bench.time("sweep", inputs, input => sweep.contours(mesh.patches, input))
   })
 
   [naive_case, sweep_case] = report.cases else panic("two cases were timed")
-  score = Score {
+  score_of(mesh, levels, found, naive_case, sweep_case)
+}
+
+fn timed(edit times_ns: List<F64>, extract: fn() -> List<Cuts>) -> List<Cuts> {
+  start = FineClock.nanos()
+  found = extract()
+  times_ns.push(F64(FineClock.nanos() - start))
+  found
+}
+
+fn score_of(
+  mesh: Mesh,
+  levels: Levels,
+  found: [Cuts],
+  naive_case: timing.Case,
+  sweep_case: timing.Case,
+) -> Score {
+  Score {
     points: mesh.point_count,
-    triangles: mesh.triangles.size,
-    interval,
+    triangles: mesh.triangle_count(),
+    interval: levels.interval,
     levels: levels.heights.size,
-    segments: segments.size,
+    segments: cuts.count(found),
     naive_ns: naive_case.median(),
     sweep_ns: sweep_case.median(),
   }
-
-  (segments, score)
 }
 
-// Returns the segments in order, or fails unless both lists have the same ones equally often.
-fn agreed(take sliced: List<Segment>, take swept: List<Segment>) -> List<Segment> {
-  claim succeeds == is_permutation(old sliced, old swept)
-  claim if succeeds { is_permutation(result, old sliced) }
+// Returns the segments, or fails unless both ways found the same ones equally often.
+fn agreed(take sliced: List<Cuts>, swept: [Cuts]) -> List<Cuts> {
+  require sliced.size == swept.size
 
-  sliced.sort()
-  swept.sort()
-  if sliced != swept {
-    fail Disagreement { naive_count: sliced.size, sweep_count: swept.size }
+  if parallel.filled_by(sliced.size, index => sliced[index].matches(swept[index])).has(false) {
+    fail Disagreement { naive_count: cuts.count(sliced), sweep_count: cuts.count(swept) }
   }
 
   sliced

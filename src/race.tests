@@ -1,25 +1,50 @@
 import ./geometry { Height, Point }
-import ./slicing { Position }
 
-fn segment(level: Height, x: Int) -> Segment {
-  Segment { level, start: Position { x, y: 0, scale: 1 }, end: Position { x, y: 1, scale: 1 } }
+// Each segment is a level and a triangle, and they're listed from the lowest level up.
+fn cuts_of(segments: [(Height, u16)]) -> Cuts {
+  var found = Cuts {}
+  for run in segments.chunks_by(segment => segment.0) {
+    for (_, triangle) in run { found.triangles.push(triangle) }
+    found.end_level(run[0].0)
+  }
+
+  found
 }
 
 test "the same segments in another order agree" {
-  (a, b, c) = (segment(0, 1), segment(0, 2), segment(5, 0))
-  expect agreed([b, a, c], [a, c, b]) == [a, b, c]
+  sliced = [cuts_of([(0, 1), (0, 2), (5, 0)])]
+  expect agreed(sliced, [cuts_of([(0, 2), (0, 1), (5, 0)])]) == sliced
 }
 
 test "a segment that's moved, missing or repeated is a disagreement" {
-  (a, b) = (segment(0, 1), segment(0, 2))
-  swept: List<Segment> = each([a, segment(0, 3)], [a, segment(1, 2)], [a], [a, a], [a, b, b])
-  expect agreed([a, b], swept) fails Disagreement { naive_count: 2, .. }
+  (a, b): ((Height, u16), (Height, u16)) = ((0, 1), (0, 2))
+  swept: List<(Height, u16)> = each([a, (0, 3)], [a, (1, 2)], [a], [a, a], [a, b, b])
+  expect agreed([Cuts {}, cuts_of([a, b])], [Cuts {}, cuts_of(swept)]) fails Disagreement {
+    naive_count: 2,
+    ..,
+  }
+}
+
+type Few = u16 where it < 3
+
+fn by_level(segments: [(Few, Few)]) -> Cuts {
+  cuts_of(segments.sorted_by(cut => cut.0).map(cut => (Height(cut.0), u16(cut.1))))
+}
+
+test "lists match just when they have the same segments" (
+  a: List<(Few, Few)>,
+  b: List<(Few, Few)>,
+) {
+  size = each(1, 2, 3, 100)
+  (sliced, swept) = (a.first_items(size), b.first_items(size))
+  expect by_level(sliced).matches(by_level(swept)) == (sliced.sorted() == swept.sorted())
+  expect by_level(sliced).matches(by_level(sliced.reversed()))
 }
 
 test "a race counts what it worked on" {
   mesh = Mesh([Point { x: 0, y: 0, z: 0 }, Point { x: 9, y: 0, z: 0 }, Point { x: 0, y: 9, z: 30 }])
-  (segments, score) = run(mesh, 10, 1)
-  expect segments.map(found => found.level) == [10, 20]
+  (found, score) = run(mesh, 10, each(1, 3))
+  expect found == [cuts_of([(10, 0), (20, 0)])]
   expect (score.points, score.triangles, score.levels, score.segments) == (3, 1, 3, 2)
 }
 

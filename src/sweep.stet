@@ -1,93 +1,120 @@
-// Extracts contours by raising a level through the triangles, and slicing only those that span it.
-must only panic explicitly
-
-import ./geometry { Height, max_height }
+// Extracts contours by raising a level through each patch's triangles, which are sorted by their
+// lowest vertex, and slicing only those that span it.
+import masks
+import parallel
+import cpu/simd512
+import ./cuts { Cuts }
 import ./levels { Interval, Levels }
-import ./naive { all_segments, segments_at }
-import ./slicing { Segment, Triangle }
+import ./patch { Patch, Spans, group_size, max_size }
+import ./picked { Picked }
+import ./whole { Lane, SortKey }
 
-part proofs/sweep
-
-// Within a level, the segments come in another order than naive slicing's.
-pub fn contours(triangles: [Triangle], levels: Levels) -> List<Segment> {
-  claim is_permutation(result, all_segments(triangles, levels.heights))
-
-  // The sort is most of the work, and a triangle that lies between two levels is never active.
-  var crossed = triangles.filter(triangle => is_crossed(triangle, levels.interval))
-  proof uncrossed_add_nothing(triangles, levels)
-
-  spec unsorted = crossed
-  crossed.sort_by_int(triangle => triangle.low.z)
-  proof order_is_ignored(crossed, unsorted, levels.heights)
-  sweep_sorted(crossed, levels)
+// Returns each patch's segments. Within a level, they're in another order than naive slicing's.
+pub fn contours(patches: [Patch], levels: Levels) -> List<Cuts> {
+  parallel.map(patches, patch => match patch.spans {
+    :narrow(spans) => sweep_patch(patch, spans, levels)
+    :wide(spans) => sweep_patch(patch, spans, levels)
+  })
 }
 
-// Whether the triangle spans any multiple of the interval.
-fn is_crossed(triangle: Triangle, interval: Interval) -> Bool {
-  claim every level: Height {
-    if Int(level).floor_mod(interval) == 0 and triangle.spans(level) { result }
+simd fn sweep_patch<L: Lane>(patch: Patch, spans: Spans<L>, levels: Levels) -> Cuts {
+  simd512.enable()
+
+  first = levels.heights.partition_point(level => level <= patch.lowest)
+  end = levels.heights.partition_point(level => level <= patch.highest)
+  if first == end { return Cuts {} }
+
+  var front = front_of(spans, levels.heights[first] - patch.lowest, levels.interval), cuts = Cuts {}
+  cuts.triangles.reserve(front.lows.size + front.lows.size / 4)
+  for level in levels.heights[first..end] {
+    front.rise_to(level - patch.lowest)
+
+    // At a triangle's very top there's only a segment if it has an edge to draw.
+    least = key<L.Key>(level - patch.lowest + Int(not patch.draws_top_edges), 0)
+    var size = cuts.triangles.size
+    cuts.triangles.grow_by(front.active.size, 0)
+    for top in front.active {
+      cuts.triangles[size] = triangle_of(top)
+      size += Int(least <= top)
+    }
+
+    cuts.triangles.truncate(size)
+    cuts.end_level(level)
   }
 
-  Int(triangle.high.z).floor_mod(interval) < Int(triangle.high.z) - triangle.low.z
+  cuts
 }
 
-fn sweep_sorted(triangles: [Triangle], levels: Levels) -> List<Segment> {
-  proved require is_lowest_first(triangles)
-  claim same as naive.contours
-  claim result == all_segments(triangles, levels.heights)
+// A height above the patch's lowest and a triangle's index, as one number that's ordered by height.
+inline fn key<K: SortKey>(height: Int, triangle: Int) -> K { K.of(height * max_size + triangle) }
+inline fn triangle_of<K: SortKey>(key: K) -> u16 { u16(key.int() & (max_size - 1)) }
 
-  var front = Front {}, segments = List<Segment>()
-  for done, level in levels.heights {
-    // After each level, the sweep has written just what naive slicing has.
-    invariant segments == naive.contours.after(done).segments
+// The state of a sweep. Each of its lists holds keys.
+type Front<K> {
+  lows: List<K>,         // each triangle's lowest vertex, in order
+  highs: List<K>,        // the same triangles' highest
+  reached: Size = 0,     // how many of them start below the level
+  active: List<K> = [],  // the highest vertex of each that spans the level
+}
 
-    // The active set is right for the last level, so it only needs the changes since then.
-    invariant front.follows(triangles)
-
-    front.rise_to(level, triangles)
-    proof others_add_nothing(triangles, level)
-    naive.add_slices(edit segments, front.active, level)
+// The sort is most of the work, so it leaves out the triangles that lie between two levels.
+inline fn front_of<L: Lane>(spans: Spans<L>, level: Int, interval: Interval) -> Front<L.Key> {
+  crossed = crossed_of(spans, level, interval)
+  var lows = List<L.Key>.filled(crossed.size, 0), highs = List<L.Key>.filled(crossed.size, 0)
+  for index, triangle in crossed.triangles[..lows.size] {
+    lows[index] = key<L.Key>(spans.lows[triangle].int(), triangle)
   }
 
-  segments
+  L.Key.sort(edit lows)
+  for index, low in lows {
+    highs[index] = low + key<L.Key>(spans.rises[triangle_of(low)].int(), 0)
+  }
+
+  Front { lows, highs }
 }
 
-// The state of a sweep over triangles that are sorted by their lowest vertex.
-type Front {
-  level: Height = -max_height,
-  reached: Size = 0,  // how many of the triangles start below the level
-  active: List<Triangle> = [],
+// The triangles that span `level`, or another height that's a whole number of intervals from it.
+inline fn crossed_of<L: Lane>(spans: Spans<L>, level: Int, interval: Interval) -> Picked {
+  // An interval too large for a lane puts one level in the patch, as does the largest that fits.
+  step = min(interval, L.most().int())
+  (spacing, inverse, phase) = (L.of(step), L.of(L.most().int() / step), L.of(level % step))
+
+  var crossed = Picked(spans.lows.size), at: Size = 0
+  while at + group_size <= spans.lows.size {
+    mask = masks.bitmask_x64(k => {
+      rise = spans.rises[at + k]
+      top = remainder(spans.lows[at + k].wrapping_plus(rise), spacing, inverse)
+      past_level = top.wrapping_minus(phase)
+      (if top < phase { past_level.wrapping_plus(spacing) } else { past_level }) < rise
+    })
+
+    crossed.add(at, mask)
+    at += group_size
+  }
+
+  crossed
 }
 
-fn Front.rise_to(edit self, level: Height, triangles: [Triangle]) {
-  proved require is_lowest_first(triangles), @follows(triangles), @level <= level
-  claim @follows(triangles) and @level == level
-
-  // The active set is exactly the triangles whose height range spans the level.
-  claim @active == triangles.filter(triangle => triangle.low.z < level <= triangle.high.z)
-
-  var end = @reached
-  while end < triangles.size and triangles[end].low.z < level { end += 1 }
-
-  @active.extend(triangles[@reached..end])
-  @active.retain(triangle => level <= triangle.high.z)
-  proof rising_keeps_the_spanning(triangles, @reached, end, @level, level)
-  (@level, @reached) = (level, end)
+// Vectors can't divide, but multiplying by the inverse gives a quotient that's at most 1 too small.
+inline fn remainder<L: Lane>(number: L, divisor: L, inverse: L) -> L {
+  rest = number.wrapping_minus(number.high_times(inverse).wrapping_times(divisor))
+  if rest < divisor { rest } else { rest.wrapping_minus(divisor) }
 }
 
-spec fn Front.follows(self, triangles: [Triangle]) -> Bool {
-  is_split_at(triangles, @reached, @level) and @active == spanning(triangles, @level)
-}
+// Leaves active just the triangles whose lowest vertex is below the level and whose highest isn't.
+inline fn Front.rise_to<K: SortKey>(edit self, level: Int) {
+  least = key<K>(level, 0)
+  end = @reached + @lows[@reached..].partition_point(low => low < least)
+  @active.extend(@highs[@reached..end])
+  @reached = end
 
-spec fn is_split_at(triangles: [Triangle], reached: Int, level: Height) -> Bool {
-  0 <= reached <= triangles.size
-    and every i in 0..triangles.size { (triangles[i].low.z < level) == (i < reached) }
-}
+  // Storing every triangle avoids a branch that the processor couldn't predict.
+  var kept: Size = 0
+  for at in 0..@active.size {
+    top = @active[at]
+    @active[kept] = top
+    kept += Int(least <= top)
+  }
 
-spec fn spanning(triangles: [Triangle], level: Height) -> [Triangle] {
-  triangles.filter(triangle => triangle.low.z < level <= triangle.high.z)
-}
-
-spec fn is_lowest_first(triangles: [Triangle]) -> Bool {
-  triangles.sorted((a, b) => a.low.z < b.low.z)
+  @active.truncate(kept)
 }

@@ -1,4 +1,4 @@
-import ./geometry { Point }
+import ../geometry { Point }
 
 fn ramp(low: Height, high: Height) -> Triangle {
   Triangle {
