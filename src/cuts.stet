@@ -1,8 +1,7 @@
 // The segments that a method finds in one patch. A segment is fixed by its level and its triangle,
 // so only those are kept, and its ends are worked out when it's written.
-import ./geometry { Height, Point }
-import ./patch { Patch }
-import ./slicing { Segment }
+import ./geometry { Height }
+import ./patch
 
 // Each run has one level's triangles, and begins where the last one ended. The levels rise.
 pub data Cuts { triangles: List<u16> = [], runs: List<Run> = [] }
@@ -32,17 +31,3 @@ pub fn Cuts.matches(self, other: Cuts) -> Bool {
 }
 
 pub fn count(found: [Cuts]) -> Size { found.sum(cuts => Int(cuts.triangles.size)) }
-
-// Works out every segment's ends, and sorts them.
-pub fn segments(found: [Cuts], patches: [Patch], points: [Point]) -> List<Segment> {
-  var all = List<Segment>()
-  for index, cuts in found {
-    for Run { level, start, end } in cuts.runs {
-      for triangle in cuts.triangles[start..end] {
-        all.push(patches[index].triangle(triangle, points).slice(level) else panic("it was cut"))
-      }
-    }
-  }
-
-  all.sorted()
-}

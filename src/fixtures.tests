@@ -1,7 +1,8 @@
 // Helpers that several modules' tests share.
+import ./cuts { Cuts, Run }
 import ./geometry { Height, Point }
 import ./patch { Patch }
-import ./slicing { Triangle }
+import ./slicing { Segment, Triangle }
 
 pub fn triangles(patches: [Patch], points: [Point]) -> List<Triangle> {
   patches.flat_map(
@@ -18,4 +19,18 @@ pub fn triangle(x: u16, corners: [Height; 3], draws_top_edge: Bool = false) -> T
     high: Point { x, y: 1, z: heights[2] },
     draws_top_edge,
   }
+}
+
+// Works out every segment's ends, and sorts them.
+pub fn segments(found: [Cuts], patches: [Patch], points: [Point]) -> List<Segment> {
+  var all = List<Segment>()
+  for index, cuts in found {
+    for Run { level, start, end } in cuts.runs {
+      for triangle in cuts.triangles[start..end] {
+        all.push(patches[index].triangle(triangle, points).slice(level) else panic("it was cut"))
+      }
+    }
+  }
+
+  all.sorted()
 }

@@ -1,7 +1,6 @@
 // The command line. Only this module reads or writes anything.
 import cli
 import io
-import ./cuts
 import ./levels { Interval }
 import ./mesh { Mesh }
 import ./race { Rounds }
@@ -35,8 +34,8 @@ fn run_trace(options: Trace) {
   site = survey.parse(io.reader_or_stdin(options.file?.path()), (edit reader) => reader.next())
   ground = Mesh(site.points)
   (found, score) = race.run(ground, options.interval, options.rounds)
-  segments = cuts.segments(found, ground.patches, ground.points)
-  io.with_stdout(add => segment_csv.write(segments, site.origin, add))
+  contours = segment_csv.Contours { found, patches: ground.patches, points: ground.points }
+  segment_csv.write(contours, site.origin, (), (edit _, text) => io.with_stdout(add => add(text)))
   io.print_error(race.report([score]).trim_end())
 }
 

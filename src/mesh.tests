@@ -1,5 +1,4 @@
 import random
-import ./cuts
 import ./fixtures
 import ./geometry { Offset }
 import ./naive
@@ -63,13 +62,21 @@ fn model_cut(a: Point, b: Point, level: Int) -> Position? {
 
 fn swept(mesh: Mesh, interval: Interval) -> List<(Int, Place, Place)> {
   drawn(
-    cuts.segments(sweep.contours(mesh.patches, mesh.levels(interval)), mesh.patches, mesh.points)
+    fixtures.segments(
+      sweep.contours(mesh.patches, mesh.levels(interval)),
+      mesh.patches,
+      mesh.points,
+    )
   )
 }
 
 fn sliced(mesh: Mesh, interval: Interval) -> List<(Int, Place, Place)> {
   drawn(
-    cuts.segments(naive.contours(mesh.patches, mesh.levels(interval)), mesh.patches, mesh.points)
+    fixtures.segments(
+      naive.contours(mesh.patches, mesh.levels(interval)),
+      mesh.patches,
+      mesh.points,
+    )
   )
 }
 

@@ -102,3 +102,18 @@ pub inline fn Patch.triangle(self, index: Size, points: [Point]) -> Triangle {
     draws_top_edge: @draws_top_edges,
   }
 }
+
+// The most that any of these triangles rises, or 0 if there are none.
+pub fn Patch.greatest_rise(self, triangles: [u16]) -> Int {
+  match @spans {
+    :narrow(spans) => spans.greatest_rise(triangles)
+    :wide(spans) => spans.greatest_rise(triangles)
+  }
+}
+
+fn Spans.greatest_rise<L: Lane>(self, triangles: [u16]) -> Int {
+  var greatest = 0
+  for triangle in triangles { greatest = max(greatest, @rises[triangle].int()) }
+
+  greatest
+}

@@ -1,43 +1,80 @@
-import ./geometry { Point, max_height, max_offset }
+import random
+import sim
+import ./fixtures
+import ./geometry { Height, Offset, max_height, max_offset, turn }
+import ./levels { Levels }
+import ./naive
+import ./plain/naive as plain_naive
+import ./plain/segment_csv as plain
 import ./slicing { Triangle }
 
-fn csv(segments: [Segment], origin: Origin) -> Text {
-  var output = List<u8>()
-  write(segments, origin, piece => output.extend(piece))
-  output.into_text_lossy()
+fn csv(triangles: [Triangle], levels: Levels, origin: Origin) -> Text {
+  var points = List<Point>()
+  patches = patch.pack_loose(triangles, edit points)
+  found = naive.contours(patches, levels)
+  write(
+    Contours { found, patches, points },
+    origin,
+    List<u8>(),
+    (edit all, text) => all.extend(text),
+  ).into_text_lossy()
 }
 
-fn decimal(units: Int, unit: Int) -> Text {
-  var row = List<u8>()
-  add_decimal(edit row, units, unit)
-  row.into_text_lossy()
+fn expect_plain_text(triangles: [Triangle], levels: Levels, origin: Origin) {
+  var expected = List<u8>()
+  plain.write(
+    plain_naive.contours(triangles, levels).sorted(),
+    origin,
+    text => expected.extend(text),
+  )
+  expect csv(triangles, levels, origin) == expected.into_text_lossy()
 }
-
-expect [0, 7, 70, 1000, 12_500, -7, -1000, -12_034].map(units => decimal(units, 1000))
-  == ["0", "0.007", "0.07", "1", "12.5", "-0.007", "-1", "-12.034"]
 
 test "a row has the level and both ends, moved back to the surveyor's coordinates" {
-  segment = Segment {
-    level: -50,
-    start: Position { x: 2, y: 30, scale: 3 },
-    end: Position { x: 1, y: 2, scale: 8 },
-  }
-
-  expect csv([segment], Origin { x: 1000, y: -1 })
-    == "level,x1,y1,x2,y2\n-50,1000.67,9,1000.13,-0.75\n"
-  expect csv([], Origin { x: 0, y: 0 }) == "level,x1,y1,x2,y2\n"
+  (ramp, origin) = (fixtures.triangle(2, [-51, -48, -43]), Origin { x: 1000, y: -1 })
+  expect csv([ramp], Levels(-51, -43, 50), origin)
+    == "level,x1,y1,x2,y2\n-50,1002,-0.87,1002.33,-1\n"
+  expect csv([], Levels(0, 0, 1), origin) == "level,x1,y1,x2,y2\n"
 }
 
-test "the shortest of segments keeps a length, at either end of the coordinates' range" {
+test "the shortest of segments, at either end of the coordinates' range" {
   spike = Triangle {
     low: Point { x: 0, y: 0, z: -max_height },
     middle: Point { x: 0, y: 1, z: 1 - max_height },
     high: Point { x: 1, y: 0, z: max_height },
   }
 
-  corner = each(Int.min_value(), 0, Int.max_value() - max_offset)
-  segment = spike.slice(max_height - 1) else panic("the level is inside the spike")
-  [_, x1, y1, x2, y2] = csv([segment], Origin { x: corner, y: corner }).lines()[1].split(',').list()
-    else panic("a row has five fields")
-  expect x1 != x2 and y1 != y2
+  corner = each(Int.min_value(), -1, 0, Int.max_value() - 1)
+  levels = Levels(-max_height, max_height, max_height - 1)
+  expect_plain_text([spike], levels, Origin { x: corner, y: corner })
+}
+
+// The triangles share a few points, so many of their segments start in the same place.
+test "any triangles are written as the plain version writes them" (count: u8) {
+  (width, relief) = (sim.one_of([3, 1000, max_offset]), 10.pow(1 + Sim.below(8)))
+  points = List.filled_by(4 + Sim.below(20), _ => Point {
+    x: Offset(Sim.below(width)),
+    y: Offset(Sim.below(width)),
+    z: Height(Sim.below(2 * relief) - relief),
+  })
+
+  var triangles = List<Triangle>()
+  for _ in 0..count {
+    [low, middle, high] = List.filled_by(3, _ => sim.one_of(points)).sorted_by(point => point.z)
+      else panic("there are three")
+    if turn(low, middle, high) != 0 { triangles.push(Triangle { low, middle, high }) }
+  }
+
+  corners = [0, -width / 2, 5_400_000_000, -99_999_999, Int.min_value(), Int.max_value() - width]
+  origin = Origin { x: sim.one_of(corners), y: sim.one_of(corners) }
+  expect_plain_text(triangles, Levels(Height(-relief), Height(relief), relief / 2), origin)
+}
+
+test "enough segments for several jobs" {
+  var rng = random.new(1)
+  triangles = List.filled_by(1500, _ => {
+    fixtures.triangle(u16(rng.below(900)), [Height(rng.below(30)), 40, Height(40 + rng.below(30))])
+  })
+
+  expect_plain_text(triangles, Levels(0, 70, 10), Origin { x: 500_000_000, y: 5_400_000_000 })
 }

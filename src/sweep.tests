@@ -33,8 +33,8 @@ fn expect_plain_segments(triangles: [Triangle], levels: Levels) {
   var points = List<Point>()
   patches = patch.pack_loose(triangles, edit points)
   expected = plain.contours(triangles, levels).sorted()
-  expect cuts.segments(contours(patches, levels), patches, points) == expected
-  expect cuts.segments(naive.contours(patches, levels), patches, points) == expected
+  expect fixtures.segments(contours(patches, levels), patches, points) == expected
+  expect fixtures.segments(naive.contours(patches, levels), patches, points) == expected
 }
 
 test "both ways give plain slicing's segments, on gentle or steep ground" (size: u8) {
