@@ -1,4 +1,6 @@
-import ./geometry { Offset }
+import random
+import ./geometry { Offset, is_in_circle, max_offset }
+import ./plain/delaunay as plain
 
 // On so small a grid, many points share a line or a circle.
 type Cell = i32 where 0 <= it <= 6
@@ -11,6 +13,9 @@ fn distinct(points: [Point]) -> List<Point> { Set.of(points).keys() }
 // beyond it, and none is used twice, then the triangles cover the hull exactly once.
 fn expect_delaunay(points: [Point]) {
   triangles = triangulate(points)
+  expect triangles == plain.triangulate(points)
+  for block_size in [4, 7, 50] { expect triangulate(points, block_size) == triangles }
+
   if points.all(point => turn(points[0], points[points.size - 1], point) == 0) {
     expect triangles.is_empty()
     return

@@ -1,9 +1,22 @@
 // Puts points in the orders that the triangulation needs.
+import parallel
 import sorted/numbers
 import ./geometry { Offset, Point, max_offset }
 
+// A direction in which to order the points. Each half of a cut is "left" or "right" along it.
+pub type Axis = eastward | northward
+
+pub fn Axis.other(self) -> Axis {
+  if self is :eastward { :northward } else { :eastward }
+}
+
 // Each place has its own rank, since the other coordinate breaks ties.
-pub fn eastward_rank(point: Point) -> Int { Int(point.x) * (max_offset + 1) + point.y }
+pub fn Axis.rank(self, point: Point) -> Int {
+  match self {
+    :eastward => Int(point.x) * (max_offset + 1) + point.y
+    :northward => Int(point.y) * (max_offset + 1) - point.x
+  }
+}
 
 // The least rectangle that holds some points.
 pub data Bounds { west: Offset, south: Offset, east: Offset, north: Offset }
@@ -25,7 +38,7 @@ pub fn sort_eastward(edit points: [Point]) {
   Bounds { west, south, east, north } = Bounds(points)
   (y_bits, index_bits) = (u64(north - south).bit_width(), u64(points.size).bit_width())
   if u64(east - west).bit_width() + y_bits + index_bits > 64 {
-    points.sort_by_int(eastward_rank)
+    points.sort_by_int(point => Axis.eastward.rank(point))
     return
   }
 
@@ -38,6 +51,90 @@ pub fn sort_eastward(edit points: [Point]) {
 
   unsorted = points.list()
   for at, key in keys { points[at] = unsorted[Int(key & ((1 << index_bits) - 1))] }
+}
+
+// Points are halved, eastward and northward in turn, until the parts are small enough to be blocks.
+// Block k is points[bounds[k]..bounds[k + 1]], and its own first cut is along `axis`.
+pub data Blocks { bounds: List<Int>, axis: Axis }
+
+// A u16 can number a block's points, and no block is left with fewer than two.
+pub type BlockSize = Int where 4 <= it <= 1 << 15
+
+// Moves the points into blocks, and leaves each block in eastward order.
+pub fn cut_into_blocks(edit points: [Point], block_size: BlockSize) -> Blocks {
+  if not is_eastward(points) { sort_eastward(edit points) }
+
+  var bounds: List<Int> = [0, points.size], axis = Axis.eastward
+  while points.size.ceil_div(bounds.size - 1) > block_size {
+    if axis is :northward {
+      parallel.parts(edit points, bounds, (_, edit part) => halve_northward(edit part))
+    }
+
+    bounds = List.filled_by(2 * bounds.size - 1, k => (bounds[k / 2] + bounds[(k + 1) / 2]) / 2)
+    axis = axis.other()
+  }
+
+  Blocks { bounds, axis }
+}
+
+fn is_eastward(points: [Point]) -> Bool {
+  stretch = 1 << 16
+  not parallel
+    .filled_by(points.size.ceil_div(stretch), k => {
+      points[k * stretch..].first_items(stretch + 1)
+        .is_sorted_by(point => Axis.eastward.rank(point))
+    })
+    .has(false)
+}
+
+// Moves the southern half of the points to the front, and keeps the order within each half.
+simd fn halve_northward(edit points: [Point]) {
+  half = points.size / 2
+  median = northward_median(points)
+
+  // Storing every point in both halves avoids a branch that the processor couldn't predict.
+  var northern = List.filled(points.size - half + 1, Point { x: 0, y: 0, z: 0 }), southern: Size = 0
+  for at in 0..points.size {
+    point = points[at]
+    points[southern] = point
+    northern[at - southern] = point
+    southern += Int(Axis.northward.rank(point) < median)
+  }
+
+  points[half..].copy_from(northern[..northern.size - 1])
+}
+
+// The least northward rank in the northern half.
+simd fn northward_median(points: [Point]) -> Int {
+  Bounds { south, north, .. } = Bounds(points)
+  shift = max(u64(north - south).bit_width() - 12, 0)
+  var counts = List.filled((Int(north - south) >> shift) + 1, 0)
+  for point in points { counts[(point.y - south) >> shift] += 1 }
+
+  // Only the band that holds the median has to be sorted.
+  var band = 0, wanted = points.size / 2
+  while wanted >= counts[band] {
+    wanted -= counts[band]
+    band += 1
+  }
+
+  var ranks = List<Int>()
+  for point in points {
+    if (point.y - south) >> shift == band { ranks.push(Axis.northward.rank(point)) }
+  }
+
+  ranks.sort()
+  ranks[wanted]
+}
+
+// The indexes of a block's points in northward order. The points are in eastward order.
+pub simd fn northward_order(points: [Point]) -> List<u16> {
+  require points.size <= 1 << 16
+
+  // Of two points with the same y, the later one comes first.
+  var keys = List.filled_by(points.size, index => (u64(points[index].y) << 16) | u64(~u16(index)))
+  numbers.sort_u64s(edit keys)
+  keys.map(key => ~u16.wrap(key))
 }
 
 test "points are sorted by x and then y, on a site of any size" (points: List<Point>) {
