@@ -1,5 +1,8 @@
 import random
-import ./geometry { Offset, is_in_circle, max_offset }
+import ./fixtures
+import ./geometry { Offset, Point, is_in_circle, max_offset, turn }
+import ./mesh { Mesh, NoSurface }
+import ./ordering { BlockSize }
 import ./plain/delaunay as plain
 
 // On so small a grid, many points share a line or a circle.
@@ -9,12 +12,27 @@ fn at(x: Int, y: Int) -> Point { Point { x: Offset(x), y: Offset(y), z: 0 } }
 
 fn distinct(points: [Point]) -> List<Point> { Set.of(points).keys() }
 
+// Each of the mesh's triangles, with its corners in anticlockwise order.
+fn triangulate(points: [Point], block_size: BlockSize = 1 << 15) -> List<[Point; 3]> {
+  ground = Mesh(points, block_size) catch NoSurface(_) { return [] }
+  fixtures.triangles(ground.patches, ground.points).map(triangle => {
+    (a, b, c) = (triangle.low, triangle.middle, triangle.high)
+    if turn(a, b, c) > 0 { [a, b, c] } else { [a, c, b] }
+  })
+}
+
+fn as_set(triangles: [[Point; 3]]) -> List<List<(Int, Int)>> {
+  triangles.map(corners => corners.map(point => (Int(point.x), Int(point.y))).sorted()).sorted()
+}
+
 // Checks the definition, by brute force. If each edge has a triangle on both sides or has no point
 // beyond it, and none is used twice, then the triangles cover the hull exactly once.
 fn expect_delaunay(points: [Point]) {
   triangles = triangulate(points)
-  expect triangles == plain.triangulate(points)
-  for block_size in [4, 7, 50] { expect triangulate(points, block_size) == triangles }
+  expect as_set(triangles) == as_set(plain.triangulate(points))
+  for block_size in [4, 7, 50] {
+    expect as_set(triangulate(points, block_size)) == as_set(triangles)
+  }
 
   if points.all(point => turn(points[0], points[points.size - 1], point) == 0) {
     expect triangles.is_empty()

@@ -25,7 +25,7 @@ pub fn is_in_circle(a: Point, b: Point, c: Point, d: Point) -> Bool {
     > 0
 }
 
-fn squared_distance(a: Point, b: Point) -> Int {
+pub fn squared_distance(a: Point, b: Point) -> Int {
   (east, north) = (Int(a.x) - b.x, Int(a.y) - b.y)
   east * east + north * north
 }

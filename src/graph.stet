@@ -49,7 +49,12 @@ pub inline fn Graph.before_left<I: Whole>(self, edge: Edge) -> Edge {
   reversed(@anticlockwise(edge))
 }
 
-inline fn Graph.end<I: Whole>(self, edge: Edge) -> Point { @points[@target(edge)] }
+pub inline fn Graph.end<I: Whole>(self, edge: Edge) -> Point { @points[@target(edge)] }
+
+// An edge's origin and target, and the next corner of the face on its left.
+pub inline fn Graph.corners<I: Whole>(self, edge: Edge) -> (Point, Point, Point) {
+  (@end(reversed(edge)), @end(edge), @end(@along_left(edge)))
+}
 
 // Triangulates two or three vertices, which are in eastward order.
 pub inline fn Graph.add_smallest<I: Whole>(edit self, a: Vertex, size: Size) {

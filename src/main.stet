@@ -31,11 +31,12 @@ Trace is cli.Cli { file as "FILE", interval as "-i --interval MM" }
 Bench is cli.Cli { points as "-n --points", intervals as "-i --interval MM" }
 
 fn run_trace(options: Trace) {
-  site = survey.parse(io.reader_or_stdin(options.file?.path()), (edit reader) => reader.next())
-  ground = Mesh(site.points)
+  survey.Survey { origin, points } =
+    survey.parse(io.reader_or_stdin(options.file?.path()), (edit reader) => reader.next())
+  ground = Mesh(points)
   (found, score) = race.run(ground, options.interval, options.rounds)
   contours = segment_csv.Contours { found, patches: ground.patches, points: ground.points }
-  segment_csv.write(contours, site.origin, (), (edit _, text) => io.with_stdout(add => add(text)))
+  segment_csv.write(contours, origin, (), (edit _, text) => io.with_stdout(add => add(text)))
   io.print_error(race.report([score]).trim_end())
 }
 

@@ -1,13 +1,19 @@
-// The ground as triangles that are ready to slice.
-import ./delaunay
+// The ground as Delaunay triangles that are ready to slice. Each core triangulates a block at a
+// time and packs the triangles that are final. Then the blocks' margins are merged into the seams.
+import parallel
+import ./block
+import ./faces
 import ./geometry { Height, Point }
 import ./levels { Interval, Levels }
+import ./margin { Margin }
+import ./ordering { Axis, BlockSize }
 import ./patch { Patch }
-import ./slicing { Triangle }
+import ./seams
+import ./whole { Whole }
 
 pub type Mesh {
   pub readonly point_count: Size,
-  pub readonly points: List<Point>,
+  pub readonly points: List<Point>,  // Those in the seams are here more than once.
   pub readonly patches: List<Patch>,
   pub readonly lowest: Height,
   pub readonly highest: Height,
@@ -19,31 +25,47 @@ NoSurface is Shown {
   fn text(self) -> LogLine { "a surface needs three points that aren't on one line" }
 }
 
-// No two points may have the same x and y.
-pub fn Mesh.new(points: [Point]) -> Mesh {
-  var triangles = List<Triangle>(), drawn = Set<(Point, Point)>()
-  for corners in delaunay.triangulate(points) {
-    (low, middle, high) = by_height(corners)
+// No two points may have the same x and y. The triangles don't depend on the size of the blocks.
+pub fn Mesh.new(take points: List<Point>, block_size: BlockSize = 1 << 15) -> Mesh {
+  point_count = points.size
+  if point_count < 3 { fail NoSurface {} }
 
-    // The first triangle to meet a level top edge draws it, so that a ridge is drawn once.
-    has_level_top = low.z < middle.z == high.z
-    draws_top_edge = has_level_top and drawn.add((middle, high))
-    triangles.push(Triangle { low, middle, high, draws_top_edge })
+  blocks = ordering.cut_into_blocks(edit points, block_size)
+  done = parallel.map_parts(edit points, blocks.bounds, (number, edit part) => {
+    triangulate_block(edit part, blocks.bounds[number], blocks.axis)
+  })
+
+  var patches = List<Patch>(), margins = List<Margin>()
+  for (final, rest) in take done {
+    patches.append(final)
+    margins.push(rest)
   }
 
-  var corners = List<Point>()
-  patches = patch.pack_loose(triangles, edit corners)
+  patches.append(
+    if seams.link_count(margins) <= u32.max_value() {
+      pack_seams<u32>(margins, edit points)
+    } else {
+      pack_seams<u64>(margins, edit points)
+    }
+  )
+
   lowest = patches.map(part => part.lowest).min() else fail NoSurface {}
   highest = patches.map(part => part.highest).max() else fail NoSurface {}
-  Mesh { point_count: points.size, points: corners, patches, lowest, highest }
+  Mesh { point_count, points, patches, lowest, highest }
+}
+
+// Leaves the points in the order that the patches number them by.
+fn triangulate_block(edit points: [Point], first_point: Size, axis: Axis) -> (List<Patch>, Margin) {
+  graph = block.triangulate(points, axis)
+  points.copy_from(graph.points)
+  (is_unsettled, unsettled) = margin.unsettled_edges(graph)
+  (faces.pack_block(graph, is_unsettled, first_point), Margin(graph, is_unsettled, unsettled))
+}
+
+fn pack_seams<I: Whole>(take margins: List<Margin>, edit points: List<Point>) -> List<Patch> {
+  (graph, is_packed) = seams.join<I>(margins)
+  faces.pack_seams(graph, is_packed, edit points)
 }
 
 pub fn Mesh.triangle_count(self) -> Size { @patches.sum(part => Int(part.corners.size)) }
-
 pub fn Mesh.levels(self, interval: Interval) -> Levels { Levels(@lowest, @highest, interval) }
-
-// Ties go by position, so that both triangles beside an edge list its ends in the same order.
-fn by_height(take corners: [Point; 3]) -> (Point, Point, Point) {
-  corners.sort_by(point => (point.z, point.x, point.y))
-  (corners[0], corners[1], corners[2])
-}

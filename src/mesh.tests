@@ -1,8 +1,10 @@
 import random
+import sim
 import ./fixtures
 import ./geometry { Offset }
 import ./naive
-import ./slicing { Position, Segment }
+import ./plain/mesh as plain
+import ./slicing { Position, Segment, Triangle }
 import ./sweep
 
 // Heights in rows from south to north, on a grid of 12 mm squares.
@@ -135,4 +137,53 @@ test "contours close, unless they reach the edge of the site" (seed: u32) {
     is_inside = 0 < x < 48 * scale and 0 < y < 48 * scale
     expect count == if is_inside { 2 } else { 1 }
   }
+}
+
+fn in_order(triangles: [Triangle]) -> List<Triangle> {
+  triangles.sorted_by(t => (t.low.x, t.low.y, t.middle.x, t.middle.y, t.high.x, t.high.y))
+}
+
+// Random places and heights. On a small site they fill a grid, and a low relief makes many ridges.
+fn any_points(count: Size, width: Int, depth: Int, relief: Int, seed: Int) -> List<Point> {
+  var rng = random.new(seed)
+  places = Set.of(List.filled_by(count, _ => (Offset(rng.below(width)), Offset(rng.below(depth)))))
+  places.map(((x, y)) => Point { x, y, z: Height(rng.below(relief) - 1) })
+}
+
+fn expect_plain_triangles(points: [Point], block_size: BlockSize) {
+  expected = in_order(plain.triangles_of(points))
+  mesh = Mesh(points, block_size) catch _ {
+    expect expected.is_empty()
+    return
+  }
+
+  expect in_order(fixtures.triangles(mesh.patches, mesh.points)) == expected
+  expect (mesh.lowest, mesh.highest) == (points.map(p => p.z).min(), points.map(p => p.z).max())
+}
+
+test "a mesh has the plain version's triangles, and the same ones draw its ridges" (seed: u32) {
+  (width, depth) =
+    sim.one_of([(12, 12), (20, 20), (60, 5), (3, 900), (1000, 1000), (1 << 29, 1 << 29)])
+  points = any_points(Sim.below(600), width, depth, sim.one_of([2, 3, 10, 100_000]), seed)
+  expect_plain_triangles(points, sim.one_of([4, 9, 40, 150, 1000]))
+}
+
+test "blocks that are mostly settled" {
+  side = each(40, 100_000)
+  expect_plain_triangles(any_points(3000, side, side, 3, 1), 500)
+}
+
+test "seams that are numbered by 64 bits give the same triangles" {
+  var points = any_points(300, 20, 20, 3, 1)
+  blocks = ordering.cut_into_blocks(edit points, 80)
+  margins = parallel.map_parts(
+    edit points,
+    blocks.bounds,
+    (_, edit part) => triangulate_block(edit part, 0, blocks.axis).1,
+  )
+
+  var narrow = List<Point>(), wide = List<Point>()
+  (narrow_patches, wide_patches) =
+    (pack_seams<u32>(margins, edit narrow), pack_seams<u64>(margins, edit wide))
+  expect fixtures.triangles(wide_patches, wide) == fixtures.triangles(narrow_patches, narrow)
 }

@@ -31,6 +31,11 @@ pub simd fn Bounds.new(points: [Point]) -> Bounds {
   Bounds { west, south, east, north }
 }
 
+// How far a point that's within the bounds is from their nearest side.
+pub fn Bounds.clearance(self, point: Point) -> Int {
+  min(min(point.x - @west, @east - point.x), min(point.y - @south, @north - point.y))
+}
+
 pub fn sort_eastward(edit points: [Point]) {
   if points.is_empty() { return }
 
