@@ -1,6 +1,7 @@
 // Triangulates one block of points, by divide and conquer with cuts that alternate in direction.
+import ./fours { Fours }
 import ./geometry { Point }
-import ./graph { Graph }
+import ./graph { Graph, Vertex }
 import ./ordering { Axis }
 
 // The points are in eastward order, and the graph has them in another.
@@ -31,73 +32,69 @@ type Builder {
   graph: Graph<u32>,
   ranks: List<u32>,
   vertices: List<u16>,  // the vertex that each point has become
+  fours: Fours = Fours(),
 }
 
 // The vertices start..start + size, and where their lists begin in `ranks`.
-type Part { start: Size, size: Size, axis: Axis, along: Size, across: Size, spare: Size }
+type Part { start: Count, size: Count, axis: Axis, along: Place, across: Place, spare: Place }
+type Count = Int where 0 <= it <= 1 << 15
+type Place = Int where 0 <= it <= 3 << 15
 
 simd fn Builder.build(edit self, points: [Point], part: Part) {
   Part { start, size, axis, along, across, spare } = part
-  half = size / 2
-  (last, first) = (@ranks[along + half - 1], @ranks[along + half])
   if size <= 3 {
-    @build_smallest(points, start, size, if axis is :eastward { along } else { across })
+    @place(points, start, size, if axis is :eastward { along } else { across })
+    @graph.add_smallest(start, size)
     return
   }
 
-  @ranks.edit_split(max(across, spare), (edit low, edit high) => {
-    if across < spare {
-      halve(low[across..across + size], first.rotate_left(16), edit high[..size])
-    } else {
-      halve(high[..size], first.rotate_left(16), edit low[spare..spare + size])
-    }
-  })
+  half = size / 2
+  (last, first) = (@ranks[along + half - 1], @ranks[along + half])
+  if size == 4 {
+    if axis is :northward { @halve(across, 4, first, spare) }
+    @place(points, start, 4, if axis is :eastward { along } else { spare })
+    @fours.add(edit @graph, start, @vertex(last, axis), @vertex(first, axis))
+    return
+  }
 
-  other = axis.other()
-  @build(points, Part {
-    start,
-    size: half,
-    axis: other,
-    along: spare,
-    across: along,
-    spare: across,
-  })
-
-  @build(points, Part {
+  @halve(across, size, first, spare)
+  left = Part { start, size: half, axis: axis.other(), along: spare, across: along, spare: across }
+  right = Part {
     start: start + half,
     size: size - half,
-    axis: other,
-    along: spare + half,
-    across: along + half,
-    spare: across + half,
-  })
+    axis: left.axis,
+    along: left.along + half,
+    across: left.across + half,
+    spare: left.spare + half,
+  }
 
-  shift = if axis is :eastward { 0 } else { 16 }
-  @graph.merge(@vertices[u16.wrap(last >> shift)], @vertices[u16.wrap(first >> shift)])
+  @build(points, left)
+  @build(points, right)
+  @graph.merge(@vertex(last, axis), @vertex(first, axis))
 }
 
-inline fn Builder.build_smallest(
-  edit self,
-  points: [Point],
-  start: Size,
-  size: Size,
-  eastward: Size,
-) {
+// Makes vertices of the points in a stretch of the eastward list.
+inline fn Builder.place(edit self, points: [Point], start: Count, size: Count, eastward: Place) {
   for k in 0..size {
     index = u16.wrap(@ranks[eastward + k])
     @graph.points[start + k] = points[index]
     @vertices[index] = u16(start + k)
   }
-
-  @graph.add_smallest(start, size)
 }
 
-// Copies the items below the median to the first half, and the rest to the second, in their order.
-inline fn halve(items: [u32], median: u32, edit halves: [u32]) {
-  var lower: Size = 0, upper = items.size / 2
-  for item in items {
-    is_lower = item < median
-    halves[if is_lower { lower } else { upper }] = item
+// The vertex for an item of the list that's in order along this axis.
+inline fn Builder.vertex(self, item: u32, axis: Axis) -> Vertex {
+  @vertices[u16.wrap(if axis is :eastward { item } else { item >> 16 })]
+}
+
+// Copies a stretch of one list, with the points that come before `median` in the other list first.
+inline fn Builder.halve(edit self, from: Place, size: Count, median: u32, to: Place) {
+  least_upper = median.rotate_left(16)
+  var lower: Int = to, upper = to + size / 2
+  for at in from..from + size {
+    item = @ranks[at]
+    is_lower = item < least_upper
+    @ranks[if is_lower { lower } else { upper }] = item
     lower += Int(is_lower)
     upper += Int(not is_lower)
   }

@@ -1,22 +1,28 @@
 // Packs a graph's faces into patches. A face is named by its least edge, which has it on the left.
 import parallel
-import ./geometry { Point, max_height, turn }
+import ./geometry { Point, turn }
 import ./graph { Edge, Graph, Vertex, reversed }
 import ./patch { Corners, Patch, max_size }
 import ./slicing { Triangle }
 import ./whole { Whole }
 
+// There's a face for every three edges, so this many edges nearly always fit in one patch.
+const stretch = 11 * max_size / 4
+
 // Packs the faces that are settled.
 pub simd fn pack_block(graph: Graph<u32>, is_unsettled: [Bool], first_point: Size) -> List<Patch> {
   var patches = List<Patch>(), drawing = List<Corners>()
-  var firsts = List<u32>.filled(max_size, 0), corners = List<Corners>(), edge: Edge = 0
-  while edge < graph.count {
+  var firsts = List<u32>.filled(stretch, 0), corners = List<Corners>()
+  for start in 0..graph.count by stretch {
     // Storing every edge avoids a branch that the processor couldn't predict.
-    var count = 0
-    while edge < graph.count and count < max_size {
-      firsts[count] = u32(edge)
-      count += Int(is_least(graph, edge) & (not is_unsettled[edge]))
-      edge += 1
+    var count: Size = 0
+    for pair in start / 2..min(start + stretch, graph.count) / 2 {
+      (edge, back) = (u32(2 * pair), u32(2 * pair + 1))
+      (out, home) = (graph.links[edge], graph.links[back])
+      firsts[count] = edge
+      count += Int((edge < min(home.previous, out.next ^ 1)) & (not is_unsettled[edge]))
+      firsts[count] = back
+      count += Int((back < min(out.previous, home.next ^ 1)) & (not is_unsettled[back]))
     }
 
     corners.clear()
@@ -46,7 +52,6 @@ pub fn pack_seams<I: Whole>(
   first_point = points.size
   points.extend(graph.points)
 
-  stretch = 3 * max_size
   parts = parallel.filled_by(graph.count.ceil_div(stretch), k => {
     pack_stretch(graph, is_packed, k * stretch, min((k + 1) * stretch, graph.count), first_point)
   })
@@ -99,12 +104,12 @@ inline fn by_height_alone(graph: Graph<u32>, edge: Edge) -> Corners? {
   (key_a, key_b, key_c) = (height_key(graph, a), height_key(graph, b), height_key(graph, c))
   (lower, higher) = (min(key_a, key_b), max(key_a, key_b))
   (low, middle, high) = (min(lower, key_c), max(lower, min(higher, key_c)), max(higher, key_c))
-  if min(low ^ middle, middle ^ high) <= u16.max_value() { return none }
+  if low >> 16 == middle >> 16 or middle >> 16 == high >> 16 { return none }
   Corners { low: u16.wrap(low), middle: u16.wrap(middle), high: u16.wrap(high) }
 }
 
-inline fn height_key(graph: Graph<u32>, vertex: Vertex) -> u64 {
-  (u64(graph.points[vertex].z + max_height) << 16) | u16(vertex)
+inline fn height_key(graph: Graph<u32>, vertex: Vertex) -> Int {
+  Int(graph.points[vertex].z) * 0x1_0000 + vertex
 }
 
 type Face { low: Vertex, middle: Vertex, high: Vertex, draws_top_edge: Bool }

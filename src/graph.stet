@@ -96,106 +96,105 @@ inline fn Graph.set<I: Whole>(edit self, edge: Edge, target: Vertex, neighbour: 
 
 // Joins two triangulated halves, given the last vertex of the left and the first of the right.
 pub inline fn Graph.merge<I: Whole>(edit self, left_facing: Vertex, right_facing: Vertex) {
+  edit links = @links[..]
+  points = @points[..]
+
   // Walk down both hulls to their lower common tangent.
-  var down_left = @clockwise(@hull[left_facing].int()), down_right = @hull[right_facing].int()
-  var left_vertex = left_facing, right_vertex = right_facing
-  var left_foot = @points[left_vertex], right_foot = @points[right_vertex]
+  var down_left = links[@hull[left_facing].int()].previous, down_right = @hull[right_facing]
+  var left_foot = points[left_facing], right_foot = points[right_facing]
   loop {
-    if turn(left_foot, right_foot, @end(down_left)) < 0 {
-      (left_vertex, left_foot) = (@target(down_left), @end(down_left))
-      down_left = @along_left(down_left)
-    } else if turn(left_foot, right_foot, @end(down_right)) < 0 {
-      (right_vertex, right_foot) = (@target(down_right), @end(down_right))
-      down_right = @along_right(down_right)
+    (below_left, below_right) =
+      (points[links[down_left.int()].target.int()], points[links[down_right.int()].target.int()])
+    if turn(left_foot, right_foot, below_left) < 0 {
+      (left_foot, down_left) = (below_left, links[down_left.flipped().int()].previous)
+    } else if turn(left_foot, right_foot, below_right) < 0 {
+      (right_foot, down_right) = (below_right, links[down_right.flipped().int()].next)
     } else {
       break
     }
   }
 
   // The base points from right to left. `left` and `right` are the next edges up from its ends.
-  var base = @count, left = @anticlockwise(down_left), right = @clockwise(down_right)
-  @insert(base, left_vertex, right, down_right)
-  @insert(reversed(base), right_vertex, down_left, left)
-  @hull[left_vertex] = I.of(reversed(base))
+  var base = I.of(@count)
+  var left = links[down_left.int()].next
+  var right = links[down_right.int()].previous
+  bottom = links[down_left.flipped().int()].target
+  insert(edit links, base, bottom, right, down_right)
+  insert(edit links, base.flipped(), links[down_right.flipped().int()].target, down_left, left)
+  @hull[bottom.int()] = base.flipped()
 
   // Removed edges are used again, the latest first. Each one's `next` is the one before it.
-  var unused = base + 2, free = unused
+  var unused = base + I.of(2), free = unused
 
   // Fill the gap with triangles, each standing on the edge that the last one added.
   loop {
-    var left_angle = Angle(left_foot, right_foot, @end(left))
+    var left_angle = Angle(left_foot, right_foot, points[links[left.int()].target.int()])
     loop {
-      next = @anticlockwise(left)
-      rival = Angle(left_foot, right_foot, @end(next))
-      if not left_angle.is_above() or not rival.is_wider_than(left_angle) { break }
+      next = links[left.int()].next
+      rival = Angle(left_foot, right_foot, points[links[next.int()].target.int()])
+      if not (left_angle.is_above() & rival.is_wider_than(left_angle)) { break }
 
-      @remove(left, free)
+      remove(edit links, left, free)
       (free, left, left_angle) = (left, next, rival)
     }
 
-    var right_angle = Angle(left_foot, right_foot, @end(right))
+    var right_angle = Angle(left_foot, right_foot, points[links[right.int()].target.int()])
     loop {
-      next = @clockwise(right)
-      rival = Angle(left_foot, right_foot, @end(next))
-      if not right_angle.is_above() or not rival.is_wider_than(right_angle) { break }
+      next = links[right.int()].previous
+      rival = Angle(left_foot, right_foot, points[links[next.int()].target.int()])
+      if not (right_angle.is_above() & rival.is_wider_than(right_angle)) { break }
 
-      @remove(right, free)
+      remove(edit links, right, free)
       (free, right, right_angle) = (right, next, rival)
     }
 
-    if not left_angle.is_above() and not right_angle.is_above() { break }
+    if max(left_angle.cross, right_angle.cross) <= 0 { break }
 
     edge = free
     is_new = edge == unused
-    unused += 2 * Int(is_new)
-    free = if is_new { unused } else { @anticlockwise(edge) }
+    unused += I.of(2 * Int(is_new))
+    after = links[edge.int()].next
+    free = if is_new { unused } else { after }
 
-    if not left_angle.is_above()
-        or (right_angle.is_above() and right_angle.is_wider_than(left_angle)) {
-      back = reversed(right)
-      (right_vertex, right_foot) = (@target(right), @end(right))
-      right = @clockwise(back)
-      @insert(edge, left_vertex, right, back)
-      @insert(reversed(edge), right_vertex, reversed(base), left)
+    goes_right =
+      (not left_angle.is_above()) | (right_angle.is_above() & right_angle.is_wider_than(left_angle))
+    if goes_right {
+      (back, apex) = (right.flipped(), links[right.int()].target)
+      (right_foot, right) = (points[apex.int()], links[back.int()].previous)
+      insert(edit links, edge, links[base.int()].target, right, back)
+      insert(edit links, edge.flipped(), apex, base.flipped(), left)
     } else {
-      back = reversed(left)
-      (left_vertex, left_foot) = (@target(left), @end(left))
-      left = @anticlockwise(back)
-      @insert(edge, left_vertex, right, base)
-      @insert(reversed(edge), right_vertex, back, left)
+      (back, apex) = (left.flipped(), links[left.int()].target)
+      (left_foot, left) = (points[apex.int()], links[back.int()].next)
+      insert(edit links, edge, apex, right, base)
+      insert(edit links, edge.flipped(), links[base.flipped().int()].target, back, left)
     }
 
     base = edge
   }
 
   // No graph on these points has more edges than their triangulation, so none is left free.
-  @hull[right_vertex] = I.of(base)
-  @count = unused
+  @hull[links[base.flipped().int()].target.int()] = base
+  @count = unused.int()
 }
 
 // Puts an edge between two neighbours in its origin's ring.
-inline fn Graph.insert<I: Whole>(
-  edit self,
-  edge: Edge,
-  target: Vertex,
-  previous: Edge,
-  next: Edge,
-) {
-  @links[edge] = Link { target: I.of(target), next: I.of(next), previous: I.of(previous) }
-  @links[previous].next = I.of(edge)
-  @links[next].previous = I.of(edge)
+inline fn insert<I: Whole>(edit links: [Link<I>], edge: I, target: I, previous: I, next: I) {
+  links[edge.int()] = Link { target, next, previous }
+  links[previous.int()].next = edge
+  links[next.int()].previous = edge
 }
 
-inline fn Graph.remove<I: Whole>(edit self, edge: Edge, free: Edge) {
-  @unlink(edge)
-  @unlink(reversed(edge))
-  @links[edge].next = I.of(free)
+inline fn remove<I: Whole>(edit links: [Link<I>], edge: I, free: I) {
+  unlink(edit links, edge)
+  unlink(edit links, edge.flipped())
+  links[edge.int()].next = free
 }
 
-inline fn Graph.unlink<I: Whole>(edit self, edge: Edge) {
-  Link { next, previous, .. } = copy @links[edge]
-  @links[previous.int()].next = next
-  @links[next.int()].previous = previous
+inline fn unlink<I: Whole>(edit links: [Link<I>], edge: I) {
+  (next, previous) = (links[edge.int()].next, links[edge.int()].previous)
+  links[previous.int()].next = next
+  links[next.int()].previous = previous
 }
 
 // The angle between a base's two ends as seen from a third point, whose cotangent is dot / cross.
@@ -211,5 +210,5 @@ inline fn Angle.is_above(self) -> Bool { @cross > 0 }
 
 // Whether this point is strictly inside the circle through the base and the other, which is above.
 inline fn Angle.is_wider_than(self, other: Angle) -> Bool {
-  i128(@dot) * other.cross < i128(other.dot) * @cross
+  Int((i128(@dot) * other.cross - i128(other.dot) * @cross) >> 64) < 0
 }

@@ -1,5 +1,6 @@
 // Puts points in the orders that the triangulation needs.
 import parallel
+import random
 import sorted/numbers
 import ./geometry { Offset, Point, max_offset }
 
@@ -109,27 +110,33 @@ simd fn halve_northward(edit points: [Point]) {
   points[half..].copy_from(northern[..northern.size - 1])
 }
 
-// The least northward rank in the northern half.
+// The least northward rank in the northern half. A sample nearly always gives a narrow band that
+// holds it, and only that band has to be sorted.
 simd fn northward_median(points: [Point]) -> Int {
-  Bounds { south, north, .. } = Bounds(points)
-  shift = max(u64(north - south).bit_width() - 12, 0)
-  var counts = List.filled((Int(north - south) >> shift) + 1, 0)
-  for point in points { counts[(point.y - south) >> shift] += 1 }
+  var rng = random.new(0)
+  var sample =
+    List.filled_by(points.size / 128 + 1, _ => Axis.northward.rank(points[rng.below(points.size)]))
+  numbers.sort_ints(edit sample)
 
-  // Only the band that holds the median has to be sorted.
-  var band = 0, wanted = points.size / 2
-  while wanted >= counts[band] {
-    wanted -= counts[band]
-    band += 1
+  var spread = 2 * sample.size.isqrt()
+  loop {
+    least = sample.get(sample.size / 2 - spread) else Int.min_value()
+    most = sample.get(sample.size / 2 + spread) else Int.max_value()
+    if median_within(points, least, most) is some(median) { return median }
+    spread *= 4
   }
+}
 
-  var ranks = List<Int>()
+inline fn median_within(points: [Point], least: Int, most: Int) -> Int? {
+  var below = 0, band = List<Int>()
   for point in points {
-    if (point.y - south) >> shift == band { ranks.push(Axis.northward.rank(point)) }
+    rank = Axis.northward.rank(point)
+    below += Int(rank < least)
+    if max(rank, least) == min(rank, most) { band.push(rank) }
   }
 
-  ranks.sort()
-  ranks[wanted]
+  numbers.sort_ints(edit band)
+  try band.get(points.size / 2 - below)
 }
 
 // The indexes of a block's points in northward order. The points are in eastward order.
@@ -148,4 +155,12 @@ test "points are sorted by x and then y, on a site of any size" (points: List<Po
   expected = near.sorted_by(point => (point.x, point.y))
   sort_eastward(edit near)
   expect near == expected
+}
+
+test "a band gives the median if it holds it, and otherwise nothing" {
+  points = List.filled_by(10, y => Point { x: 0, y: Offset(y), z: 0 })
+  ranks = points.map(point => Axis.northward.rank(point))
+  (least, most) = (each(0..10), each(0..10))
+  found = median_within(points, ranks[least], ranks[max(least, most)])
+  expect if least <= 5 <= max(least, most) { found == ranks[5] } else { found is none }
 }

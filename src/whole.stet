@@ -5,6 +5,7 @@ import sorted/numbers
 pub trait Whole: Number {
   of(number: Int) -> Self
   int(self) -> Int
+  flipped(self) -> Self  // with its lowest bit flipped
 }
 
 // A type for heights, which are measured from the lowest nearby.
@@ -22,6 +23,7 @@ pub trait SortKey: Whole { sort(edit keys: [Self]) }
 u16 is Whole, Lane {
   Key = u32
   fn of(number: Int) -> u16 { u16(number) }
+  fn flipped(self) -> u16 { self ^ 1 }
   fn int(self) -> Int { self }
   fn most() -> u16 { u16.max_value() }
   fn wrapping_plus(self, other: u16) -> u16 { self +% other }
@@ -33,6 +35,7 @@ u16 is Whole, Lane {
 u32 is Whole, Lane, SortKey {
   Key = u64
   fn of(number: Int) -> u32 { u32(number) }
+  fn flipped(self) -> u32 { self ^ 1 }
   fn int(self) -> Int { self }
   fn most() -> u32 { u32.max_value() }
   fn wrapping_plus(self, other: u32) -> u32 { self +% other }
@@ -44,6 +47,7 @@ u32 is Whole, Lane, SortKey {
 
 u64 is Whole, SortKey {
   fn of(number: Int) -> u64 { u64(number) }
+  fn flipped(self) -> u64 { self ^ 1 }
   fn int(self) -> Int { Int(self) }
   fn sort(edit keys: [u64]) { numbers.sort_u64s(edit keys) }
 }
