@@ -146,7 +146,7 @@ inline fn digits_of(number: u64) -> u64 {
   u64(four_digits[Int(number / 10_000)]) | (u64(four_digits[Int(number % 10_000)]) << 32)
 }
 
-const four_digits: [u32; 10_000] = four_digits_table()
+pub const four_digits: [u32; 10_000] = four_digits_table()
 
 fn four_digits_table() -> [u32; 10_000] {
   var digits = [u32(0); 10_000]

@@ -3,8 +3,8 @@ import cores
 import parallel
 import sorted/numbers
 import ./cuts { Cuts, Run }
-import ./decimals { Precision, room }
 import ./geometry { Point }
+import ./numerals { Fractions, Ruler, coordinate_room }
 import ./patch { Patch }
 import ./slicing { Position, Rise, Segment }
 import ./survey { Origin }
@@ -19,17 +19,25 @@ pub fn write<S: Owned, E: Copy>(
   take output: S,
   add: concurrent fn(edit S, [u8]) fails E,
 ) -> S {
-  precision = Precision(decimals.unit_for(contours.greatest_scale()))
+  count = cuts.count(contours.found)
+  notation = Notation {
+    east: Ruler(origin.x, count),
+    north: Ruler(origin.y, count),
+    fractions: Fractions(contours.greatest_scale(), count),
+  }
+
   runs = contours.runs_by_level()
   add(edit output, "level,x1,y1,x2,y2\n")
   cores.fold(
     jobs_of(runs),
     :in_order,
     output,
-    job => text_of(contours, runs[job.start..job.end], origin, precision),
+    job => text_of(contours, runs[job.start..job.end], notation),
     (edit so_far, take text) => add(edit so_far, text),
   )
 }
+
+type Notation { east: Ruler, north: Ruler, fractions: Fractions }
 
 // A segment starts on its triangle's longest rise, so no end has a greater scale than that.
 fn Contours.greatest_scale(self) -> Rise {
@@ -71,11 +79,11 @@ fn jobs_of(runs: [PatchRun]) -> List<Job> {
   jobs
 }
 
-fn text_of(contours: Contours, runs: [PatchRun], origin: Origin, precision: Precision) -> List<u8> {
+fn text_of(contours: Contours, runs: [PatchRun], notation: Notation) -> List<u8> {
   var text = List<u8>()
   for level in runs.chunks_by(item => item.run.level) {
     segments = contours.segments(level)
-    add_rows(edit text, segments, order_of(segments), origin, precision)
+    add_rows(edit text, segments, order_of(segments), notation)
   }
 
   text
@@ -84,14 +92,31 @@ fn text_of(contours: Contours, runs: [PatchRun], origin: Origin, precision: Prec
 simd fn Contours.segments(self, runs: [PatchRun]) -> List<Segment> {
   var segments = List<Segment>()
   segments.reserve(runs.sum(item => item.run.end - item.run.start))
-  for PatchRun { patch, run } in runs {
-    for index in @found[patch].triangles[run.start..run.end] {
-      triangle = @patches[patch].triangle(index, @points)
-      segments.push(triangle.slice(run.level) else panic("the level cuts this triangle"))
+  for number, item in runs {
+    // Each run is in another part of memory, so ask for the next ones' data in good time.
+    if runs.get(number + 2) is some(later) {
+      for index in @triangles_of(later) { @patches[later.patch].corners.prefetch(index) }
+    }
+
+    if runs.get(number + 1) is some(next) {
+      Patch { first_point, corners, .. } = @patches[next.patch]
+      for index in @triangles_of(next) {
+        @points.prefetch(first_point + corners[index].low)
+        @points.prefetch(first_point + corners[index].high)
+      }
+    }
+
+    for index in @triangles_of(item) {
+      triangle = @patches[item.patch].triangle(index, @points)
+      segments.push(triangle.slice(item.run.level) else panic("the level cuts this triangle"))
     }
   }
 
   segments
+}
+
+fn Contours.triangles_of(self, item: PatchRun) -> [u16] {
+  @found[item.patch].triangles[item.run.start..item.run.end]
 }
 
 // The indexes that put one level's segments in order.
@@ -113,24 +138,29 @@ simd fn order_of(segments: [Segment]) -> List<u64> {
 
   numbers.sort_u64s(edit keys)
 
-  // Segments whose keys tie are compared in full. Most ties are two that start on the same edge.
+  // Storing every position and keeping those that tie with the next avoids a branch.
   index_mask: u64 = (1 << index_bits) - 1
-  var start: Size = 0
-  while start < keys.size {
-    var end = start + 1
-    while end < keys.size and (keys[end] ^ keys[start]) <= index_mask { end += 1 }
-
-    if end - start == 2 {
-      (first, second) = (keys[start] & index_mask, keys[start + 1] & index_mask)
-      if segments[Int(second)] < segments[Int(first)] { keys.swap(start, start + 1) }
-    } else if end - start > 2 {
-      keys[start..end].sort_by(key => segments[Int(key & index_mask)])
-    }
-
-    start = end
+  var ties = List.filled(keys.size, 0), tie_count: Size = 0
+  for at in 0..keys.size - 1 {
+    ties[tie_count] = at
+    tie_count += Int((keys[at] ^ keys[at + 1]) <= index_mask)
   }
 
   for edit key in keys { key &= index_mask }
+
+  // Segments whose keys tie are compared in full. Most ties are two that start on the same edge.
+  var next: Size = 0
+  while next < tie_count {
+    (start, first_tie) = (ties[next], next)
+    next += 1
+    while next < tie_count and ties[next] == ties[next - 1] + 1 { next += 1 }
+
+    if next - first_tie > 1 {
+      keys[start..=start + next - first_tie].sort_by(index => segments[Int(index)])
+    } else if segments[Int(keys[start + 1])] < segments[Int(keys[start])] {
+      keys.swap(start, start + 1)
+    }
+  }
 
   keys
 }
@@ -138,23 +168,22 @@ simd fn order_of(segments: [Segment]) -> List<u64> {
 const page_size = 4096
 
 // Adds a row for each of one level's segments.
-simd fn add_rows(
-  edit text: List<u8>,
-  segments: [Segment],
-  order: [u64],
-  origin: Origin,
-  precision: Precision,
-) {
-  var level = [u8(0); room], page = [u8(0); page_size + 5 * (room + 1)], size: Size = 0
-  level_size = precision.put(edit level, segments[0].level, 0)
+simd fn add_rows(edit text: List<u8>, segments: [Segment], order: [u64], notation: Notation) {
+  Notation { east, north, fractions } = notation
+  level = "{segments[0].level}".pad_end(16)
+  level_size = level.trim_end().size
+
+  var page = [u8(0); page_size + 16 + 4 * coordinate_room], size: Size = 0
   for done, index in order {
+    if done + 8 < order.size { segments.prefetch(Int(order[done + 8])) }
+
     Segment { start, end, .. } = segments[Int(index)]
     page[size..size + 16].copy_from(level[..16])
     size += level_size
-    size += put_coordinate(edit page[size..], origin.x, start.x, start.scale, precision)
-    size += put_coordinate(edit page[size..], origin.y, start.y, start.scale, precision)
-    size += put_coordinate(edit page[size..], origin.x, end.x, end.scale, precision)
-    size += put_coordinate(edit page[size..], origin.y, end.y, end.scale, precision)
+    size += east.put(edit page[size..size + coordinate_room], start.x, start.scale, fractions)
+    size += north.put(edit page[size..size + coordinate_room], start.y, start.scale, fractions)
+    size += east.put(edit page[size..size + coordinate_room], end.x, end.scale, fractions)
+    size += north.put(edit page[size..size + coordinate_room], end.y, end.scale, fractions)
     page[size] = '\n'
     size += 1
     if size < page_size { continue }
@@ -166,16 +195,4 @@ simd fn add_rows(
   }
 
   text.extend(page[..size])
-}
-
-inline fn put_coordinate(
-  edit out: [u8],
-  corner: Int,
-  numerator: Int,
-  scale: Rise,
-  precision: Precision,
-) -> Size {
-  (whole, units) = decimals.split(numerator, scale, precision.unit)
-  out[0] = ','
-  1 + precision.put(edit out[1..1 + room], corner + whole, units)
 }
