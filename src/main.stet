@@ -1,5 +1,6 @@
 // The command line. Only this module reads or writes anything.
 import cli
+import cores
 import io
 import ./levels { Interval }
 import ./mesh { Mesh }
@@ -60,6 +61,7 @@ fn run(command: Command) {
 }
 
 fn main() -> u8 {
+  cores.use_huge_pages()
   command = cli.read<Command>("contours") catch e { return cli.report(e) }
   run(command) catch e {
     exit_code: u8 = if e is race.Disagreement(_) { 1 } else { 2 }

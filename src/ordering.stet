@@ -14,8 +14,8 @@ pub fn Axis.other(self) -> Axis {
 // Each place has its own rank, since the other coordinate breaks ties.
 pub fn Axis.rank(self, point: Point) -> Int {
   match self {
-    :eastward => Int(point.x) * (max_offset + 1) + point.y
-    :northward => Int(point.y) * (max_offset + 1) - point.x
+    :eastward => (Int(point.x) << 30) + point.y
+    :northward => (Int(point.y) << 30) - point.x
   }
 }
 
@@ -128,11 +128,19 @@ simd fn northward_median(points: [Point]) -> Int {
 }
 
 inline fn median_within(points: [Point], least: Int, most: Int) -> Int? {
-  var below = 0, band = List<Int>()
-  for point in points {
-    rank = Axis.northward.rank(point)
-    below += Int(rank < least)
-    if max(rank, least) == min(rank, most) { band.push(rank) }
+  require least <= most
+
+  var below = 0, band = List<Int>(), found = [0; 256]
+  for part in points.chunks(found.size) {
+    var count: Size = 0
+    for point in part {
+      rank = Axis.northward.rank(point)
+      found[count] = rank
+      below += Int(rank < least)
+      count += Int(rank <= most) - Int(rank < least)
+    }
+
+    band.extend(found[..count])
   }
 
   numbers.sort_ints(edit band)

@@ -12,7 +12,7 @@ pub data Origin { x: Int, y: Int }
 // The points are measured from the origin and are in eastward order. No two have the same x and y.
 pub data Survey { origin: Origin, points: List<Point> }
 
-// A batch of this many bytes has fewer than 65,536 readings, so a u16 can number them.
+// A batch of this many bytes has fewer than 65,536 readings, so a u16 can count them.
 pub type BatchSize = Int where 1 <= it <= 256 * 1024
 
 // Reads the pieces that `next` returns, and parses them on every core as they come.
@@ -53,7 +53,7 @@ fn join(take batches: List<Batch>) -> Survey {
   }
 
   (origin, width) = site_of(batches) else fail first_misfit(batches)
-  points = in_order(batches, origin, width) else fail first_misfit(batches)
+  points = in_order(edit batches, origin, width) else fail first_misfit(batches)
   Survey { origin, points }
 }
 
@@ -111,32 +111,31 @@ fn Strips.new(width: Offset, point_count: Size) -> Strips {
   Strips { shift, count: (Int(width) >> shift) + 1 }
 }
 
-// A batch's spots by strip. The numbers of those in strip k are order[starts[k]..starts[k + 1]].
-type Dealt { order: List<u16>, starts: List<u16> }
+// Sorts a batch's spots by strip. Returns where each strip starts, and where the last one ends.
+fn Strips.deal(self, edit batch: Batch, origin: Origin) -> List<u16> {
+  var starts = List<u16>.filled(@count + 1, 0)
+  if batch.spots.is_empty() { return starts }
 
-fn Strips.deal(self, batch: Batch, origin: Origin) -> Dealt {
-  var order = List<u16>.filled(batch.spots.size, 0), starts = List<u16>.filled(@count + 1, 0)
-  if batch.spots.is_empty() { return Dealt { order, starts } }
-
-  anchor = Offset(batch.anchor.0 - origin.x)
-  for spot in batch.spots { starts[(anchor + spot.east) >> @shift] += 1 }
+  (anchor, spots) = (Offset(batch.anchor.0 - origin.x), batch.spots.list())
+  for spot in spots { starts[(anchor + spot.east) >> @shift] += 1 }
   for strip in 0..@count { starts[strip + 1] += starts[strip] }
-  for number, spot in reverse batch.spots {
+  for spot in reverse spots {
     edit start = starts[(anchor + spot.east) >> @shift]
     start -= 1
-    order[start] = u16(number)
+    batch.spots[start] = spot
   }
 
-  Dealt { order, starts }
+  starts
 }
 
 // The different points in eastward order, or none if a place has two heights.
-fn in_order(batches: [Batch], origin: Origin, width: Offset) -> List<Point>? {
+fn in_order(edit batches: [Batch], origin: Origin, width: Offset) -> List<Point>? {
   count = batches.sum(batch => Int(batch.spots.size))
   strips = Strips(width, count)
-  dealt = parallel.map(batches, batch => strips.deal(batch, origin))
-  bounds = List.filled_by(strips.count + 1, strip => dealt.sum(hand => Int(hand.starts[strip])))
+  var dealt = List.filled(batches.size, List<u16>())
+  parallel.each_index(batches.size, k => { dealt[k] = strips.deal(edit batches[k], origin) })
 
+  bounds = List.filled_by(strips.count + 1, strip => dealt.sum(starts => Int(starts[strip])))
   var points = List.filled(count, Point { x: 0, y: 0, z: 0 })
   sizes = parallel.map_parts(edit points, bounds, (strip, edit part) => {
     gather(edit part, strip, batches, dealt, origin)
@@ -155,16 +154,15 @@ fn in_order(batches: [Batch], origin: Origin, width: Offset) -> List<Point>? {
   points
 }
 
-fn gather(edit points: [Point], strip: Size, batches: [Batch], dealt: [Dealt], origin: Origin) {
+fn gather(edit points: [Point], strip: Size, batches: [Batch], dealt: [List<u16>], origin: Origin) {
   var filled = 0
-  for index, Dealt { order, starts } in dealt {
-    numbers = order[starts[strip]..starts[strip + 1]]
-    if numbers.is_empty() { continue }
-
+  for index, starts in dealt {
     batch = batches[index]
+    spots = batch.spots[starts[strip]..starts[strip + 1]]
+    if spots.is_empty() { continue }
+
     (x, y) = (Offset(batch.anchor.0 - origin.x), Offset(batch.anchor.1 - origin.y))
-    for number in numbers {
-      spot = batch.spots[number]
+    for spot in spots {
       points[filled] = Point { x: x + spot.east, y: y + spot.north, z: spot.z }
       filled += 1
     }

@@ -28,8 +28,8 @@ pub Invalid is Shown {
 
 pub data Reading { line: Int, x: Int, y: Int, z: Height }
 
-// A reading in 12 bytes. It's measured from its batch's anchor.
-pub data Spot { east: Distance, north: Distance, z: Height }
+// A reading in half the space. It's measured from its batch's anchor.
+pub data Spot { line: u32, east: Distance, north: Distance, z: Height }
 pub type Distance = i32 where -max_offset <= it <= max_offset
 
 // Lines are counted from the start of the batch, and parsing stops at an invalid one.
@@ -38,7 +38,6 @@ pub data Batch {
   anchor: (Int, Int) = (0, 0),  // where the first reading is
   spots: List<Spot> = [],
   strays: List<Reading> = [],  // the readings that are too far from the anchor to be spots
-  skipped: List<Int> = [],     // the lines that have no spot
   heading: Int? = none,        // the first line that's a heading, if it's before every reading
   invalid: Invalid? = none,
 }
@@ -66,15 +65,14 @@ pub simd fn Batch.new(text: [u8]) -> Batch {
 
 // The readings in the order of their lines, which are counted from the start of the survey.
 pub fn Batch.readings(self, lines_before: Int) -> List<Reading> {
-  skipped = Set.of(@skipped)
   var readings = @strays.map(stray => Reading { ..stray, line: lines_before + stray.line })
-  var line = 0
-  for Spot { east, north, z } in @spots {
-    line += 1
-    while skipped.has(line) { line += 1 }
-
-    (x, y) = (@anchor.0 + east, @anchor.1 + north)
-    readings.push(Reading { line: lines_before + line, x, y, z })
+  for Spot { line, east, north, z } in @spots {
+    readings.push(Reading {
+      line: lines_before + line,
+      x: @anchor.0 + east,
+      y: @anchor.1 + north,
+      z,
+    })
   }
 
   readings.sorted_by(reading => reading.line)
@@ -84,10 +82,9 @@ inline fn Batch.add(edit self, x: Int, y: Int, z: Height) {
   if @spots.is_empty() { @anchor = (x, y) }
 
   if distance(x, @anchor.0) is some(east) and distance(y, @anchor.1) is some(north) {
-    @spots.push(Spot { east, north, z })
+    @spots.push(Spot { line: u32(@line_count), east, north, z })
   } else {
     @strays.push(Reading { line: @line_count, x, y, z })
-    @skipped.push(@line_count)
   }
 }
 
@@ -100,6 +97,8 @@ fn Batch.add_line(edit self, whole_line: [u8]) {
   hint.no_inline()
 
   content = whole_line.cut('#').0.trim()
+  if content.is_empty() { return }
+
   fields = if content.has(',') {
     content.split(',').map(field => field.trim())
   } else {
@@ -113,11 +112,8 @@ fn Batch.add_line(edit self, whole_line: [u8]) {
     } else {
       @invalid = Invalid { line, problem: :height_out_of_range }
     }
-  } else if content.is_empty() {
-    @skipped.push(line)
   } else if @spots.is_empty() and is_heading(fields) {
     @heading = @heading else line
-    @skipped.push(line)
   } else {
     @invalid = Invalid { line, problem: :malformed }
   }
@@ -142,8 +138,9 @@ inline fn usual_line(window: [u8]) -> (Int, Int, Height, Size)? {
   separator = window[x_end]
   if separator is not ',' | ' ' | '\t' or window[y_end] != separator { return none }
 
-  end = if window[z_end] == '\r' { z_end + 1 } else { z_end }
-  if window[end] != '\n' { return none }
+  // The next line needn't wait for these numbers if the end of this one is found by itself.
+  end = masks.first_set_bit(masks.bitmask_x64(k => window[k] == '\n'))
+  if end != z_end + Int(window[z_end] == '\r') { return none }
   (x, y, try Height.of(z), end + 1)
 }
 
