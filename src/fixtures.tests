@@ -6,7 +6,10 @@ import ./slicing { Segment, Triangle }
 
 pub fn triangles(patches: [Patch], points: [Point]) -> List<Triangle> {
   patches.flat_map(
-    patch => List.filled_by(patch.corners.size, index => patch.triangle(index, points))
+    patch => List.filled_by(
+      patch.triangles.corners.size,
+      index => patch.triangles.at(index, points),
+    )
   )
 }
 
@@ -27,7 +30,9 @@ pub fn segments(found: [Cuts], patches: [Patch], points: [Point]) -> List<Segmen
   for index, cuts in found {
     for Run { level, start, end } in cuts.runs {
       for triangle in cuts.triangles[start..end] {
-        all.push(patches[index].triangle(triangle, points).slice(level) else panic("it was cut"))
+        all.push(
+          patches[index].triangles.at(triangle, points).slice(level) else panic("it was cut")
+        )
       }
     }
   }

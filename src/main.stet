@@ -32,11 +32,12 @@ Trace is cli.Cli { file as "FILE", interval as "-i --interval MM" }
 Bench is cli.Cli { points as "-n --points", intervals as "-i --interval MM" }
 
 fn run_trace(options: Trace) {
-  survey.Survey { origin, points } =
-    survey.parse(io.reader_or_stdin(options.file?.path()), (edit reader) => reader.next())
-  ground = Mesh(points)
+  site = survey.parse(io.reader_or_stdin(options.file?.path()), (edit reader) => reader.next())
+  origin = site.origin
+  ground = Mesh(take site.points)
   (found, score) = race.run(ground, options.interval, options.rounds)
-  contours = segment_csv.Contours { found, patches: ground.patches, points: ground.points }
+  (patches, points) = ground.into_parts()
+  contours = segment_csv.Contours(found, patches, points)
   segment_csv.write(contours, origin, (), (edit _, text) => io.with_stdout(add => add(text)))
   io.print_error(race.report([score]).trim_end())
 }

@@ -67,5 +67,7 @@ fn pack_seams<I: Whole>(take margins: List<Margin>, edit points: List<Point>) ->
   faces.pack_seams(graph, is_packed, edit points)
 }
 
-pub fn Mesh.triangle_count(self) -> Size { @patches.sum(part => Int(part.corners.size)) }
+pub fn Mesh.triangle_count(self) -> Size { @patches.sum(part => Int(part.triangles.corners.size)) }
 pub fn Mesh.levels(self, interval: Interval) -> Levels { Levels(@lowest, @highest, interval) }
+
+pub fn Mesh.into_parts(take self) -> (List<Patch>, List<Point>) { (take @patches, take @points) }

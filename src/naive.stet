@@ -22,7 +22,7 @@ simd fn slice_all<L: Lane>(patch: Patch, spans: Spans<L>, levels: Levels) -> Cut
 
   // How many heights give each triangle a segment, counting up from just above its lowest vertex.
   var reaches = spans.rises
-  if not patch.draws_top_edges {
+  if not patch.triangles.draws_top_edges {
     for edit reach in reaches {
       reach = if reach == 0 { 0 } else { reach.wrapping_minus(L.of(1)) }
     }

@@ -17,10 +17,14 @@ pub const group_size = 64
 
 pub type AnySpans = narrow(Spans<u16>) | wide(Spans<u32>)
 
+pub data Triangles {
+  first_point: Size,
+  corners: List<Corners>,
+  draws_top_edges: Bool,  // Either all of them do, or none does.
+}
+
 pub type Patch {
-  pub readonly first_point: Size,
-  pub readonly corners: List<Corners>,
-  pub readonly draws_top_edges: Bool,  // Either all of its triangles do, or none does.
+  pub readonly triangles: Triangles,
   pub readonly lowest: Height,
   pub readonly highest: Height,
   pub readonly spans: AnySpans,
@@ -76,7 +80,8 @@ simd fn Patch.new(corners: [Corners], points: [Point], first_point: Size, draws:
     :wide(spans_of<u32>(lows, highs, lowest))
   }
 
-  Patch { first_point, corners, draws_top_edges: draws, lowest, highest, spans }
+  triangles = Triangles { first_point, corners, draws_top_edges: draws }
+  Patch { triangles, lowest, highest, spans }
 }
 
 inline fn spans_of<L: Lane>(lows: [Height], highs: [Height], lowest: Height) -> Spans<L> {
@@ -92,8 +97,11 @@ inline fn spans_of<L: Lane>(lows: [Height], highs: [Height], lowest: Height) -> 
   Spans { lows: above, rises }
 }
 
+// Frees the spans, which only finding the segments needs.
+pub fn Patch.into_triangles(take self) -> Triangles { take @triangles }
+
 // `points` are all of the mesh's.
-pub inline fn Patch.triangle(self, index: Size, points: [Point]) -> Triangle {
+pub inline fn Triangles.at(self, index: Size, points: [Point]) -> Triangle {
   Corners { low, middle, high } = @corners[index]
   Triangle {
     low: points[@first_point + low],

@@ -5,12 +5,32 @@ import sorted/numbers
 import ./cuts { Cuts, Run }
 import ./geometry { Point }
 import ./numerals { Fractions, Ruler, coordinate_room }
-import ./patch { Patch }
+import ./patch { Patch, Triangles }
 import ./slicing { Position, Rise, Segment }
 import ./survey { Origin }
 
 // The segments that were found in each of a mesh's patches.
-pub data Contours { found: [Cuts], patches: [Patch], points: [Point] }
+pub type Contours {
+  found: List<Cuts>,
+  patches: List<Triangles>,
+  points: List<Point>,
+  greatest_scale: Rise,
+}
+
+pub fn Contours.new(
+  take found: List<Cuts>,
+  take patches: List<Patch>,
+  take points: List<Point>,
+) -> Contours {
+  // A segment starts on its triangle's longest rise, so no end has a greater scale than that.
+  rises = parallel.filled_by(found.size, k => patches[k].greatest_rise(found[k].triangles))
+  greatest_scale = Rise(max(rises.max() else 1, 1))
+
+  var triangles = List<Triangles>()
+  for part in take patches { triangles.push(part.into_triangles()) }
+
+  Contours { found, patches: triangles, points, greatest_scale }
+}
 
 // Passes the text to `add` in order, while other cores work on what follows. Returns `output`.
 pub fn write<S: Owned, E: Copy>(
@@ -23,7 +43,7 @@ pub fn write<S: Owned, E: Copy>(
   notation = Notation {
     east: Ruler(origin.x, count),
     north: Ruler(origin.y, count),
-    fractions: Fractions(contours.greatest_scale(), count),
+    fractions: Fractions(contours.greatest_scale, count),
   }
 
   runs = contours.runs_by_level()
@@ -38,15 +58,6 @@ pub fn write<S: Owned, E: Copy>(
 }
 
 type Notation { east: Ruler, north: Ruler, fractions: Fractions }
-
-// A segment starts on its triangle's longest rise, so no end has a greater scale than that.
-fn Contours.greatest_scale(self) -> Rise {
-  scales = parallel.filled_by(@found.size, index => {
-    @patches[index].greatest_rise(@found[index].triangles)
-  })
-
-  Rise(max(scales.max() else 1, 1))
-}
 
 type PatchRun { patch: Size, run: Run }
 
@@ -99,7 +110,7 @@ simd fn Contours.segments(self, runs: [PatchRun]) -> List<Segment> {
     }
 
     if runs.get(number + 1) is some(next) {
-      Patch { first_point, corners, .. } = @patches[next.patch]
+      Triangles { first_point, corners, .. } = @patches[next.patch]
       for index in @triangles_of(next) {
         @points.prefetch(first_point + corners[index].low)
         @points.prefetch(first_point + corners[index].high)
@@ -107,7 +118,7 @@ simd fn Contours.segments(self, runs: [PatchRun]) -> List<Segment> {
     }
 
     for index in @triangles_of(item) {
-      triangle = @patches[item.patch].triangle(index, @points)
+      triangle = @patches[item.patch].at(index, @points)
       segments.push(triangle.slice(item.run.level) else panic("the level cuts this triangle"))
     }
   }

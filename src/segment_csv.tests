@@ -12,12 +12,8 @@ fn csv(triangles: [Triangle], levels: Levels, origin: Origin) -> Text {
   var points = List<Point>()
   patches = patch.pack_loose(triangles, edit points)
   found = naive.contours(patches, levels)
-  write(
-    Contours { found, patches, points },
-    origin,
-    List<u8>(),
-    (edit all, text) => all.extend(text),
-  ).into_text_lossy()
+  write(Contours(found, patches, points), origin, List<u8>(), (edit all, text) => all.extend(text))
+    .into_text_lossy()
 }
 
 fn expect_plain_text(triangles: [Triangle], levels: Levels, origin: Origin) {

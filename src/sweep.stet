@@ -30,7 +30,7 @@ simd fn sweep_patch<L: Lane>(patch: Patch, spans: Spans<L>, levels: Levels) -> C
     front.rise_to(level - patch.lowest)
 
     // At a triangle's very top there's only a segment if it has an edge to draw.
-    least = key<L.Key>(level - patch.lowest + Int(not patch.draws_top_edges), 0)
+    least = key<L.Key>(level - patch.lowest + Int(not patch.triangles.draws_top_edges), 0)
     var size = cuts.triangles.size
     cuts.triangles.grow_by(front.active.size, 0)
     for top in front.active {
