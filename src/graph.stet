@@ -37,12 +37,8 @@ pub inline fn Graph.origin<I: Whole>(self, edge: Edge) -> Vertex { @target(rever
 pub inline fn Graph.anticlockwise<I: Whole>(self, edge: Edge) -> Edge { @links[edge].next.int() }
 pub inline fn Graph.clockwise<I: Whole>(self, edge: Edge) -> Edge { @links[edge].previous.int() }
 
-// The edge that carries on from this one's target, around the face on its left or on its right.
+// The edge that carries on from this one's target, around the face on its left.
 pub inline fn Graph.along_left<I: Whole>(self, edge: Edge) -> Edge { @clockwise(reversed(edge)) }
-
-pub inline fn Graph.along_right<I: Whole>(self, edge: Edge) -> Edge {
-  @anticlockwise(reversed(edge))
-}
 
 // The edge that leads to this one's origin, around the face on its left.
 pub inline fn Graph.before_left<I: Whole>(self, edge: Edge) -> Edge {

@@ -27,7 +27,7 @@ simd fn sweep_patch<L: Lane>(patch: Patch, spans: Spans<L>, levels: Levels) -> C
   var front = front_of(spans, levels.heights[first] - patch.lowest, levels.interval), cuts = Cuts {}
   cuts.triangles.reserve(front.lows.size + front.lows.size / 4)
   for level in levels.heights[first..end] {
-    front.rise_to(level - patch.lowest)
+    front.rise_to(key<L.Key>(level - patch.lowest, 0))
 
     // At a triangle's very top there's only a segment if it has an edge to draw.
     least = key<L.Key>(level - patch.lowest + Int(not patch.triangles.draws_top_edges), 0)
@@ -53,6 +53,7 @@ inline fn triangle_of<K: SortKey>(key: K) -> u16 { u16(key.int() & (max_size - 1
 type Front<K> {
   lows: List<K>,         // each triangle's lowest vertex, in order
   highs: List<K>,        // the same triangles' highest
+  level: K,              // the least key at the level
   reached: Size = 0,     // how many of them start below the level
   active: List<K> = [],  // the highest vertex of each that spans the level
 }
@@ -70,7 +71,7 @@ inline fn front_of<L: Lane>(spans: Spans<L>, level: Int, interval: Interval) -> 
     highs[index] = low + key<L.Key>(spans.rises[triangle_of(low)].int(), 0)
   }
 
-  Front { lows, highs }
+  Front { lows, highs, level: L.Key.of(0) }
 }
 
 // The triangles that span `level`, or another height that's a whole number of intervals from it.
@@ -101,12 +102,17 @@ inline fn remainder<L: Lane>(number: L, divisor: L, inverse: L) -> L {
   if rest < divisor { rest } else { rest.wrapping_minus(divisor) }
 }
 
-// Leaves active just the triangles whose lowest vertex is below the level and whose highest isn't.
-inline fn Front.rise_to<K: SortKey>(edit self, level: Int) {
-  least = key<K>(level, 0)
+// Moves up to the level whose least key is `least`.
+inline fn Front.rise_to<K: SortKey>(edit self, least: K) {
+  require @reached <= @lows.size == @highs.size
+
+  // The active set is exactly the triangles whose height range spans the level.
+  tested claim if old @is_up_to_date() and old @level <= least { @is_up_to_date() }
+  claim @level == least
+
   end = @reached + @lows[@reached..].partition_point(low => low < least)
   @active.extend(@highs[@reached..end])
-  @reached = end
+  (@level, @reached) = (least, end)
 
   // Storing every triangle avoids a branch that the processor couldn't predict.
   var kept: Size = 0
@@ -117,4 +123,11 @@ inline fn Front.rise_to<K: SortKey>(edit self, level: Int) {
   }
 
   @active.truncate(kept)
+}
+
+spec fn Front.is_up_to_date<K: SortKey>(self) -> Bool {
+  @reached <= @lows.size == @highs.size
+    and @lows.is_sorted()
+    and every i in 0..@lows.size { (@lows[i] < @level) == (i < @reached) }
+    and @active == @highs[..@reached].filter(high => @level <= high)
 }
