@@ -1,7 +1,6 @@
 // Triangulates four points without the branches of a merge, which the processor can't predict. Each
 // test that a merge makes of them is the sign of one of five numbers, so it's enough to merge one
 // set of points with each pattern of signs, and to copy its edges for the others.
-import hint
 import ./geometry { Point, squared_distance, turn }
 import ./graph { Graph, Link, Vertex }
 
@@ -46,8 +45,6 @@ pub inline fn Fours.add(
 }
 
 fn Shape.new(points: [Point], last: Vertex, first: Vertex) -> Shape {
-  hint.no_inline()
-
   var graph = Graph<u32>.new(4, 24)
   graph.points.copy_from(points)
   graph.add_smallest(0, 2)

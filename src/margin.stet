@@ -7,7 +7,7 @@ import ./ordering { Axis, Bounds }
 // For each edge, whether the face on its left is unsettled. That's the outside, and each triangle
 // whose circle may hold another block's point. Those are all reached from the outside, by way of
 // each other. A triangle is also unsettled if its level top edge borders one of them, so that both
-// sides of a ridge are always packed together.
+// sides of a ridge are always packed together. Also returns the list of those edges.
 pub fn unsettled_edges(graph: Graph<u32>) -> (List<Bool>, List<Edge>) {
   var is_unsettled = List.filled(graph.count, false), found = List<Edge>()
   westmost =

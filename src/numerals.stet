@@ -1,6 +1,5 @@
 // Writes coordinates by copying their text from tables, which is several times faster than working
 // out their digits. A coordinate that the tables don't cover is left to decimals.
-import hint
 import parallel
 import ./decimals { Precision, room }
 import ./slicing { Rise }
@@ -93,8 +92,6 @@ simd fn Ruler.put_digits(
   precision: Precision,
 ) -> Size {
   require out.size == coordinate_room, numerator >= 0
-
-  hint.no_inline()
 
   (whole, units) = decimals.split(numerator, scale, precision.unit)
   out[0] = ','

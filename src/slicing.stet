@@ -1,4 +1,4 @@
-// Where one level cuts one triangle. Both ways of extracting contours are built on `slice`.
+// Where one level cuts one triangle. Every segment that's written comes from `slice`.
 must only panic explicitly
 
 import ./geometry { Height, Point, max_height, turn }

@@ -1,6 +1,5 @@
 // Parses some of a survey's lines, without knowing what came before them, so that each core can
 // parse a batch of its own.
-import hint
 import masks
 import cpu/simd512
 import ./geometry { Height, max_height, max_offset }
@@ -94,8 +93,6 @@ inline fn distance(coordinate: Int, anchor: Int) -> Distance? {
 
 // Takes a line of any kind.
 fn Batch.add_line(edit self, whole_line: [u8]) {
-  hint.no_inline()
-
   content = whole_line.cut('#').0.trim()
   if content.is_empty() { return }
 
