@@ -2,7 +2,7 @@
 import parallel
 import ./geometry { Point, turn }
 import ./graph { Edge, Graph, Vertex, reversed }
-import ./patch { Corners, Patch, max_size }
+import ./patch { Corners, Patch, all_describe, all_describe_part, all_fit, max_size }
 import ./slicing { Triangle }
 import ./whole { Whole }
 
@@ -11,9 +11,15 @@ const stretch = 11 * max_size / 4
 
 // Packs the faces that are settled.
 pub simd fn pack_block(graph: Graph<u32>, is_unsettled: [Bool], first_point: Size) -> List<Patch> {
+  require graph.points.size <= 1 << 16
+  claim all_describe_part(result, graph.points, first_point)
+
   var patches = List<Patch>(), drawing = List<Corners>()
   var firsts = List<u32>.filled(stretch, 0), corners = List<Corners>()
   for start in 0..graph.count by stretch {
+    invariant all_describe_part(patches, graph.points, first_point)
+    invariant all_fit(drawing, graph.points, true)
+
     // Storing every edge avoids a branch that the processor couldn't predict.
     var count: Size = 0
     for pair in start / 2..min(start + stretch, graph.count) / 2 {
@@ -27,6 +33,8 @@ pub simd fn pack_block(graph: Graph<u32>, is_unsettled: [Bool], first_point: Siz
 
     corners.clear()
     for first in firsts[..count] {
+      invariant all_fit(corners, graph.points, false) and all_fit(drawing, graph.points, true)
+
       if by_height_alone(graph, first) is some(sorted) {
         corners.push(sorted)
         continue
@@ -49,6 +57,9 @@ pub fn pack_seams<I: Whole>(
   is_packed: [Bool],
   edit points: List<Point>,
 ) -> List<Patch> {
+  claim (old points).is_prefix_of(points)
+  claim all_describe(result, points)
+
   first_point = points.size
   points.extend(graph.points)
 
@@ -57,12 +68,18 @@ pub fn pack_seams<I: Whole>(
   })
 
   var patches = List<Patch>(), loose = List<Triangle>()
+  prove every (packed, _) in parts { all_describe(packed, points) }
   for (packed, left_over) in take parts {
+    invariant all_describe(patches, points)
+
     patches.append(packed)
     loose.append(left_over)
   }
 
-  patches + patch.pack_loose(loose, edit points)
+  spec before = points
+  loose_patches = patch.pack_loose(loose, edit points)
+  proof patch.more_points_change_nothing(patches, before, points)
+  patches + loose_patches
 }
 
 // Also returns the triangles whose vertices are too far apart in the graph for a u16 to number.
@@ -73,9 +90,16 @@ fn pack_stretch<I: Whole>(
   end: Edge,
   first_point: Size,
 ) -> (List<Patch>, List<Triangle>) {
+  claim every packed in result.0 {
+    packed.describes(graph.points, packed.triangles.first_point - first_point)
+  }
+
   window = max(graph.origin(start) - (1 << 15), 0)
   var others = List<Corners>(), drawing = List<Corners>(), loose = List<Triangle>()
+  near = graph.points[window..]
   for edge in start..end {
+    invariant all_fit(others, near, false) and all_fit(drawing, near, true)
+
     if is_packed[edge] | (not is_least(graph, edge)) { continue }
 
     // The outside never turns left.
@@ -90,7 +114,7 @@ fn pack_stretch<I: Whole>(
     }
   }
 
-  (near, first_near) = (graph.points[window..], first_point + window)
+  first_near = first_point + window
   (patch.pack(others, near, first_near, false) + patch.pack(drawing, near, first_near, true), loose)
 }
 
@@ -100,6 +124,9 @@ inline fn is_least<I: Whole>(graph: Graph<I>, edge: Edge) -> Bool {
 
 // A face's corners from lowest to highest, unless two of them are level.
 inline fn by_height_alone(graph: Graph<u32>, edge: Edge) -> Corners? {
+  proved require graph.points.size <= 1 << 16
+  claim if result is some(corners) { corners.fit(graph.points, 0, false) }
+
   (a, b, c) = (graph.origin(edge), graph.target(edge), graph.target(graph.along_left(edge)))
   (key_a, key_b, key_c) = (height_key(graph, a), height_key(graph, b), height_key(graph, c))
   (lower, higher) = (min(key_a, key_b), max(key_a, key_b))
@@ -116,6 +143,10 @@ type Face { low: Vertex, middle: Vertex, high: Vertex, draws_top_edge: Bool }
 
 // `is_apart` marks the faces that are packed at another time. None shares a ridge with this one.
 fn Face.new<I: Whole>(graph: Graph<I>, first: Edge, is_apart: [Bool]) -> Face {
+  claim max(result.low, max(result.middle, result.high)) < graph.points.size
+  claim graph.points[result.low].z <= graph.points[result.middle].z <= graph.points[result.high].z
+  claim if result.draws_top_edge { graph.points[result.middle].z == graph.points[result.high].z }
+
   // Each corner is the target of one side. Ties go by position, so that both triangles beside an
   // edge list its ends in the same order.
   var a = first, b = graph.along_left(first), c = graph.before_left(first)

@@ -3,6 +3,8 @@ import ./geometry { Height, Point }
 import ./slicing { Triangle }
 import ./whole { Lane }
 
+part proofs/patch
+
 pub const max_size = 8192
 
 // Indexes of a triangle's points, counted from its patch's first point.
@@ -14,6 +16,19 @@ pub data Spans<L> { lows: List<L>, rises: List<L> }
   where lows.size == rises.size <= max_size, lows.size % group_size == 0
 
 pub const group_size = 64
+
+pub spec fn Spans.low<L: Lane>(self, triangle: Int) -> Int {
+  if 0 <= triangle < @lows.size { @lows[triangle].int() } else { 0 }
+}
+
+pub spec fn Spans.high<L: Lane>(self, triangle: Int) -> Int {
+  if 0 <= triangle < @lows.size { @lows[triangle].int() + @rises[triangle].int() } else { 0 }
+}
+
+// No triangle is higher than this, and a lane can hold it.
+pub spec fn Spans.is_within<L: Lane>(self, relief: Int) -> Bool {
+  0 <= relief <= L.most().int() and every triangle in 0..@lows.size { @high(triangle) <= relief }
+}
 
 pub type AnySpans = narrow(Spans<u16>) | wide(Spans<u32>)
 
@@ -29,6 +44,63 @@ pub type Patch {
   pub readonly highest: Height,
   pub readonly spans: AnySpans,
 }
+  claim every index in @triangles.corners.size..max_size { @low(index) == @high(index) }
+  claim @triangles.corners.size <= max_size
+  claim match @spans {
+    :narrow(spans) => spans.is_within(@highest - @lowest)
+    :wide(spans) => spans.is_within(@highest - @lowest)
+  }
+
+// The heights of a triangle's lowest and highest vertices, as the spans give them.
+pub spec fn Patch.low(self, triangle: Int) -> Int {
+  @lowest + match @spans {
+    :narrow(spans) => spans.low(triangle)
+    :wide(spans) => spans.low(triangle)
+  }
+}
+
+pub spec fn Patch.high(self, triangle: Int) -> Int {
+  @lowest + match @spans {
+    :narrow(spans) => spans.high(triangle)
+    :wide(spans) => spans.high(triangle)
+  }
+}
+
+// The corners are in order of height, and if they're to draw their top edge, it's level.
+pub spec fn Corners.fit(self, points: [Point], first_point: Int, draws_top_edge: Bool) -> Bool {
+  (low, middle, high) = (first_point + @low, first_point + @middle, first_point + @high)
+  0 <= first_point
+    and low < points.size
+    and middle < points.size
+    and high < points.size
+    and points[low].z <= points[middle].z <= points[high].z
+    and (not draws_top_edge or points[middle].z == points[high].z)
+}
+
+// The spans are the heights of the triangles' own points, which are counted from `first_point`.
+pub spec fn Patch.describes(self, points: [Point], first_point: Int) -> Bool {
+  every index, corners in @triangles.corners {
+    corners.fit(points, first_point, @triangles.draws_top_edges)
+      and @low(index) == points[first_point + corners.low].z
+      and @high(index) == points[first_point + corners.high].z
+  }
+}
+
+pub spec fn all_fit(corners: [Corners], points: [Point], draws_top_edges: Bool) -> Bool {
+  every triangle in corners { triangle.fit(points, 0, draws_top_edges) }
+}
+
+// `points` are all of the mesh's.
+pub spec fn all_describe(patches: [Patch], points: [Point]) -> Bool {
+  every patch in patches { patch.describes(points, patch.triangles.first_point) }
+}
+
+// `points` are the mesh's from `first_point` on.
+pub spec fn all_describe_part(patches: [Patch], points: [Point], first_point: Int) -> Bool {
+  every patch in patches {
+    patch.triangles.first_point == first_point and patch.describes(points, 0)
+  }
+}
 
 // Packs triangles into as many patches as they need. `points` starts at `first_point`.
 pub fn pack(
@@ -37,28 +109,59 @@ pub fn pack(
   first_point: Size,
   draws_top_edges: Bool,
 ) -> List<Patch> {
+  proved require all_fit(corners, points, draws_top_edges)
+  claim all_describe_part(result, points, first_point)
+
   corners.chunks(max_size).map(part => Patch(part, points, first_point, draws_top_edges))
 }
 
 // Packs triangles that have points of their own, which are added to `points`.
 pub fn pack_loose(triangles: [Triangle], edit points: List<Point>) -> List<Patch> {
+  claim (old points).is_prefix_of(points)
+  claim all_describe(result, points)
+
   var patches = List<Patch>()
   for draws in [false, true] {
+    invariant (old points).is_prefix_of(points) and all_describe(patches, points)
+
     for part in triangles.filter(triangle => has_edge_to_draw(triangle) == draws).chunks(max_size) {
-      first_point = points.size
-      for triangle in part {
-        points.extend([triangle.low, triangle.middle, triangle.high])
-      }
+      invariant (old points).is_prefix_of(points) and all_describe(patches, points)
 
-      corners = List.filled_by(part.size, index => {
-        Corners { low: u16(3 * index), middle: u16(3 * index + 1), high: u16(3 * index + 2) }
-      })
-
-      patches.push(Patch(corners, points[first_point..], first_point, draws))
+      (corners, own_points) = unshared(part)
+      packed = Patch(corners, own_points, points.size, draws)
+      spec before = points
+      points.extend(own_points)
+      proof more_points_change_nothing(patches, before, points)
+      proof moving_changes_nothing(packed, own_points, points, before.size)
+      patches.push(packed)
     }
   }
 
   patches
+}
+
+// Gives each triangle three points of its own.
+fn unshared(triangles: [Triangle]) -> (List<Corners>, List<Point>) {
+  claim are_unshared(result.0, result.1, triangles)
+
+  var corners = List<Corners>(), points = List<Point>()
+  for done, Triangle { low, middle, high, .. } in triangles {
+    invariant are_unshared(corners, points, triangles[..done])
+
+    first = u16(points.size)
+    corners.push(Corners { low: first, middle: first + 1, high: first + 2 })
+    points.extend([low, middle, high])
+  }
+
+  (corners, points)
+}
+
+spec fn are_unshared(corners: [Corners], points: [Point], triangles: [Triangle]) -> Bool {
+  corners.size == triangles.size and every index, own in corners {
+    points.get(own.low) == triangles[index].low
+      and points.get(own.middle) == triangles[index].middle
+      and points.get(own.high) == triangles[index].high
+  }
 }
 
 fn has_edge_to_draw(triangle: Triangle) -> Bool {
@@ -67,6 +170,10 @@ fn has_edge_to_draw(triangle: Triangle) -> Bool {
 
 simd fn Patch.new(corners: [Corners], points: [Point], first_point: Size, draws: Bool) -> Patch {
   require 1 <= corners.size <= max_size
+  proved require all_fit(corners, points, draws)
+  claim result.triangles.first_point == first_point
+  claim result.triangles.corners == corners and result.triangles.draws_top_edges == draws
+  claim result.describes(points, 0)
 
   lows = corners.map(triangle => points[triangle.low].z)
   highs = corners.map(triangle => points[triangle.high].z)
@@ -86,6 +193,11 @@ simd fn Patch.new(corners: [Corners], points: [Point], first_point: Size, draws:
 
 inline fn spans_of<L: Lane>(lows: [Height], highs: [Height], lowest: Height) -> Spans<L> {
   require lows.size == highs.size
+  claim every index in 0..lows.size {
+    lowest + result.low(index) == lows[index] and lowest + result.high(index) == highs[index]
+  }
+
+  claim every index in lows.size..max_size { result.high(index) == 0 and result.low(index) == 0 }
 
   size = lows.size.round_up(group_size)
   var above = List<L>.filled(size, 0), rises = List<L>.filled(size, 0)
