@@ -7,7 +7,7 @@ import ./geometry { Height, Point }
 import ./levels { Interval, Levels }
 import ./margin { Margin }
 import ./ordering { Axis, BlockSize }
-import ./patch { Patch }
+import ./patch { Patch, all_describe, all_describe_part }
 import ./seams
 import ./whole { Whole }
 
@@ -18,6 +18,8 @@ pub type Mesh {
   pub readonly lowest: Height,
   pub readonly highest: Height,
 }
+  claim all_describe(@patches, @points)
+  claim every part in @patches { @lowest <= part.lowest and part.highest <= @highest }
 
 pub type NoSurface {}
 
@@ -35,19 +37,28 @@ pub fn Mesh.new(take points: List<Point>, block_size: BlockSize = 1 << 15) -> Me
     triangulate_block(edit part, blocks.bounds[number], blocks.axis)
   })
 
+  prove every number in 0..done.size { all_describe(done[number].0, points) } by {
+    (start, end) = (blocks.bounds[number], blocks.bounds[number + 1])
+    patch.part_of_the_whole(done[number].0, points[start..end], points, start)
+  }
+
   var patches = List<Patch>(), margins = List<Margin>()
   for (final, rest) in take done {
+    invariant all_describe(patches, points)
+
     patches.append(final)
     margins.push(rest)
   }
 
-  patches.append(
-    if seams.link_count(margins) <= u32.max_value() {
-      pack_seams<u32>(margins, edit points)
-    } else {
-      pack_seams<u64>(margins, edit points)
-    }
-  )
+  spec in_blocks = points
+  in_seams = if seams.link_count(margins) <= u32.max_value() {
+    pack_seams<u32>(margins, edit points)
+  } else {
+    pack_seams<u64>(margins, edit points)
+  }
+
+  proof patch.more_points_change_nothing(patches, in_blocks, points)
+  patches.append(in_seams)
 
   lowest = patches.map(part => part.lowest).min() else fail NoSurface {}
   highest = patches.map(part => part.highest).max() else fail NoSurface {}
@@ -56,6 +67,8 @@ pub fn Mesh.new(take points: List<Point>, block_size: BlockSize = 1 << 15) -> Me
 
 // Leaves the points in the order that the patches number them by.
 fn triangulate_block(edit points: [Point], first_point: Size, axis: Axis) -> (List<Patch>, Margin) {
+  claim all_describe_part(result.0, points, first_point)
+
   graph = block.triangulate(points, axis)
   points.copy_from(graph.points)
   (is_unsettled, unsettled) = margin.unsettled_edges(graph)
@@ -63,11 +76,28 @@ fn triangulate_block(edit points: [Point], first_point: Size, axis: Axis) -> (Li
 }
 
 fn pack_seams<I: Whole>(take margins: List<Margin>, edit points: List<Point>) -> List<Patch> {
+  claim (old points).is_prefix_of(points) and all_describe(result, points)
+
   (graph, is_packed) = seams.join<I>(margins)
   faces.pack_seams(graph, is_packed, edit points)
 }
 
 pub fn Mesh.triangle_count(self) -> Size { @patches.sum(part => Int(part.triangles.corners.size)) }
-pub fn Mesh.levels(self, interval: Interval) -> Levels { Levels(@lowest, @highest, interval) }
+
+pub fn Mesh.levels(self, interval: Interval) -> Levels {
+  // They're multiples of the interval, and none that gives any triangle a segment is left out.
+  claim result.interval == interval
+  claim every part in @patches {
+    every level: Height {
+      every triangle: u16 {
+        if part.is_cut(triangle, level) {
+          result.heights.has(level) == (Int(level).floor_mod(interval) == 0)
+        }
+      }
+    }
+  }
+
+  Levels(@lowest, @highest, interval)
+}
 
 pub fn Mesh.into_parts(take self) -> (List<Patch>, List<Point>) { (take @patches, take @points) }

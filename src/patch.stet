@@ -25,6 +25,11 @@ pub spec fn Spans.high<L: Lane>(self, triangle: Int) -> Int {
   if 0 <= triangle < @lows.size { @lows[triangle].int() + @rises[triangle].int() } else { 0 }
 }
 
+// Whether a triangle has a segment at this height above the patch's lowest.
+pub spec fn Spans.is_cut<L: Lane>(self, triangle: Int, height: Int, draws_top_edges: Bool) -> Bool {
+  @low(triangle) < height < @high(triangle) + Int(draws_top_edges)
+}
+
 // No triangle is higher than this, and a lane can hold it.
 pub spec fn Spans.is_within<L: Lane>(self, relief: Int) -> Bool {
   0 <= relief <= L.most().int() and every triangle in 0..@lows.size { @high(triangle) <= relief }
@@ -63,6 +68,20 @@ pub spec fn Patch.high(self, triangle: Int) -> Int {
   @lowest + match @spans {
     :narrow(spans) => spans.high(triangle)
     :wide(spans) => spans.high(triangle)
+  }
+}
+
+// Whether a triangle has a segment at this level. Both methods are proved to find just these.
+pub spec fn Patch.is_cut(self, triangle: Int, level: Int) -> Bool {
+  @low(triangle) < level < @high(triangle) + Int(@triangles.draws_top_edges)
+}
+
+// The spans say that a triangle is cut just when slicing its own points gives a segment.
+pub proof fn cuts_are_slices(patch: Patch, points: [Point], triangle: u16, level: Height) {
+  require patch.describes(points, patch.triangles.first_point)
+  claim if triangle >= patch.triangles.corners.size { not patch.is_cut(triangle, level) }
+  claim if patch.triangles.at(triangle, points) returns own {
+    patch.is_cut(triangle, level) == (own.slice(level) is not none)
   }
 }
 
