@@ -2,40 +2,120 @@
 // so only those are kept, and its ends are worked out when it's written.
 import ./geometry { Height }
 
+part proofs/cuts
+
 // Each run has one level's triangles, and begins where the last one ended. The levels rise.
-pub data Cuts { triangles: List<u16> = [], runs: List<Run> = [] }
+pub type Cuts { pub readonly triangles: List<u16>, pub readonly runs: List<Run> }
+  claim every run in @runs { run.start < run.end <= @triangles.size }
+  claim every index, run in @runs { run.start == end_of(@runs, index) }
+  claim @triangles.size == end_of(@runs, @runs.size)
+  claim @runs.strictly_sorted((a, b) => a.level < b.level)
+
 pub data Run { level: Height, start: Size, end: Size }
 
-// Makes a run of the triangles that have been added since the last one, if there are any.
-pub fn Cuts.end_level(edit self, level: Height) {
-  start = @runs.last()?.end else 0
-  if start < @triangles.size { @runs.push(Run { level, start, end: @triangles.size }) }
+// Where the first `count` runs end.
+spec fn end_of(runs: [Run], count: Int) -> Int {
+  if 0 < count <= runs.size { runs[count - 1].end } else { 0 }
 }
 
-// Whether each level has the same triangles in both, equally often.
-pub fn Cuts.matches(self, other: Cuts) -> Bool {
-  require @is_well_formed(), other.is_well_formed()
-  tested claim result
-    == (@runs == other.runs and every run in @runs {
-      is_permutation(@triangles[run.start..run.end], other.triangles[run.start..run.end])
-    })
+// The triangles that have a segment at this level.
+pub spec fn Cuts.at(self, level: Height) -> [u16] {
+  opaque
+  index = @runs.find_where(run => run.level == level) else return []
+  @triangles[@runs[index].start..@runs[index].end]
+}
 
+// Each level has the same triangles in both, equally often.
+pub spec fn Cuts.is_same_as(self, other: Cuts) -> Bool {
+  every level: Height { is_permutation(@at(level), other.at(level)) }
+}
+
+pub fn Cuts.new(room: Size = 0) -> Cuts {
+  claim result.runs.is_empty() and result.triangles.is_empty()
+  claim every level: Height { result.at(level).size == 0 }
+
+  var triangles = List<u16>()
+  triangles.reserve(room)
+  Cuts { triangles, runs: [] }
+}
+
+pub inline fn Cuts.add_level(edit self, level: Height, triangles: [u16]) {
+  proved require every run in @runs { run.level < level }
+  claim every other: Height {
+    @at(other) == if other == level { triangles } else { (old self).at(other) }
+  }
+
+  claim every run in @runs { run.level <= level }
+  claim @triangles.size == old @triangles.size + triangles.size
+
+  if triangles.is_empty() { return }
+
+  start = @triangles.size
+  @triangles.extend(triangles)
+  @runs.push(Run { level, start, end: @triangles.size })
+}
+
+pub fn Cuts.matches(self, other: Cuts) -> Bool {
+  claim result == @is_same_as(other)
+
+  proof compare_by_runs(self, other)
   if @runs != other.runs { return false }
 
-  // The runs are equally long, so if no count goes below zero then each is back at zero.
   var unmatched =
     List<u32>.filled(Int(max(@triangles.max() else 0, other.triangles.max() else 0)) + 1, 0)
-  for Run { start, end, .. } in @runs {
-    for triangle in @triangles[start..end] { unmatched[triangle] += 1 }
-    for triangle in other.triangles[start..end] {
-      if unmatched[triangle] == 0 { return false }
-      unmatched[triangle] -= 1
+  for done, Run { start, end, .. } in @runs {
+    invariant every tally in unmatched { tally == 0 }
+    invariant every index in 0..done { run_matches(self, other, index) }
+
+    if not have_same_items(@triangles[start..end], other.triangles[start..end], edit unmatched) {
+      return false
     }
   }
 
   true
 }
 
-fn Cuts.is_well_formed(self) -> Bool { @runs.all(run => run.start <= run.end <= @triangles.size) }
+// `unmatched` has a zero for each triangle, and is left that way if the answer is true.
+inline fn have_same_items(ours: [u16], theirs: [u16], edit unmatched: [u32]) -> Bool {
+  proved require ours.size == theirs.size, every tally in unmatched { tally == 0 }
+  claim result == is_permutation(ours, theirs)
+  claim if result {
+    every tally in unmatched { tally == 0 }
+  }
+
+  for done, triangle in ours {
+    invariant every each, tally in unmatched { tally == ours[..done].count(item => item == each) }
+    invariant unmatched.sum() == done
+    invariant every item in ours[..done] { item < unmatched.size }
+
+    unmatched[triangle] += 1
+  }
+
+  for done, triangle in theirs {
+    invariant every each, tally in unmatched {
+      tally == ours.count(item => item == each) - theirs[..done].count(item => item == each)
+    }
+
+    invariant unmatched.sum() == ours.size - done
+    invariant every item in theirs[..done] { item < unmatched.size }
+
+    if unmatched[triangle] == 0 {
+      prove ours.count_of(triangle) < theirs.count_of(triangle)
+      return false
+    }
+
+    unmatched[triangle] -= 1
+  }
+
+  // The lists are equally long, so if no count goes below zero then each is back at zero.
+  prove every tally in unmatched { tally == 0 }
+  prove every triangle in ours + theirs {
+    ours.count_of(triangle) == theirs.count_of(triangle)
+  } by {
+    prove triangle < unmatched.size and unmatched[triangle] == 0
+  }
+
+  true
+}
 
 pub fn count(found: [Cuts]) -> Size { found.sum(cuts => Int(cuts.triangles.size)) }

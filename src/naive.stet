@@ -37,8 +37,10 @@ simd fn slice_all<L: Lane>(patch: Patch, spans: Spans<L>, levels: Levels) -> Cut
     rough_reaches[at] = u8.wrap((low.int() + reaches[at].int()) >> shift) -% rough_lows[at]
   }
 
-  var cuts = Cuts {}, picked = Picked(lows.size), near_groups = [u8(0); max_size / group_size]
-  for level in levels.heights {
+  var cuts = Cuts(), picked = Picked(lows.size), near_groups = [u8(0); max_size / group_size]
+  for done, level in levels.heights {
+    invariant every run in cuts.runs { done > 0 and run.level <= levels.heights[done - 1] }
+
     // A level that doesn't fit in a lane misses every triangle, and so does the greatest that does.
     below = Int(level) - 1 - patch.lowest
     probe = if 0 <= below <= L.most().int() { L.of(below) } else { L.most() }
@@ -60,8 +62,7 @@ simd fn slice_all<L: Lane>(patch: Patch, spans: Spans<L>, levels: Levels) -> Cut
       picked.add(at, masks.bitmask_x64(k => probe.wrapping_minus(group_lows[k]) < group_reaches[k]))
     }
 
-    cuts.triangles.extend(picked.triangles[..picked.size])
-    cuts.end_level(level)
+    cuts.add_level(level, picked.triangles[..picked.size])
   }
 
   cuts

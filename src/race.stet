@@ -94,6 +94,8 @@ fn score_of(
 // Returns the segments, or fails unless both ways found the same ones equally often.
 fn agreed(take sliced: List<Cuts>, swept: [Cuts]) -> List<Cuts> {
   require sliced.size == swept.size
+  claim succeeds == every index in 0..swept.size { (old sliced)[index].is_same_as(swept[index]) }
+  claim if succeeds { result == old sliced }
 
   if parallel.filled_by(sliced.size, index => sliced[index].matches(swept[index])).has(false) {
     fail Disagreement { naive_count: cuts.count(sliced), sweep_count: cuts.count(swept) }

@@ -2,10 +2,9 @@ import ./geometry { Height, Point }
 
 // Each segment is a level and a triangle, and they're listed from the lowest level up.
 fn cuts_of(segments: [(Height, u16)]) -> Cuts {
-  var found = Cuts {}
+  var found = Cuts()
   for run in segments.chunks_by(segment => segment.0) {
-    for (_, triangle) in run { found.triangles.push(triangle) }
-    found.end_level(run[0].0)
+    found.add_level(run[0].0, run.map(segment => segment.1))
   }
 
   found
@@ -19,7 +18,7 @@ test "the same segments in another order agree" {
 test "a segment that's moved, missing or repeated is a disagreement" {
   (a, b): ((Height, u16), (Height, u16)) = ((0, 1), (0, 2))
   swept: List<(Height, u16)> = each([a, (0, 3)], [a, (1, 2)], [a], [a, a], [a, b, b])
-  expect agreed([Cuts {}, cuts_of([a, b])], [Cuts {}, cuts_of(swept)]) fails Disagreement {
+  expect agreed([Cuts(), cuts_of([a, b])], [Cuts(), cuts_of(swept)]) fails Disagreement {
     naive_count: 2,
     ..,
   }

@@ -22,24 +22,26 @@ simd fn sweep_patch<L: Lane>(patch: Patch, spans: Spans<L>, levels: Levels) -> C
 
   first = levels.heights.partition_point(level => level <= patch.lowest)
   end = levels.heights.partition_point(level => level <= patch.highest)
-  if first == end { return Cuts {} }
+  if first == end { return Cuts() }
 
-  var front = front_of(spans, levels.heights[first] - patch.lowest, levels.interval), cuts = Cuts {}
-  cuts.triangles.reserve(front.lows.size + front.lows.size / 4)
-  for level in levels.heights[first..end] {
+  var front = front_of(spans, levels.heights[first] - patch.lowest, levels.interval)
+  var cuts = Cuts(front.lows.size + front.lows.size / 4)
+  var found = List<u16>.filled(front.lows.size, 0)
+  for index in first..end {
+    invariant every run in cuts.runs { index > 0 and run.level <= levels.heights[index - 1] }
+
+    level = levels.heights[index]
     front.rise_to(key<L.Key>(level - patch.lowest, 0))
 
     // At a triangle's very top there's only a segment if it has an edge to draw.
     least = key<L.Key>(level - patch.lowest + Int(not patch.triangles.draws_top_edges), 0)
-    var size = cuts.triangles.size
-    cuts.triangles.grow_by(front.active.size, 0)
+    var size: Size = 0
     for top in front.active {
-      cuts.triangles[size] = triangle_of(top)
+      found[size] = triangle_of(top)
       size += Int(least <= top)
     }
 
-    cuts.triangles.truncate(size)
-    cuts.end_level(level)
+    cuts.add_level(level, found[..size])
   }
 
   cuts
