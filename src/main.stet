@@ -2,11 +2,14 @@
 import cli
 import cores
 import io
-import ./levels { Interval }
+import ./cuts { Cuts }
+import ./levels { Interval, Levels }
 import ./mesh { Mesh }
+import ./patch { Patch }
 import ./race { Rounds }
 import ./segment_csv
 import ./survey
+import ./sweep
 import ./terrain { PointCount }
 
 // Draws contours by a sweep and by naive slicing, and times the two. All lengths are millimetres.
@@ -31,40 +34,45 @@ Command is cli.Cli
 Trace is cli.Cli { file as "FILE", interval as "-i --interval MM" }
 Bench is cli.Cli { points as "-n --points", intervals as "-i --interval MM" }
 
-fn run_trace(options: Trace) {
+fn run_trace(options: Trace, sweep_patches: fn([Patch], Levels) -> List<Cuts>) {
   site = survey.parse(io.reader_or_stdin(options.file?.path()), (edit reader) => reader.next())
   origin = site.origin
   ground = Mesh(take site.points)
-  (found, score) = race.run(ground, options.interval, options.rounds)
+  (found, score) = race.run(ground, options.interval, options.rounds, sweep_patches)
   (patches, points) = ground.into_parts()
   contours = segment_csv.Contours(found, patches, points)
   segment_csv.write(contours, origin, (), (edit _, text) => io.with_stdout(add => add(text)))
   io.print_error(race.report([score]).trim_end())
 }
 
-fn run_bench(options: Bench) {
+fn run_bench(options: Bench, sweep_patches: fn([Patch], Levels) -> List<Cuts>) {
   var scores = List<race.Score>()
   for count in options.points {
     ground = Mesh(terrain.scatter(count, options.seed))
     for interval in options.intervals {
-      scores.push(race.benchmark(ground, interval, options.rounds))
+      scores.push(race.benchmark(ground, interval, options.rounds, sweep_patches))
     }
   }
 
   io.with_stdout(add => add(race.report(scores)))
 }
 
-fn run(command: Command) {
+fn run(command: Command, sweep_patches: fn([Patch], Levels) -> List<Cuts>) {
   match command {
-    :trace(options) => run_trace(options)
-    :bench(options) => run_bench(options)
+    :trace(options) => run_trace(options, sweep_patches)
+    :bench(options) => run_bench(options, sweep_patches)
   }
 }
 
 fn main() -> u8 {
   cores.use_huge_pages()
+  run_command_line(sweep.contours)
+}
+
+// Returns the exit code.
+fn run_command_line(sweep_patches: fn([Patch], Levels) -> List<Cuts>) -> u8 {
   command = cli.read<Command>("contours") catch e { return cli.report(e) }
-  run(command) catch e {
+  run(command, sweep_patches) catch e {
     exit_code: u8 = if e is race.Disagreement(_) { 1 } else { 2 }
     return io.report(exit_code, "contours: {e}")
   }

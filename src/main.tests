@@ -51,6 +51,32 @@ test "a survey that can't be used is refused, with nothing written" with scenari
   })
 }
 
+// Finds as many segments as the real sweep, but names one triangle in place of all the others.
+fn muddled_sweep(patches: [Patch], levels: Levels) -> List<Cuts> {
+  sweep.contours(patches, levels).map(right => {
+    var wrong = Cuts()
+    for run in right.runs {
+      wrong.add_level(run.level, List<u16>.filled(run.end - run.start, 0))
+    }
+
+    wrong
+  })
+}
+
+test "if the sweep finds other segments, the exit code is 1 and nothing is written" with scenarios {
+  scenarios.run(() => run_command_line(muddled_sweep), autostart: false, () => {
+    expect run_command("trace -i 500", input: pyramid) == CommandResult {
+      exit_code: 1,
+      stderr: "contours: the outputs differ: naive slicing gave 4 segments, and the sweep 4\n",
+    }
+
+    timed = run_command("bench -n 50 -i 1000 --rounds 1")
+    expect (timed.exit_code, timed.stdout) == (1, "")
+    expect timed.stderr.starts_with("contours: the outputs differ")
+      and timed.stderr.lines().size == 1
+  })
+}
+
 test "an interval has to be given, and has to be positive" with scenarios {
   with_tool(() => {
     for options in ["", "-i 0", "-i -5", "-i 2.5", "-i 5 --rounds 0"] {

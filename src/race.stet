@@ -6,7 +6,7 @@ import ./cuts { Cuts }
 import ./levels { Interval, Levels }
 import ./mesh { Mesh }
 import ./naive
-import ./sweep
+import ./patch { Patch }
 
 pub type Rounds = Int where it >= 1
 
@@ -31,18 +31,25 @@ pub Disagreement is Shown {
 
 // Returns the segments that both ways gave in each patch, and how long each way took. The sweep's
 // time includes its sort, and neither's includes the triangulation. A round is one call of each.
-pub fn run(mesh: Mesh, interval: Interval, rounds: Rounds) -> (List<Cuts>, Score) {
+//
+// The sweep is a parameter so that a test can see what a wrong one does to a run.
+pub fn run(
+  mesh: Mesh,
+  interval: Interval,
+  rounds: Rounds,
+  sweep: fn([Patch], Levels) -> List<Cuts>,
+) -> (List<Cuts>, Score) {
   levels = mesh.levels(interval)
   var naive_ns = List<F64>(), sweep_ns = List<F64>()
   found = agreed(
     timed(edit naive_ns, () => naive.contours(mesh.patches, levels)),
-    timed(edit sweep_ns, () => sweep.contours(mesh.patches, levels)),
+    timed(edit sweep_ns, () => sweep(mesh.patches, levels)),
   )
 
   // Using the later rounds' results keeps the compiler from leaving out their work.
   for _ in 1..rounds {
     naive_count = cuts.count(timed(edit naive_ns, () => naive.contours(mesh.patches, levels)))
-    sweep_count = cuts.count(timed(edit sweep_ns, () => sweep.contours(mesh.patches, levels)))
+    sweep_count = cuts.count(timed(edit sweep_ns, () => sweep(mesh.patches, levels)))
     if naive_count != sweep_count { fail Disagreement { naive_count, sweep_count } }
   }
 
@@ -52,14 +59,19 @@ pub fn run(mesh: Mesh, interval: Interval, rounds: Rounds) -> (List<Cuts>, Score
 }
 
 // Like `run`, but warms up first and makes many calls in a round, which is slower and steadier.
-pub fn benchmark(mesh: Mesh, interval: Interval, rounds: Rounds) -> Score {
+pub fn benchmark(
+  mesh: Mesh,
+  interval: Interval,
+  rounds: Rounds,
+  sweep: fn([Patch], Levels) -> List<Cuts>,
+) -> Score {
   levels = mesh.levels(interval)
-  found = agreed(naive.contours(mesh.patches, levels), sweep.contours(mesh.patches, levels))
+  found = agreed(naive.contours(mesh.patches, levels), sweep(mesh.patches, levels))
 
   inputs = timing.inputs([levels])
   report = timing.run(timing.Options { time_per_case: 100ms, rounds }, (edit bench) => {
     bench.time("naive", inputs, input => naive.contours(mesh.patches, input))
-    bench.time("sweep", inputs, input => sweep.contours(mesh.patches, input))
+    bench.time("sweep", inputs, input => sweep(mesh.patches, input))
   })
 
   [naive_case, sweep_case] = report.cases else panic("two cases were timed")

@@ -1,4 +1,5 @@
 import ./geometry { Height, Point }
+import ./sweep
 
 // Each segment is a level and a triangle, and they're listed from the lowest level up.
 fn cuts_of(segments: [(Height, u16)]) -> Cuts {
@@ -42,7 +43,7 @@ test "lists match just when they have the same segments" (
 
 test "a race counts what it worked on" {
   mesh = Mesh([Point { x: 0, y: 0, z: 0 }, Point { x: 9, y: 0, z: 0 }, Point { x: 0, y: 9, z: 30 }])
-  (found, score) = run(mesh, 10, each(1, 3))
+  (found, score) = run(mesh, 10, each(1, 3), sweep.contours)
   expect found == [cuts_of([(10, 0), (20, 0)])]
   expect (score.points, score.triangles, score.levels, score.segments) == (3, 1, 3, 2)
 }
