@@ -1,6 +1,8 @@
 // The segments that a method finds in one patch. A segment is fixed by its level and its triangle,
 // so only those are kept, and its ends are worked out when it's written.
 import ./geometry { Height }
+import ./levels { Levels }
+import ./patch { Patch }
 
 part proofs/cuts
 
@@ -23,6 +25,24 @@ pub spec fn Cuts.at(self, level: Height) -> [u16] {
   opaque
   index = @runs.find_where(run => run.level == level) else return []
   @triangles[@runs[index].start..@runs[index].end]
+}
+
+// Each triangle is here once at each of these levels that cuts it, and there's nothing else.
+pub spec fn Cuts.is_exact(self, patch: Patch, levels: [Height]) -> Bool {
+  every level: Height {
+    if levels.has(level) { are_cut_at(@at(level), patch, level) } else { @at(level).size == 0 }
+  }
+}
+
+pub spec fn are_cut_at(triangles: [u16], patch: Patch, level: Height) -> Bool {
+  every triangle: u16 {
+    triangles.count_of(triangle) == Int(patch.is_cut(triangle, level))
+  }
+}
+
+pub spec fn are_exact(found: [Cuts], patches: [Patch], levels: Levels) -> Bool {
+  found.size == patches.size
+    and every index, cuts in found { cuts.is_exact(patches[index], levels.heights) }
 }
 
 // Each level has the same triangles in both, equally often.

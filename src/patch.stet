@@ -25,11 +25,6 @@ pub spec fn Spans.high<L: Lane>(self, triangle: Int) -> Int {
   if 0 <= triangle < @lows.size { @lows[triangle].int() + @rises[triangle].int() } else { 0 }
 }
 
-// Whether a triangle has a segment at this height above the patch's lowest.
-pub spec fn Spans.is_cut<L: Lane>(self, triangle: Int, height: Int, draws_top_edges: Bool) -> Bool {
-  @low(triangle) < height < @high(triangle) + Int(draws_top_edges)
-}
-
 // No triangle is higher than this, and a lane can hold it.
 pub spec fn Spans.is_within<L: Lane>(self, relief: Int) -> Bool {
   0 <= relief <= L.most().int() and every triangle in 0..@lows.size { @high(triangle) <= relief }
@@ -68,6 +63,14 @@ pub spec fn Patch.high(self, triangle: Int) -> Int {
   @lowest + match @spans {
     :narrow(spans) => spans.high(triangle)
     :wide(spans) => spans.high(triangle)
+  }
+}
+
+// These are the patch's own spans, whichever width they have.
+pub spec fn Patch.has_spans<L: Lane>(self, spans: Spans<L>) -> Bool {
+  spans.is_within(@highest - @lowest) and every triangle: u16 {
+    @low(triangle) == @lowest + spans.low(triangle)
+      and @high(triangle) == @lowest + spans.high(triangle)
   }
 }
 
