@@ -25,6 +25,11 @@ pub spec fn Spans.high<L: Lane>(self, triangle: Int) -> Int {
   if 0 <= triangle < @lows.size { @lows[triangle].int() + @rises[triangle].int() } else { 0 }
 }
 
+// A vertex exactly at the height counts as just above it.
+pub spec fn Spans.is_spanning<L: Lane>(self, triangle: Int, height: Int) -> Bool {
+  @low(triangle) < height <= @high(triangle)
+}
+
 // No triangle is higher than this, and a lane can hold it.
 pub spec fn Spans.is_within<L: Lane>(self, relief: Int) -> Bool {
   0 <= relief <= L.most().int() and every triangle in 0..@lows.size { @high(triangle) <= relief }

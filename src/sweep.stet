@@ -9,6 +9,8 @@ import ./patch { Patch, Spans, group_size, max_size }
 import ./picked { Picked }
 import ./whole { Lane, SortKey }
 
+part proofs/sweep
+
 // Returns each patch's segments. Within a level, they're in another order than naive slicing's.
 pub fn contours(patches: [Patch], levels: Levels) -> List<Cuts> {
   parallel.map(patches, patch => match patch.spans {
@@ -18,6 +20,8 @@ pub fn contours(patches: [Patch], levels: Levels) -> List<Cuts> {
 }
 
 simd fn sweep_patch<L: Lane>(patch: Patch, spans: Spans<L>, levels: Levels) -> Cuts {
+  proved require patch.has_spans(spans)
+
   simd512.enable()
 
   first = levels.heights.partition_point(level => level <= patch.lowest)
@@ -62,6 +66,8 @@ type Front<K> {
 
 // The sort is most of the work, so it leaves out the triangles that lie between two levels.
 inline fn front_of<L: Lane>(spans: Spans<L>, level: Int, interval: Interval) -> Front<L.Key> {
+  proved require spans.is_within(L.most().int()), 1 <= level <= L.most().int()
+
   crossed = crossed_of(spans, level, interval)
   var lows = List<L.Key>.filled(crossed.size, 0), highs = List<L.Key>.filled(crossed.size, 0)
   for index, triangle in crossed.triangles[..lows.size] {
@@ -78,29 +84,74 @@ inline fn front_of<L: Lane>(spans: Spans<L>, level: Int, interval: Interval) -> 
 
 // The triangles that span `level`, or another height that's a whole number of intervals from it.
 inline fn crossed_of<L: Lane>(spans: Spans<L>, level: Int, interval: Interval) -> Picked {
+  proved require spans.is_within(L.most().int()), 1 <= level <= L.most().int()
+  claim result.size <= spans.lows.size
+  claim every triangle: u16 {
+    result.items().count_of(triangle) <= Int(triangle < spans.lows.size)
+  }
+
+  claim every height: u32 {
+    every triangle: u16 {
+      if is_level(height, level, interval) and spans.is_spanning(triangle, height) {
+        result.items().count_of(triangle) == 1
+      }
+    }
+  }
+
   // An interval too large for a lane puts one level in the patch, as does the largest that fits.
   step = min(interval, L.most().int())
   (spacing, inverse, phase) = (L.of(step), L.of(L.most().int() / step), L.of(level % step))
 
   var crossed = Picked(spans.lows.size), at: Size = 0
   while at + group_size <= spans.lows.size {
+    invariant at % group_size == 0 and crossed.size <= at <= spans.lows.size
+    invariant crossed.triangles.size == spans.lows.size + 64
+    invariant every triangle: u16 {
+      crossed.items().count_of(triangle)
+        == Int(triangle < at and is_crossed(spans, triangle, level, step))
+    }
+
     mask = masks.bitmask_x64(k => {
       rise = spans.rises[at + k]
-      top = remainder(spans.lows[at + k].wrapping_plus(rise), spacing, inverse)
-      past_level = top.wrapping_minus(phase)
-      (if top < phase { past_level.wrapping_plus(spacing) } else { past_level }) < rise
+      past_level(spans.lows[at + k].wrapping_plus(rise), spacing, inverse, phase) < rise
     })
+
+    prove every triangle: u16 {
+      has_bit(mask, triangle - at)
+        == (at <= triangle < at + group_size and is_crossed(spans, triangle, level, step))
+    }
 
     crossed.add(at, mask)
     at += group_size
   }
 
+  proof spanning_are_crossed(spans, level, interval)
   crossed
+}
+
+spec fn is_level(height: Int, level: Int, interval: Interval) -> Bool {
+  (height - level).floor_mod(interval) == 0
+}
+
+// How far a height is above the nearest level that isn't above it.
+inline fn past_level<L: Lane>(height: L, spacing: L, inverse: L, phase: L) -> L {
+  proved require phase.int() < spacing.int(), inverse.int() == L.most().int() / spacing.int()
+  claim result.int() == above_phase(height.int(), phase.int(), spacing.int())
+
+  rest = remainder(height, spacing, inverse)
+  past = rest.wrapping_minus(phase)
+  if rest < phase { past.wrapping_plus(spacing) } else { past }
 }
 
 // Vectors can't divide, but multiplying by the inverse gives a quotient that's at most 1 too small.
 inline fn remainder<L: Lane>(number: L, divisor: L, inverse: L) -> L {
-  rest = number.wrapping_minus(number.high_times(inverse).wrapping_times(divisor))
+  proved require divisor.int() >= 1, inverse.int() == L.most().int() / divisor.int()
+  claim result.int() == number.int() % divisor.int()
+
+  quotient = number.high_times(inverse)
+  proof quotient_is_close(number.int(), divisor.int(), L.most().int(), quotient.int())
+  rest = number.wrapping_minus(quotient.wrapping_times(divisor))
+  prove rest.int() == number.int() - quotient.int() * divisor.int()
   if rest < divisor { rest } else { rest.wrapping_minus(divisor) }
 }
 
