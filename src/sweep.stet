@@ -31,11 +31,15 @@ simd fn sweep_patch<L: Lane>(patch: Patch, spans: Spans<L>, levels: Levels) -> C
   var front = front_of(spans, levels.heights[first] - patch.lowest, levels.interval)
   var cuts = Cuts(front.lows.size + front.lows.size / 4)
   var found = List<u16>.filled(front.lows.size, 0)
+  spec lows = front.lows
   for index in first..end {
     invariant every run in cuts.runs { index > 0 and run.level <= levels.heights[index - 1] }
+    invariant front.spans == spans and front.lows == lows
+    invariant front.height
+      == if index == first { 0 } else { levels.heights[index - 1] - patch.lowest }
 
     level = levels.heights[index]
-    front.rise_to(key<L.Key>(level - patch.lowest, 0))
+    front.rise_to(level - patch.lowest)
 
     // At a triangle's very top there's only a segment if it has an edge to draw.
     least = key<L.Key>(level - patch.lowest + Int(not patch.triangles.draws_top_edges), 0)
@@ -55,31 +59,76 @@ simd fn sweep_patch<L: Lane>(patch: Patch, spans: Spans<L>, levels: Levels) -> C
 inline fn key<K: SortKey>(height: Int, triangle: Int) -> K { K.of(height * max_size + triangle) }
 inline fn triangle_of<K: SortKey>(key: K) -> u16 { u16(key.int() & (max_size - 1)) }
 
+// How many of the keys are this triangle's.
+spec fn times_in<K: SortKey>(keys: [K], triangle: Int) -> Int {
+  keys.count(key => key.exact() % max_size == triangle)
+}
+
 // The state of a sweep. Each of its lists holds keys.
-type Front<K> {
-  lows: List<K>,         // each triangle's lowest vertex, in order
-  highs: List<K>,        // the same triangles' highest
-  level: K,              // the least key at the level
-  reached: Size = 0,     // how many of them start below the level
-  active: List<K> = [],  // the highest vertex of each that spans the level
+type Front<L: Lane> {
+  spans: ProofOnly<Spans<L>>,
+  lows: List<L.Key>,         // each triangle's lowest vertex, in order
+  highs: List<L.Key>,        // the same triangles' highest
+  height: Int = 0,           // of the level, above the patch's lowest
+  reached: Size = 0,         // how many of them start below the level
+  active: List<L.Key> = [],  // the highest vertex of each that spans the level
+}
+  claim @active.size <= @reached <= @lows.size <= max_size
+  claim are_keys_of(@lows, @highs, @spans)
+  claim every at, low in @lows { (low.exact() < @height * max_size) == (at < @reached) }
+  claim @active == @highs[..@reached].filter(high => @height * max_size <= high.exact())
+
+// No triangle that spans this height was left out of the sort.
+spec fn Front.covers<L: Lane>(self, height: Int) -> Bool {
+  every triangle: u16 {
+    if @spans.is_spanning(triangle, height) { times_in(@lows, triangle) == 1 }
+  }
 }
 
 // The sort is most of the work, so it leaves out the triangles that lie between two levels.
-inline fn front_of<L: Lane>(spans: Spans<L>, level: Int, interval: Interval) -> Front<L.Key> {
+inline fn front_of<L: Lane>(spans: Spans<L>, level: Int, interval: Interval) -> Front<L> {
   proved require spans.is_within(L.most().int()), 1 <= level <= L.most().int()
-
-  crossed = crossed_of(spans, level, interval)
-  var lows = List<L.Key>.filled(crossed.size, 0), highs = List<L.Key>.filled(crossed.size, 0)
-  for index, triangle in crossed.triangles[..lows.size] {
-    lows[index] = key<L.Key>(spans.lows[triangle].int(), triangle)
+  claim result.spans == spans and result.height == 0
+  claim every height: u32 {
+    if is_level(height, level, interval) { result.covers(height) }
   }
 
-  L.Key.sort(edit lows)
+  crossed = crossed_of(spans, level, interval)
+  triangles = crossed.triangles[..crossed.size]
+  prove every triangle in triangles { triangle < spans.lows.size } by {
+    count_of_positive(triangles, triangle)
+  }
+
+  lows = sorted_lows(spans, triangles)
+  var highs = List<L.Key>.filled(lows.size, 0)
   for index, low in lows {
+    invariant every at in 0..index {
+      highs[at].exact() == high_key(spans, lows[at].exact() % max_size)
+    }
+
     highs[index] = low + key<L.Key>(spans.rises[triangle_of(low)].int(), 0)
   }
 
-  Front { lows, highs, level: L.Key.of(0) }
+  Front { spans: proof_only(spans), lows, highs }
+}
+
+inline fn sorted_lows<L: Lane>(spans: Spans<L>, triangles: [u16]) -> List<L.Key> {
+  proved require every triangle in triangles { triangle < spans.lows.size }
+  claim result.size == triangles.size and are_low_keys(result, spans)
+  claim every triangle: u16 { times_in(result, triangle) == triangles.count_of(triangle) }
+
+  var lows = List<L.Key>.filled(triangles.size, 0)
+  for index, triangle in triangles {
+    invariant every at in 0..index { lows[at].exact() == low_key(spans, triangles[at]) }
+
+    lows[index] = key<L.Key>(spans.lows[triangle].int(), triangle)
+  }
+
+  proof keys_name_triangles(lows, triangles)
+  spec unsorted = lows
+  L.Key.sort(edit lows)
+  prove is_permutation(lows, unsorted)
+  lows
 }
 
 // The triangles that span `level`, or another height that's a whole number of intervals from it.
@@ -155,32 +204,41 @@ inline fn remainder<L: Lane>(number: L, divisor: L, inverse: L) -> L {
   if rest < divisor { rest } else { rest.wrapping_minus(divisor) }
 }
 
-// Moves up to the level whose least key is `least`.
-inline fn Front.rise_to<K: SortKey>(edit self, least: K) {
-  require @reached <= @lows.size == @highs.size
+inline fn Front.rise_to<L: Lane>(edit self, height: Int) {
+  proved require @height <= height <= L.most().int(), 0 <= height, @covers(height)
+  claim @height == height and @lows == old @lows and @spans == old @spans
 
-  // The active set is exactly the triangles whose height range spans the level.
-  tested claim if old @is_up_to_date() and old @level <= least { @is_up_to_date() }
-  claim @level == least
+  // The active set is exactly the triangles whose height range spans the level, each of them once.
+  claim every triangle: u16 {
+    times_in(@active, triangle) == Int(@spans.is_spanning(triangle, height))
+  }
 
+  claim every top in @active { top.exact() == high_key(@spans, top.exact() % max_size) }
+
+  least = key<L.Key>(height, 0)
   end = @reached + @lows[@reached..].partition_point(low => low < least)
+  prove every at, low in @lows { (low.exact() < height * max_size) == (at < end) }
   @active.extend(@highs[@reached..end])
-  (@level, @reached) = (least, end)
+  drop_below(edit @active, least)
+  proof rising_keeps_the_spanning(@highs, @reached, end, @height, height)
+  (@height, @reached) = (height, end)
+  proof active_are_spanning(@lows, @highs, @spans, end, height)
+}
 
-  // Storing every triangle avoids a branch that the processor couldn't predict.
+// Storing every key avoids a branch that the processor couldn't predict.
+inline fn drop_below<K: SortKey>(edit keys: List<K>, least: K) {
+  claim keys == (old keys).filter(key => least <= key)
+
   var kept: Size = 0
-  for at in 0..@active.size {
-    top = @active[at]
-    @active[kept] = top
+  for at in 0..keys.size {
+    invariant kept <= at and keys.size == old keys.size
+    invariant keys[..kept] == (old keys)[..at].filter(key => least <= key)
+    invariant every later in at..keys.size { keys[later] == (old keys)[later] }
+
+    top = keys[at]
+    keys[kept] = top
     kept += Int(least <= top)
   }
 
-  @active.truncate(kept)
-}
-
-spec fn Front.is_up_to_date<K: SortKey>(self) -> Bool {
-  @reached <= @lows.size == @highs.size
-    and @lows.is_sorted()
-    and every i in 0..@lows.size { (@lows[i] < @level) == (i < @reached) }
-    and @active == @highs[..@reached].filter(high => @level <= high)
+  keys.truncate(kept)
 }

@@ -23,7 +23,7 @@ test "at each level, the active set is exactly the triangles that span it" (
   var front = front_of(Spans { lows, rises }, first, interval)
   for step in 0..10 {
     level = first + step * interval
-    front.rise_to(key<u32>(level, 0))
+    front.rise_to(level)
     spanning = List.filled_by(lows.size, i => i).filter(i => lows[i] < level <= lows[i] + rises[i])
     expect front.active.map(top => Int(triangle_of(top))).sorted() == spanning
   }

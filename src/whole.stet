@@ -18,7 +18,10 @@ pub trait Lane: Whole {
   high_times(self, other: Self) -> Self  // the upper half of the product
 }
 
-pub trait SortKey: Whole { sort(edit keys: [Self]) }
+pub trait SortKey: Whole {
+  sort(edit keys: [Self])
+  spec exact(self) -> Int  // for claims, since `int` can overflow
+}
 
 u16 is Whole, Lane {
   Key = u32
@@ -43,6 +46,7 @@ u32 is Whole, Lane, SortKey {
   fn wrapping_times(self, other: u32) -> u32 { self *% other }
   fn high_times(self, other: u32) -> u32 { u32((u64(self) * other) >> 32) }
   fn sort(edit keys: [u32]) { numbers.sort_u32s(edit keys) }
+  spec fn exact(self) -> Int { self }
 }
 
 u64 is Whole, SortKey {
@@ -50,4 +54,5 @@ u64 is Whole, SortKey {
   fn flipped(self) -> u64 { self ^ 1 }
   fn int(self) -> Int { Int(self) }
   fn sort(edit keys: [u64]) { numbers.sort_u64s(edit keys) }
+  spec fn exact(self) -> Int { self }
 }

@@ -59,3 +59,119 @@ proof fn quotient_is_close(number: Int, divisor: Int, most: Int, quotient: Int) 
   mul_monotonic(number, most + 1, divisor)
   prove rest < 2 * divisor
 }
+
+spec fn low_key<L: Lane>(spans: Spans<L>, triangle: Int) -> Int {
+  spans.low(triangle) * max_size + triangle
+}
+
+spec fn high_key<L: Lane>(spans: Spans<L>, triangle: Int) -> Int {
+  spans.high(triangle) * max_size + triangle
+}
+
+spec fn are_low_keys<L: Lane>(lows: [L.Key], spans: Spans<L>) -> Bool {
+  lows.sorted((a, b) => a < b) and every low in lows {
+    low.exact() % max_size < spans.lows.size
+      and low.exact() == low_key(spans, low.exact() % max_size)
+  }
+}
+
+spec fn are_keys_of<L: Lane>(lows: [L.Key], highs: [L.Key], spans: Spans<L>) -> Bool {
+  are_low_keys(lows, spans)
+    and lows.size == highs.size
+    and every at, high in highs { high.exact() == high_key(spans, lows[at].exact() % max_size) }
+}
+
+proof fn keys_name_triangles<K: SortKey>(keys: [K], triangles: [u16]) {
+  require keys.size == triangles.size,
+    every at, key in keys { key.exact() % max_size == triangles[at] }
+  claim every triangle: u16 { times_in(keys, triangle) == triangles.count_of(triangle) } by {
+    prove every n in 0..keys.size + 1 {
+      times_in(keys[..n], triangle) == triangles[..n].count_of(triangle)
+    }
+  }
+}
+
+// Dropping the keys that the level has passed leaves the same ones as filtering them all afresh.
+proof fn rising_keeps_the_spanning<K: SortKey>(
+  highs: [K],
+  reached: Int,
+  end: Int,
+  before: Int,
+  height: Int,
+) {
+  require 0 <= reached <= end <= highs.size, before <= height
+  claim (not_below(highs[..reached], before) + highs[reached..end]).filter(
+    high => height * max_size <= high.exact()
+  ) == not_below(highs[..end], height)
+}
+
+spec fn not_below<K: SortKey>(keys: [K], height: Int) -> [K] {
+  keys.filter(key => height * max_size <= key.exact())
+}
+
+proof fn active_are_spanning<L: Lane>(
+  lows: [L.Key],
+  highs: [L.Key],
+  spans: Spans<L>,
+  reached: Int,
+  height: Int,
+) {
+  require are_keys_of(lows, highs, spans), 0 <= reached <= lows.size
+  require every at, low in lows { (low.exact() < height * max_size) == (at < reached) }
+  claim every triangle: u16 {
+    times_in(not_below(highs[..reached], height), triangle)
+      == if spans.is_spanning(triangle, height) { times_in(lows, triangle) } else { 0 }
+  } by {
+    prove every at, low in lows { low.exact() % max_size == highs[at].exact() % max_size }
+    prove every at, low in lows {
+      if low.exact() % max_size == triangle {
+        (at < reached) == (spans.low(triangle) < height)
+          and (height * max_size <= highs[at].exact()) == (height <= spans.high(triangle))
+      }
+    }
+
+    kept_together(
+      lows,
+      highs,
+      reached,
+      height,
+      triangle,
+      spans.is_spanning(triangle, height),
+      lows.size,
+    )
+  }
+}
+
+// If a triangle's keys are all kept or all dropped, so is its count among the first `size`.
+proof fn kept_together<K: SortKey>(
+  lows: [K],
+  highs: [K],
+  reached: Int,
+  height: Int,
+  triangle: Int,
+  is_kept: Bool,
+  size: Int,
+) {
+  require 0 <= size <= lows.size == highs.size, 0 <= reached
+  require every at, low in lows { low.exact() % max_size == highs[at].exact() % max_size }
+  require every at, low in lows {
+    if low.exact() % max_size == triangle {
+      is_kept == (at < reached and height * max_size <= highs[at].exact())
+    }
+  }
+
+  claim times_in(not_below(highs[..min(size, reached)], height), triangle)
+    == if is_kept { times_in(lows[..size], triangle) } else { 0 }
+  decreases size
+
+  if size == 0 { return }
+  last = size - 1
+  kept_together(lows, highs, reached, height, triangle, is_kept, last)
+  prove times_in(lows[..size], triangle)
+    == times_in(lows[..last], triangle) + Int(lows[last].exact() % max_size == triangle)
+  if last < reached {
+    prove not_below(highs[..size], height)
+      == not_below(highs[..last], height)
+        + if height * max_size <= highs[last].exact() { [highs[last]] } else { [] }
+  }
+}
