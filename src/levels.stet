@@ -36,6 +36,23 @@ pub fn Levels.new(lowest: Height, highest: Height, interval: Interval) -> Levels
   Levels { interval, heights }
 }
 
+// The levels above `lowest`, up to `highest`.
+pub inline fn Levels.between(self, lowest: Height, highest: Height) -> [Height] {
+  require lowest <= highest
+  claim result.strictly_sorted((a, b) => a < b)
+  claim every height in result {
+    lowest < height <= highest and Int(height).floor_mod(@interval) == 0
+  }
+
+  claim every height: Height {
+    result.has(height) == (@heights.has(height) and lowest < height <= highest)
+  }
+
+  first = @heights.partition_point(height => height <= lowest)
+  end = @heights.partition_point(height => height <= highest)
+  @heights[first..end]
+}
+
 expect Levels(-250, 200, 100).heights == [-200, -100, 0, 100, 200]
 expect Levels(100, 299, 100).heights == [200]
 expect Levels(100, 100, 100).heights == []

@@ -1,9 +1,12 @@
 // Extracts contours by raising a level through each patch's triangles, which are sorted by their
 // lowest vertex, and slicing only those that span it.
+must only panic explicitly
+
 import masks
 import parallel
 import cpu/simd512
-import ./cuts { Cuts }
+import ./cuts { Cuts, are_cut_at, are_exact }
+import ./geometry { Height }
 import ./levels { Interval, Levels }
 import ./patch { Patch, Spans, group_size, max_size }
 import ./picked { Picked }
@@ -13,46 +16,83 @@ part proofs/sweep
 
 // Returns each patch's segments. Within a level, they're in another order than naive slicing's.
 pub fn contours(patches: [Patch], levels: Levels) -> List<Cuts> {
-  parallel.map(patches, patch => match patch.spans {
-    :narrow(spans) => sweep_patch(patch, spans, levels)
-    :wide(spans) => sweep_patch(patch, spans, levels)
-  })
+  claim are_exact(result, patches, levels)
+  claim never panics
+
+  parallel.map(patches, patch => sweep_patch(patch, levels))
 }
 
-simd fn sweep_patch<L: Lane>(patch: Patch, spans: Spans<L>, levels: Levels) -> Cuts {
+fn sweep_patch(patch: Patch, levels: Levels) -> Cuts {
+  claim result.is_exact(patch, levels.heights)
+
+  match patch.spans {
+    :narrow(spans) => sweep_spans(patch, spans, levels)
+    :wide(spans) => sweep_spans(patch, spans, levels)
+  }
+}
+
+simd fn sweep_spans<L: Lane>(patch: Patch, spans: Spans<L>, levels: Levels) -> Cuts {
   proved require patch.has_spans(spans)
+  claim result.is_exact(patch, levels.heights)
 
   simd512.enable()
 
-  first = levels.heights.partition_point(level => level <= patch.lowest)
-  end = levels.heights.partition_point(level => level <= patch.highest)
-  if first == end { return Cuts() }
+  inside = levels.between(patch.lowest, patch.highest)
+  if inside.is_empty() {
+    cuts = Cuts()
+    proof other_levels_cut_nothing(cuts, patch, inside, levels.heights)
+    return cuts
+  }
 
-  var front = front_of(spans, levels.heights[first] - patch.lowest, levels.interval)
+  var front = front_of(spans, inside[0] - patch.lowest, levels.interval)
   var cuts = Cuts(front.lows.size + front.lows.size / 4)
   var found = List<u16>.filled(front.lows.size, 0)
-  spec lows = front.lows
-  for index in first..end {
-    invariant every run in cuts.runs { index > 0 and run.level <= levels.heights[index - 1] }
-    invariant front.spans == spans and front.lows == lows
-    invariant front.height
-      == if index == first { 0 } else { levels.heights[index - 1] - patch.lowest }
+  spec start = front
+  for done, level in inside {
+    invariant cuts.is_exact(patch, inside[..done]) and cuts.triangles.size <= done * max_size
+    invariant every run in cuts.runs { done > 0 and run.level <= inside[done - 1] }
+    invariant front.spans == spans and front.lows == start.lows and found.size == start.lows.size
+    invariant front.height == if done == 0 { 0 } else { inside[done - 1] - patch.lowest }
 
-    level = levels.heights[index]
-    front.rise_to(level - patch.lowest)
+    height = level - patch.lowest
+    proof multiples_are_levels(level, inside[0], patch.lowest, levels.interval)
+    prove start.covers(u32(height))
+    front.rise_to(height)
 
     // At a triangle's very top there's only a segment if it has an edge to draw.
-    least = key<L.Key>(level - patch.lowest + Int(not patch.triangles.draws_top_edges), 0)
-    var size: Size = 0
-    for top in front.active {
-      found[size] = triangle_of(top)
-      size += Int(least <= top)
-    }
-
+    least_top = height + Int(not patch.triangles.draws_top_edges)
+    size = list_reaching(edit found, front.active, least_top)
+    proof reaching_go_by_height(front.active, spans, least_top)
+    prove are_cut_at(found[..size], patch, level)
     cuts.add_level(level, found[..size])
   }
 
+  proof other_levels_cut_nothing(cuts, patch, inside, levels.heights)
   cuts
+}
+
+// Lists the triangles whose tops are at least this high, and returns how many there are.
+inline fn list_reaching<K: SortKey>(edit found: [u16], tops: [K], height: Int) -> Size {
+  proved require tops.size <= found.size, every top in tops { top.exact() <= Int.max_value() }
+  claim result <= tops.size
+  claim every triangle: u16 {
+    found[..result].count_of(triangle) == times_in(not_below(tops, height), triangle)
+  }
+
+  least = key<K>(height, 0)
+  var size: Size = 0
+  for done, top in tops {
+    invariant size <= done and size == not_below(tops[..done], height).size
+    invariant every at, kept in not_below(tops[..done], height) {
+      kept.exact() % max_size == found[at]
+    }
+
+    found[size] = triangle_of(top)
+    size += Int(least <= top)
+  }
+
+  proof keys_name_triangles(not_below(tops, height), found[..size])
+  size
 }
 
 // A height above the patch's lowest and a triangle's index, as one number that's ordered by height.

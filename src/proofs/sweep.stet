@@ -175,3 +175,35 @@ proof fn kept_together<K: SortKey>(
         + if height * max_size <= highs[last].exact() { [highs[last]] } else { [] }
   }
 }
+
+proof fn reaching_go_by_height<L: Lane>(tops: [L.Key], spans: Spans<L>, height: Int) {
+  require every top in tops { top.exact() == high_key(spans, top.exact() % max_size) }
+  claim every triangle: u16 {
+    times_in(not_below(tops, height), triangle)
+      == if height <= spans.high(triangle) { times_in(tops, triangle) } else { 0 }
+  } by {
+    kept_together(
+      tops,
+      tops,
+      tops.size,
+      height,
+      triangle,
+      height <= spans.high(triangle),
+      tops.size,
+    )
+  }
+}
+
+proof fn multiples_are_levels(a: Int, b: Int, lowest: Int, interval: Interval) {
+  require a.floor_mod(interval) == 0, b.floor_mod(interval) == 0
+  claim is_level(a - lowest, b - lowest, interval)
+}
+
+proof fn other_levels_cut_nothing(cuts: Cuts, patch: Patch, inside: [Height], levels: [Height]) {
+  require cuts.is_exact(patch, inside)
+  require every level: Height {
+    inside.has(level) == (levels.has(level) and patch.lowest < level <= patch.highest)
+  }
+
+  claim cuts.is_exact(patch, levels)
+}
