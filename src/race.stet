@@ -2,7 +2,7 @@
 import parallel
 import unicode
 import extra/timing
-import ./cuts { Cuts }
+import ./cuts { Cuts, are_exact }
 import ./levels { Interval, Levels }
 import ./mesh { Mesh }
 import ./naive
@@ -37,19 +37,21 @@ pub fn run(
   mesh: Mesh,
   interval: Interval,
   rounds: Rounds,
-  sweep: fn([Patch], Levels) -> List<Cuts>,
+  sweep_patches: fn([Patch], Levels) -> List<Cuts>,
 ) -> (List<Cuts>, Score) {
+  claim if succeeds { are_exact(result.0, mesh.patches, mesh.levels(interval)) }
+
   levels = mesh.levels(interval)
   var naive_ns = List<F64>(), sweep_ns = List<F64>()
   found = agreed(
     timed(edit naive_ns, () => naive.contours(mesh.patches, levels)),
-    timed(edit sweep_ns, () => sweep(mesh.patches, levels)),
+    timed(edit sweep_ns, () => sweep_patches(mesh.patches, levels)),
   )
 
   // Using the later rounds' results keeps the compiler from leaving out their work.
   for _ in 1..rounds {
     naive_count = cuts.count(timed(edit naive_ns, () => naive.contours(mesh.patches, levels)))
-    sweep_count = cuts.count(timed(edit sweep_ns, () => sweep(mesh.patches, levels)))
+    sweep_count = cuts.count(timed(edit sweep_ns, () => sweep_patches(mesh.patches, levels)))
     if naive_count != sweep_count { fail Disagreement { naive_count, sweep_count } }
   }
 
@@ -63,15 +65,15 @@ pub fn benchmark(
   mesh: Mesh,
   interval: Interval,
   rounds: Rounds,
-  sweep: fn([Patch], Levels) -> List<Cuts>,
+  sweep_patches: fn([Patch], Levels) -> List<Cuts>,
 ) -> Score {
   levels = mesh.levels(interval)
-  found = agreed(naive.contours(mesh.patches, levels), sweep(mesh.patches, levels))
+  found = agreed(naive.contours(mesh.patches, levels), sweep_patches(mesh.patches, levels))
 
   inputs = timing.inputs([levels])
   report = timing.run(timing.Options { time_per_case: 100ms, rounds }, (edit bench) => {
     bench.time("naive", inputs, input => naive.contours(mesh.patches, input))
-    bench.time("sweep", inputs, input => sweep(mesh.patches, input))
+    bench.time("sweep", inputs, input => sweep_patches(mesh.patches, input))
   })
 
   [naive_case, sweep_case] = report.cases else panic("two cases were timed")
