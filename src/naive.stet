@@ -38,8 +38,7 @@ simd fn slice_all<L: Lane>(patch: Patch, spans: Spans<L>, levels: Levels) -> Cut
 
   reaches = reaches_of(spans, patch.triangles.draws_top_edges)
   lows = spans.lows[..reaches.size]
-  var rough = Rough {}
-  rough.fill(lows, reaches, patch.highest - patch.lowest)
+  rough = Rough(lows, reaches, patch.highest - patch.lowest)
 
   var cuts = Cuts(), picked = Picked(lows.size), near_groups = [u8(0); max_groups]
   for done, level in levels.heights {
@@ -87,47 +86,42 @@ spec fn is_hit<L: Lane>(lows: [L], reaches: [L], triangle: Int, probe: Int) -> B
 }
 
 // Heights are compared by their leading 8 bits first, since a vector holds most of those.
-type Rough {
-  shift: Int where 0 <= it <= 32 = 0,
-  lows: [u8; max_size] = [0; max_size],
-  reaches: [u8; max_size] = [0; max_size],
-}
+type Rough { shift: Int where 0 <= it <= 32, lows: [u8; max_size], reaches: [u8; max_size] }
 
 const max_groups = max_size / group_size
 
-inline fn Rough.fill<L: Lane>(edit self, lows: [L], reaches: [L], relief: Int) {
+inline fn Rough.new<L: Lane>(lows: [L], reaches: [L], relief: Int) -> Rough {
   require lows.size == reaches.size <= max_size, 0 <= relief <= u32.max_value()
   proved require end_by(lows, reaches, relief)
 
   // The rough test never misses a triangle that the exact one would hit.
   claim every triangle: u16 {
     every probe: u32 {
-      if is_hit(lows, reaches, triangle, probe) { @is_near(triangle, probe) }
+      if is_hit(lows, reaches, triangle, probe) { result.is_near(triangle, probe) }
     }
   }
 
+  // The loop isn't vectorized if it writes to a record's fields.
   shift = max(u64(relief + 1).bit_width() - 8, 0)
-  @shift = shift
+  var rough_lows = [u8(0); max_size], rough_reaches = [u8(0); max_size]
   for at, low in lows {
-    @lows[at] = u8.wrap(low.int() >> shift)
-    @reaches[at] = u8.wrap((low.int() + reaches[at].int()) >> shift) -% @lows[at]
+    rough_lows[at] = u8.wrap(low.int() >> shift)
+    rough_reaches[at] = u8.wrap((low.int() + reaches[at].int()) >> shift) -% rough_lows[at]
   }
 
+  rough = Rough { shift, lows: rough_lows, reaches: rough_reaches }
   prove relief >> shift <= 255
-  prove every at in 0..lows.size {
-    @lows[at] == u8.wrap(lows[at].int() >> shift)
-      and @reaches[at] == u8.wrap((lows[at].int() + reaches[at].int()) >> shift) -% @lows[at]
-  }
-
   prove every triangle: u16 {
     every probe: u32 {
-      if is_hit(lows, reaches, triangle, probe) { @is_near(triangle, probe) }
+      if is_hit(lows, reaches, triangle, probe) { rough.is_near(triangle, probe) }
     }
   } by {
     shifting_keeps_order(lows[triangle].int(), probe, shift)
     shifting_keeps_order(probe, lows[triangle].int() + reaches[triangle].int(), shift)
     shifting_keeps_order(lows[triangle].int() + reaches[triangle].int(), relief, shift)
   }
+
+  rough
 }
 
 spec fn Rough.is_near(self, triangle: Int, probe: u32) -> Bool {
