@@ -15,7 +15,7 @@ pub fn unit_for(greatest_scale: Rise) -> Unit {
   Unit(unit)
 }
 
-spec fn is_fine_enough(unit: Int, scale: Int) -> Bool { scale * scale <= unit }
+pub spec fn is_fine_enough(unit: Int, scale: Int) -> Bool { scale * scale <= unit }
 
 // The nearest whole number of units to numerator / scale.
 spec fn rounded(numerator: Int, scale: Int, unit: Int) -> Int {

@@ -100,4 +100,8 @@ pub fn Mesh.levels(self, interval: Interval) -> Levels {
   Levels(@lowest, @highest, interval)
 }
 
-pub fn Mesh.into_parts(take self) -> (List<Patch>, List<Point>) { (take @patches, take @points) }
+pub fn Mesh.into_parts(take self) -> (List<Patch>, List<Point>) {
+  claim all_describe(result.0, result.1) and result.0.size == (old self).patches.size
+
+  (take @patches, take @points)
+}

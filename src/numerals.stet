@@ -1,7 +1,7 @@
 // Writes coordinates by copying their text from tables, which is several times faster than working
 // out their digits. A coordinate that the tables don't cover is left to decimals.
 import parallel
-import ./decimals { Precision, room }
+import ./decimals { Precision, is_fine_enough, room }
 import ./slicing { Rise }
 
 // Up to 15 bytes of text, with their count in the last byte, so that one move copies them.
@@ -19,8 +19,15 @@ fn snippet(text: [u8]) -> Snippet {
 // The text of each rest / scale from its decimal point on, for each scale up to `greatest_scale`.
 pub type Fractions { precision: Precision, greatest_scale: Size, texts: List<Snippet> }
 
+// Rounding keeps apart any two coordinates whose scales are no greater than this.
+pub spec fn Fractions.are_fine_enough(self, scale: Rise) -> Bool {
+  every lesser in 1..scale + 1 { is_fine_enough(@precision.unit, lesser) }
+}
+
 // A table's size is held to a part of the number of segments, so that it's worth its making.
 pub fn Fractions.new(greatest_scale: Rise, segment_count: Size) -> Fractions {
+  claim result.are_fine_enough(greatest_scale)
+
   precision = Precision(decimals.unit_for(greatest_scale))
   covered = if precision.unit <= 10.pow(14) {
     min(greatest_scale, min((segment_count / 4).isqrt(), 512))
@@ -69,6 +76,7 @@ pub inline fn Ruler.put(
   fractions: Fractions,
 ) -> Size {
   require out.size == coordinate_room, numerator >= 0
+  proved require fractions.are_fine_enough(scale)
 
   (whole, rest) = (u64(numerator) / u64(scale), u64(numerator) % u64(scale))
   marks = u32(whole + @phase)

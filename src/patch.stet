@@ -250,8 +250,17 @@ pub inline fn Triangles.at(self, index: Size, points: [Point]) -> Triangle {
   }
 }
 
+// No segment of this triangle has an end whose scale is greater than `most`.
+pub spec fn Triangles.rises_at_most(self, index: Int, points: [Point], most: Int) -> Bool {
+  if not 0 <= index < @corners.size { return true }
+  (low, high) = (@first_point + @corners[index].low, @first_point + @corners[index].high)
+  max(low, high) < points.size and points[high].z - points[low].z <= most
+}
+
 // The most that any of these triangles rises, or 0 if there are none.
 pub fn Patch.greatest_rise(self, triangles: [u16]) -> Int {
+  claim every triangle in triangles { @high(triangle) - @low(triangle) <= result }
+
   match @spans {
     :narrow(spans) => spans.greatest_rise(triangles)
     :wide(spans) => spans.greatest_rise(triangles)
@@ -259,6 +268,8 @@ pub fn Patch.greatest_rise(self, triangles: [u16]) -> Int {
 }
 
 fn Spans.greatest_rise<L: Lane>(self, triangles: [u16]) -> Int {
+  claim every triangle in triangles { @high(triangle) - @low(triangle) <= result }
+
   var greatest = 0
   for triangle in triangles { greatest = max(greatest, @rises[triangle].int()) }
 

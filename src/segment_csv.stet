@@ -5,7 +5,7 @@ import sorted/numbers
 import ./cuts { Cuts, Run }
 import ./geometry { Point }
 import ./numerals { Fractions, Ruler, coordinate_room }
-import ./patch { Patch, Triangles }
+import ./patch { Patch, Triangles, all_describe }
 import ./slicing { Position, Rise, Segment }
 import ./survey { Origin }
 
@@ -16,18 +16,32 @@ pub type Contours {
   points: List<Point>,
   greatest_scale: Rise,
 }
+  claim @found.size == @patches.size
+  claim every index, cuts in @found {
+    every triangle in cuts.triangles {
+      @patches[index].rises_at_most(triangle, @points, @greatest_scale)
+    }
+  }
 
 pub fn Contours.new(
   take found: List<Cuts>,
   take patches: List<Patch>,
   take points: List<Point>,
 ) -> Contours {
+  require found.size == patches.size
+  proved require all_describe(patches, points)
+
   // A segment starts on its triangle's longest rise, so no end has a greater scale than that.
   rises = parallel.filled_by(found.size, k => patches[k].greatest_rise(found[k].triangles))
   greatest_scale = Rise(max(rises.max() else 1, 1))
 
   var triangles = List<Triangles>()
-  for part in take patches { triangles.push(part.into_triangles()) }
+  spec packed = patches
+  for done, part in take patches {
+    invariant triangles == packed[..done].map(each => each.triangles)
+
+    triangles.push(part.into_triangles())
+  }
 
   Contours { found, patches: triangles, points, greatest_scale }
 }
@@ -91,6 +105,8 @@ fn jobs_of(runs: [PatchRun]) -> List<Job> {
 }
 
 fn text_of(contours: Contours, runs: [PatchRun], notation: Notation) -> List<u8> {
+  proved require notation.fractions.are_fine_enough(contours.greatest_scale)
+
   var text = List<u8>()
   for level in runs.chunks_by(item => item.run.level) {
     segments = contours.segments(level)
@@ -101,9 +117,13 @@ fn text_of(contours: Contours, runs: [PatchRun], notation: Notation) -> List<u8>
 }
 
 simd fn Contours.segments(self, runs: [PatchRun]) -> List<Segment> {
+  claim every segment in result { segment.scale() <= @greatest_scale }
+
   var segments = List<Segment>()
   segments.reserve(runs.sum(item => item.run.end - item.run.start))
   for number, item in runs {
+    invariant every segment in segments { segment.scale() <= @greatest_scale }
+
     // Each run is in another part of memory, so ask for the next ones' data in good time.
     if runs.get(number + 2) is some(later) {
       for index in @triangles_of(later) { @patches[later.patch].corners.prefetch(index) }
@@ -118,6 +138,8 @@ simd fn Contours.segments(self, runs: [PatchRun]) -> List<Segment> {
     }
 
     for index in @triangles_of(item) {
+      invariant every segment in segments { segment.scale() <= @greatest_scale }
+
       triangle = @patches[item.patch].at(index, @points)
       segments.push(triangle.slice(item.run.level) else panic("the level cuts this triangle"))
     }
@@ -180,6 +202,8 @@ const page_size = 4096
 
 // Adds a row for each of one level's segments.
 simd fn add_rows(edit text: List<u8>, segments: [Segment], order: [u64], notation: Notation) {
+  proved require every segment in segments { notation.fractions.are_fine_enough(segment.scale()) }
+
   Notation { east, north, fractions } = notation
   level = "{segments[0].level}".pad_end(16)
   level_size = level.trim_end().size

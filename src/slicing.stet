@@ -25,6 +25,9 @@ pub data Segment { level: Height, start: Position, end: Position }
 pub Position is Ordered
 pub Segment is Ordered
 
+// The greater of its ends' scales.
+pub spec fn Segment.scale(self) -> Rise { max(@start.scale, @end.scale) }
+
 // A vertex exactly on the level counts as just above it.
 pub fn Triangle.spans(self, level: Height) -> Bool { @low.z < level <= @high.z }
 
