@@ -87,7 +87,7 @@ pub inline fn Ruler.put(
   (lead, fraction) = (@leads[marks / 10_000], fractions.texts[first_of(scale) + Int(rest)])
   lead_size = Int(lead[15] & 15)
   out[..16].copy_from(lead)
-  out.store_le32(lead_size, decimals.four_digits[marks % 10_000] | 0x3030_3030)
+  out.store_le32(lead_size, decimals.four_digits_of(marks % 10_000) | 0x3030_3030)
   out[lead_size + 4..lead_size + 20].copy_from(fraction)
   lead_size + 4 + Int(fraction[15] & 15)
 }

@@ -1,0 +1,40 @@
+// How a number is to be written, said as plainly as it can be. Only claims use this.
+
+// The text of count / unit, where the unit is a power of ten, as in "-12.05" or "7".
+pub spec fn spelled(count: Int, unit: Int) -> [u8] {
+  opaque
+  if unit < 1 { return [] }
+  sign: [u8] = if count < 0 { "-" } else { "" }
+  magnitude = if count < 0 { -count } else { count }
+  sign + decimal(magnitude / unit) + point_and_fraction(magnitude % unit, unit)
+}
+
+pub spec fn point_and_fraction(count: Int, unit: Int) -> [u8] {
+  fraction = without_last_zeros(digits(count, unit))
+  if fraction.size == 0 { [] } else { "." + fraction }
+}
+
+// The count's last digits, of which there are as many as the unit has zeros.
+pub spec fn digits(count: Int, unit: Int) -> [u8] {
+  decreases unit
+
+  if unit < 10 { [] } else { digits(count / 10, unit / 10) + [last_digit(count)] }
+}
+
+pub spec fn last_digit(number: Int) -> u8 { u8(48 + number.floor_mod(10)) }
+
+pub spec fn without_last_zeros(text: [u8]) -> [u8] {
+  decreases text.size
+
+  if text.size > 0 and text[text.size - 1] == '0' {
+    without_last_zeros(text[..text.size - 1])
+  } else {
+    text
+  }
+}
+
+pub spec fn is_power_of_ten(number: Int) -> Bool {
+  decreases number
+
+  number == 1 or (number >= 10 and number % 10 == 0 and is_power_of_ten(number / 10))
+}
