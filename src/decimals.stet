@@ -50,6 +50,7 @@ pub proof fn rounding_keeps_apart(a: Int, a_scale: Int, b: Int, b_scale: Int, un
 pub inline fn split(numerator: Int, scale: Rise, unit: Unit) -> (Int, Int) {
   require numerator >= 0
   claim result.0 * unit + result.1 == rounded(numerator, scale, unit)
+  claim result.0 == numerator / scale
 
   (whole, rest) = (numerator / scale, numerator % scale)
   if unit <= 10_000_000_000 { return (whole, (2 * rest * unit + scale) / (2 * scale)) }

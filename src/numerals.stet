@@ -1,14 +1,20 @@
 // Writes coordinates by copying their text from tables, which is several times faster than working
 // out their digits. A coordinate that the tables don't cover is left to decimals.
 import parallel
-import ./decimals { Precision, is_fine_enough, room }
+import ./decimals { Precision, is_fine_enough, room, rounded }
 import ./slicing { Rise }
+import ./spelling { point_and_fraction, spelled }
+
+part proofs/numerals
 
 // Up to 15 bytes of text, with their count in the last byte, so that one move copies them.
 type Snippet = [u8; 16]
 
+spec fn text_in(bytes: Snippet) -> [u8] { bytes[..bytes[15] & 15] }
+
 fn snippet(text: [u8]) -> Snippet {
   require text.size < 16
+  claim text_in(result) == text
 
   var bytes = [u8(0); 16]
   bytes[..text.size].copy_from(text)
@@ -18,6 +24,9 @@ fn snippet(text: [u8]) -> Snippet {
 
 // The text of each rest / scale from its decimal point on, for each scale up to `greatest_scale`.
 pub type Fractions { precision: Precision, greatest_scale: Size, texts: List<Snippet> }
+  claim has_rows(@texts, @greatest_scale, @precision.unit)
+
+pub spec fn Fractions.unit(self) -> Int { @precision.unit }
 
 // Rounding keeps apart any two coordinates whose scales are no greater than this.
 pub spec fn Fractions.are_fine_enough(self, scale: Rise) -> Bool {
@@ -38,26 +47,52 @@ pub fn Fractions.new(greatest_scale: Rise, segment_count: Size) -> Fractions {
   var texts = List.filled(first_of(covered + 1), snippet(""))
   bounds = List.filled_by(covered + 1, index => first_of(index + 1))
   parallel.parts(edit texts, bounds, (index, edit row) => {
-    var out = [u8(0); room]
-    for rest, edit text in row {
-      size = precision.put(edit out, 0, decimals.split(rest, Rise(index + 1), precision.unit).1)
-      text = snippet(out[1..size])
+    invariant every scale in 1..index + 1 {
+      is_row(texts[bounds[scale - 1]..bounds[scale]], scale, precision.unit)
     }
+
+    fill_row(edit row, Rise(index + 1), precision)
   })
 
   Fractions { precision, greatest_scale: covered, texts }
+}
+
+fn fill_row(edit row: [Snippet], scale: Rise, precision: Precision) {
+  require row.size == scale
+  claim is_row(row, scale, precision.unit)
+
+  var out = [u8(0); room]
+  for rest in 0..scale {
+    invariant every done in 0..rest { is_fraction(row[done], done, scale, precision.unit) }
+
+    (whole, units) = decimals.split(rest, scale, precision.unit)
+    size = precision.put(edit out, 0, units)
+    proof decimals.spelled_in_parts(units, precision.unit, 0, units)
+    prove whole == 0 and out[1..size] == point_and_fraction(units, precision.unit)
+    row[rest] = snippet(out[1..size])
+  }
 }
 
 inline fn first_of(scale: Int) -> Int { scale * (scale - 1) / 2 }
 
 // Writes the coordinates along one axis, which are measured from `corner`.
 pub type Ruler {
-  corner: Int,
+  pub readonly corner: Int,
   phase: u32,            // how far the corner is past a multiple of 10,000
   leads: List<Snippet>,  // a comma and all but the last four digits, for each 10,000 from there
 }
+  claim @phase == @corner.floor_mod(10_000) and (@leads.is_empty() or @corner >= 10_000)
+  claim every step, lead in @leads { text_in(lead) == "," + decimal(@corner / 10_000 + step) }
+
+// A comma, and corner + numerator / scale to the nearest unit.
+pub spec fn field(corner: Int, numerator: Int, scale: Rise, unit: Int) -> [u8] {
+  opaque
+  "," + spelled(corner * unit + rounded(numerator, scale, unit), unit)
+}
 
 pub fn Ruler.new(corner: Int, segment_count: Size) -> Ruler {
+  claim result.corner == corner
+
   is_covered = 10_000 <= corner < 10.pow(17)
   count = if is_covered { min(segment_count / 16, 4096) } else { 0 }
   leads = List.filled_by(count, step => snippet(",{corner / 10_000 + step}"))
@@ -67,7 +102,7 @@ pub fn Ruler.new(corner: Int, segment_count: Size) -> Ruler {
 // Writing a coordinate may overwrite this many bytes, which is more than it keeps.
 pub const coordinate_room = 1 + room
 
-// Writes a comma and corner + numerator / scale, and returns their size.
+// Returns the size of what it writes.
 pub inline fn Ruler.put(
   self,
   edit out: [u8],
@@ -77,6 +112,8 @@ pub inline fn Ruler.put(
 ) -> Size {
   require out.size == coordinate_room, numerator >= 0
   proved require fractions.are_fine_enough(scale)
+  claim result <= coordinate_room
+    and out[..result] == field(@corner, numerator, scale, fractions.unit())
 
   (whole, rest) = (u64(numerator) / u64(scale), u64(numerator) % u64(scale))
   marks = u32(whole + @phase)
@@ -85,9 +122,22 @@ pub inline fn Ruler.put(
   }
 
   (lead, fraction) = (@leads[marks / 10_000], fractions.texts[first_of(scale) + Int(rest)])
+  prove is_fraction(fraction, rest, scale, fractions.unit())
+  proof field_in_parts(@corner, numerator, scale, fractions.unit(), fraction)
+  prove (@corner + whole) / 10_000 == @corner / 10_000 + marks / 10_000
+    and (@corner + whole) % 10_000 == marks % 10_000
+  join(edit out, lead, marks % 10_000, fraction)
+}
+
+inline fn join(edit out: [u8], lead: Snippet, last_digits: Int, fraction: Snippet) -> Size {
+  require out.size == coordinate_room, 0 <= last_digits < 10_000
+  claim result <= coordinate_room
+  claim out[..result] == text_in(lead) + decimals.last_four(last_digits) + text_in(fraction)
+
   lead_size = Int(lead[15] & 15)
   out[..16].copy_from(lead)
-  out.store_le32(lead_size, decimals.four_digits_of(marks % 10_000) | 0x3030_3030)
+  out.store_le32(lead_size, decimals.four_digits_of(last_digits) | 0x3030_3030)
+  prove out[lead_size..lead_size + 4] == decimals.last_four(last_digits)
   out[lead_size + 4..lead_size + 20].copy_from(fraction)
   lead_size + 4 + Int(fraction[15] & 15)
 }
@@ -100,8 +150,13 @@ simd fn Ruler.put_digits(
   precision: Precision,
 ) -> Size {
   require out.size == coordinate_room, numerator >= 0
+  claim result <= coordinate_room
+    and out[..result] == field(@corner, numerator, scale, precision.unit)
 
   (whole, units) = decimals.split(numerator, scale, precision.unit)
   out[0] = ','
-  1 + precision.put(edit out[1..], @corner + whole, units)
+  size = precision.put(edit out[1..], @corner + whole, units)
+  prove (@corner + whole) * precision.unit + units
+    == @corner * precision.unit + rounded(numerator, scale, precision.unit)
+  1 + size
 }

@@ -1,0 +1,34 @@
+// What the tables hold, and why joining their texts spells a coordinate.
+part of numerals
+
+spec fn is_fraction(text: Snippet, rest: Int, scale: Int, unit: Int) -> Bool {
+  scale >= 1
+    and 0 <= rounded(rest, scale, unit) < unit
+    and text_in(text) == point_and_fraction(rounded(rest, scale, unit), unit)
+}
+
+spec fn is_row(row: [Snippet], scale: Int, unit: Int) -> Bool {
+  row.size == scale and every rest, text in row { is_fraction(text, rest, scale, unit) }
+}
+
+spec fn has_rows(texts: [Snippet], greatest_scale: Int, unit: Int) -> Bool {
+  every scale in 1..greatest_scale + 1 {
+    first = scale * (scale - 1) / 2
+    0 <= first <= texts.size - scale and is_row(texts[first..first + scale], scale, unit)
+  }
+}
+
+proof fn field_in_parts(corner: Int, numerator: Int, scale: Rise, unit: Int, fraction: Snippet) {
+  spec whole = corner + numerator / scale
+
+  require corner >= 10_000, numerator >= 0, is_fraction(fraction, numerator % scale, scale, unit)
+
+  claim field(corner, numerator, scale, unit)
+    == "," + decimal(whole / 10_000) + decimals.last_four(whole % 10_000) + text_in(fraction)
+
+  units = rounded(numerator % scale, scale, unit)
+  prove rounded(numerator, scale, unit) == numerator / scale * unit + units
+  decimals.spelled_in_parts(corner * unit + rounded(numerator, scale, unit), unit, whole, units)
+  decimals.decimal_ends_in_four(whole)
+  unfold field(corner, numerator, scale, unit)
+}
