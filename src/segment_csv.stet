@@ -4,7 +4,7 @@ import parallel
 import sorted/numbers
 import ./cuts { Cuts, Run }
 import ./geometry { Point }
-import ./numerals { Fractions, Ruler, coordinate_room }
+import ./numerals { Fractions, Ruler, coordinate_room, field }
 import ./patch { Patch, Triangles, all_describe }
 import ./slicing { Position, Rise, Segment }
 import ./survey { Origin }
@@ -73,6 +73,20 @@ pub fn write<S: Owned, E: Copy>(
 
 type Notation { east: Ruler, north: Ruler, fractions: Fractions }
 
+spec fn Notation.rows(self, segments: [Segment], order: [u64]) -> [u8] {
+  order.flat_map(index => if index < segments.size { @row(segments[Int(index)]) } else { [] })
+}
+
+spec fn Notation.row(self, segment: Segment) -> [u8] {
+  opaque
+  signed_decimal(segment.level) + @fields(segment.start) + @fields(segment.end) + "\n"
+}
+
+spec fn Notation.fields(self, position: Position) -> [u8] {
+  field(@east.corner, position.x, position.scale, @fractions.unit())
+    + field(@north.corner, position.y, position.scale, @fractions.unit())
+}
+
 type PatchRun { patch: Size, run: Run }
 
 fn Contours.runs_by_level(self) -> List<PatchRun> {
@@ -117,12 +131,17 @@ fn text_of(contours: Contours, runs: [PatchRun], notation: Notation) -> List<u8>
 }
 
 simd fn Contours.segments(self, runs: [PatchRun]) -> List<Segment> {
-  claim every segment in result { segment.scale() <= @greatest_scale }
+  proved require every item in runs { item.run.level == runs[0].run.level }
+  claim every segment in result {
+    segment.scale() <= @greatest_scale and segment.level == runs[0].run.level
+  }
 
   var segments = List<Segment>()
   segments.reserve(runs.sum(item => item.run.end - item.run.start))
   for number, item in runs {
-    invariant every segment in segments { segment.scale() <= @greatest_scale }
+    invariant every segment in segments {
+      segment.scale() <= @greatest_scale and segment.level == runs[0].run.level
+    }
 
     // Each run is in another part of memory, so ask for the next ones' data in good time.
     if runs.get(number + 2) is some(later) {
@@ -138,7 +157,9 @@ simd fn Contours.segments(self, runs: [PatchRun]) -> List<Segment> {
     }
 
     for index in @triangles_of(item) {
-      invariant every segment in segments { segment.scale() <= @greatest_scale }
+      invariant every segment in segments {
+        segment.scale() <= @greatest_scale and segment.level == runs[0].run.level
+      }
 
       triangle = @patches[item.patch].at(index, @points)
       segments.push(triangle.slice(item.run.level) else panic("the level cuts this triangle"))
@@ -203,24 +224,24 @@ const page_size = 4096
 // Adds a row for each of one level's segments.
 simd fn add_rows(edit text: List<u8>, segments: [Segment], order: [u64], notation: Notation) {
   proved require every segment in segments { notation.fractions.are_fine_enough(segment.scale()) }
+  proved require every segment in segments { segment.level == segments[0].level }
+  claim text == old text + notation.rows(segments, order)
 
-  Notation { east, north, fractions } = notation
-  level = "{segments[0].level}".pad_end(16)
-  level_size = level.trim_end().size
+  label = "{segments[0].level}"
+  var level = [u8(0); 16]
+  level[..label.size].copy_from(label)
 
-  var page = [u8(0); page_size + 16 + 4 * coordinate_room], size: Size = 0
+  var page = [u8(0); page_size + row_room], size: Size = 0
   for done, index in order {
+    invariant size < page_size
+      and text + page[..size] == old text + notation.rows(segments, order[..done])
+
     if done + 8 < order.size { segments.prefetch(Int(order[done + 8])) }
 
-    Segment { start, end, .. } = segments[Int(index)]
-    page[size..size + 16].copy_from(level[..16])
-    size += level_size
-    size += east.put(edit page[size..size + coordinate_room], start.x, start.scale, fractions)
-    size += north.put(edit page[size..size + coordinate_room], start.y, start.scale, fractions)
-    size += east.put(edit page[size..size + coordinate_room], end.x, end.scale, fractions)
-    size += north.put(edit page[size..size + coordinate_room], end.y, end.scale, fractions)
-    page[size] = '\n'
-    size += 1
+    segment = segments[Int(index)]
+    spec before = page[..size]
+    size += notation.put_row(edit page[size..size + row_room], level, label.size, segment)
+    prove page[..size] == before + notation.row(segment)
     if size < page_size { continue }
 
     // The first page shows about how long the rows are.
@@ -230,4 +251,42 @@ simd fn add_rows(edit text: List<u8>, segments: [Segment], order: [u64], notatio
   }
 
   text.extend(page[..size])
+}
+
+// Writing a row may overwrite this many bytes, which is more than it keeps.
+const row_room = 16 + 4 * coordinate_room + 1
+
+inline fn Notation.put_row(
+  self,
+  edit out: [u8],
+  level: [u8; 16],
+  level_size: Size,
+  segment: Segment,
+) -> Size {
+  require out.size == row_room, level_size <= 16
+  proved require level[..level_size] == signed_decimal(segment.level),
+    @fractions.are_fine_enough(segment.scale())
+  claim result <= row_room and out[..result] == @row(segment)
+
+  out[..16].copy_from(level)
+  var size = level_size
+  size = @put_position(edit out, size, segment.start)
+  size = @put_position(edit out, size, segment.end)
+  out[size] = '\n'
+  size + 1
+}
+
+// Returns where its text ends.
+inline fn Notation.put_position(self, edit out: [u8], at: Size, position: Position) -> Size {
+  proved require @fractions.are_fine_enough(position.scale)
+  claim at <= result <= min(out.size, at + 2 * coordinate_room)
+    and out[..result] == (old out)[..at] + @fields(position)
+
+  Position { x, y, scale } = position
+  middle = at + @east.put(edit out[at..at + coordinate_room], x, scale, @fractions)
+  spec with_x = out[..middle]
+  prove with_x == (old out)[..at] + field(@east.corner, x, scale, @fractions.unit())
+  end = middle + @north.put(edit out[middle..middle + coordinate_room], y, scale, @fractions)
+  prove out[..end] == with_x + field(@north.corner, y, scale, @fractions.unit())
+  end
 }
