@@ -7,6 +7,7 @@ import ./levels { Interval, Levels }
 import ./mesh { Mesh }
 import ./patch { Patch }
 import ./race { Rounds }
+import ./repeats
 import ./segment_csv
 import ./survey
 import ./sweep
@@ -73,7 +74,7 @@ fn main() -> u8 {
 fn run_command_line(sweep_patches: fn([Patch], Levels) -> List<Cuts>) -> u8 {
   command = cli.read<Command>("contours") catch e { return cli.report(e) }
   run(command, sweep_patches) catch e {
-    exit_code: u8 = if e is race.Disagreement(_) { 1 } else { 2 }
+    exit_code: u8 = if e is race.Disagreement(_) | repeats.Repeated(_) { 1 } else { 2 }
     return io.report(exit_code, "contours: {e}")
   }
 

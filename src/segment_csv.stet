@@ -6,6 +6,7 @@ import ./cuts { Cuts, Run }
 import ./geometry { Point }
 import ./numerals { Fractions, Ruler, coordinate_room, field }
 import ./patch { Patch, Triangles, all_describe }
+import ./repeats { Repeated, are_fingerprints, has_repeat }
 import ./slicing { Position, Rise, Segment }
 import ./survey { Origin }
 
@@ -47,6 +48,7 @@ pub fn Contours.new(
 }
 
 // Passes the text to `add` in order, while other cores work on what follows. Returns `output`.
+// It stops before any level that has a segment twice.
 pub fn write<S: Owned, E: Copy>(
   contours: Contours,
   origin: Origin,
@@ -221,24 +223,30 @@ simd fn order_of(segments: [Segment]) -> List<u64> {
 
 const page_size = 4096
 
-// Adds a row for each of one level's segments.
+// Adds a row for each of one level's segments. If two are the same it fails, and the text mustn't
+// be written.
 simd fn add_rows(edit text: List<u8>, segments: [Segment], order: [u64], notation: Notation) {
   proved require every segment in segments { notation.fractions.are_fine_enough(segment.scale()) }
   proved require every segment in segments { segment.level == segments[0].level }
   claim text == old text + notation.rows(segments, order)
+  claim fails == has_repeat(segments, order)
 
   label = "{segments[0].level}"
   var level = [u8(0); 16]
   level[..label.size].copy_from(label)
 
   var page = [u8(0); page_size + row_room], size: Size = 0
+  var prints = List<u32>.filled(order.size, 0)
   for done, index in order {
+    invariant prints.size == order.size
+      and are_fingerprints(prints[..done], segments, order[..done])
     invariant size < page_size
       and text + page[..size] == old text + notation.rows(segments, order[..done])
 
     if done + 8 < order.size { segments.prefetch(Int(order[done + 8])) }
 
     segment = segments[Int(index)]
+    prints[done] = repeats.fingerprint(segment)
     spec before = page[..size]
     size += notation.put_row(edit page[size..size + row_room], level, label.size, segment)
     prove page[..size] == before + notation.row(segment)
@@ -251,6 +259,7 @@ simd fn add_rows(edit text: List<u8>, segments: [Segment], order: [u64], notatio
   }
 
   text.extend(page[..size])
+  if repeats.any_in(segments, order, prints) { fail Repeated { level: segments[0].level } }
 }
 
 // Writing a row may overwrite this many bytes, which is more than it keeps.

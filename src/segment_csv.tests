@@ -16,7 +16,33 @@ fn csv(triangles: [Triangle], levels: Levels, origin: Origin) -> Text {
     .into_text_lossy()
 }
 
-fn expect_plain_text(triangles: [Triangle], levels: Levels, origin: Origin) {
+fn lowest_terms(position: Position) -> (Int, Int, Int) {
+  common = position.x.gcd(position.y).gcd(position.scale)
+  (position.x / common, position.y / common, position.scale / common)
+}
+
+// Leaves out each triangle that would draw a segment again.
+fn without_repeats(triangles: [Triangle], levels: Levels) -> List<Triangle> {
+  var kept = List<Triangle>(), drawn = Set<(Height, (Int, Int, Int), (Int, Int, Int))>()
+  for triangle in triangles {
+    own = plain_naive.contours([triangle], levels).map(segment => {
+      (start, end) = (lowest_terms(segment.start), lowest_terms(segment.end))
+      (segment.level, min(start, end), max(start, end))
+    })
+
+    if own.any(segment => drawn.has(segment)) { continue }
+    drawn.extend(own)
+    kept.push(triangle)
+  }
+
+  kept
+}
+
+// Triangles that repeat a segment have to be refused, and the rest of them written.
+fn expect_plain_text(given: [Triangle], levels: Levels, origin: Origin) {
+  triangles = without_repeats(given, levels)
+  if triangles.size < given.size { expect csv(given, levels, origin) fails Repeated { .. } }
+
   var expected = List<u8>()
   plain.write(
     plain_naive.contours(triangles, levels).sorted(),
@@ -64,6 +90,25 @@ test "any triangles are written as the plain version writes them" (count: u8) {
   corners = [0, -width / 2, 5_400_000_000, -99_999_999, Int.min_value(), Int.max_value() - width]
   origin = Origin { x: sim.one_of(corners), y: sim.one_of(corners) }
   expect_plain_text(triangles, Levels(Height(-relief), Height(relief), relief / 2), origin)
+}
+
+test "a ridge that both of its triangles draw is refused, whichever way they run along it" {
+  (west, east) = (Point { x: 0, y: 5, z: 10 }, Point { x: 7, y: 5, z: 10 })
+  south = Triangle { low: Point { x: 3, y: 0, z: 1 }, middle: west, high: east }
+  (middle, high) = each((west, east), (east, west))
+  north = Triangle { low: Point { x: 3, y: 9, z: 4 }, middle, high }
+  (levels, origin) = (Levels(0, 10, 10), Origin { x: 0, y: 0 })
+  expect csv([south, north], levels, origin) fails Repeated { level: 10 }
+  expect csv([south, Triangle { ..north, draws_top_edge: false }], levels, origin)
+    == "level,x1,y1,x2,y2\n10,7,5,0,5\n"
+}
+
+test "different segments within one millimetre aren't taken for repeats" {
+  peak = Point { x: 1, y: 1, z: max_height }
+  foot = List.filled_by(50, k => Point { x: Offset(2 + k), y: Offset(60 - k), z: -max_height })
+  fan = List.filled_by(49, k => Triangle { low: foot[k], middle: foot[k + 1], high: peak })
+  level: Height = max_height - 1
+  expect csv(fan, Levels(0, level, level), Origin { x: 0, y: 0 }).lines().size == 1 + 49
 }
 
 test "enough segments for several jobs" {
