@@ -90,6 +90,36 @@ pub spec fn field(corner: Int, numerator: Int, scale: Rise, unit: Int) -> [u8] {
   "," + spelled(corner * unit + rounded(numerator, scale, unit), unit)
 }
 
+// Two coordinates that differ are written differently.
+pub proof fn fields_keep_apart(
+  corner: Int,
+  a: Int,
+  a_scale: Rise,
+  b: Int,
+  b_scale: Rise,
+  fractions: Fractions,
+) {
+  require fractions.are_fine_enough(a_scale), fractions.are_fine_enough(b_scale)
+  require a * b_scale != b * a_scale
+
+  spec unit = fractions.unit()
+  claim field(corner, a, a_scale, unit) != field(corner, b, b_scale, unit)
+
+  if a * b_scale < b * a_scale {
+    decimals.rounding_keeps_apart(a, a_scale, b, b_scale, unit)
+  } else {
+    decimals.rounding_keeps_apart(b, b_scale, a, a_scale, unit)
+  }
+
+  (a_count, b_count) =
+    (corner * unit + rounded(a, a_scale, unit), corner * unit + rounded(b, b_scale, unit))
+  prove spelled(a_count, unit) == field(corner, a, a_scale, unit)[1..]
+  prove spelled(b_count, unit) == field(corner, b, b_scale, unit)[1..]
+  if spelled(a_count, unit) == spelled(b_count, unit) {
+    spelling.spelling_keeps_apart(a_count, b_count, unit)
+  }
+}
+
 pub fn Ruler.new(corner: Int, segment_count: Size) -> Ruler {
   claim result.corner == corner
 

@@ -92,6 +92,8 @@ spec fn Notation.fields(self, position: Position) -> [u8] {
 type PatchRun { patch: Size, run: Run }
 
 fn Contours.runs_by_level(self) -> List<PatchRun> {
+  claim result.sorted((a, b) => a.run.level < b.run.level)
+
   var runs = List<PatchRun>()
   for patch, cuts in @found {
     for run in cuts.runs { runs.push(PatchRun { patch, run }) }
@@ -107,8 +109,15 @@ type Job { start: Size, end: Size }
 const least_job_size = 2048  // segments
 
 fn jobs_of(runs: [PatchRun]) -> List<Job> {
+  // Each run is in just one job, and no level is split between two, where a repeat could hide.
+  claim follow_on(result, runs.size)
+  claim every job in result { ends_a_level(runs, job.end) }
+
   var jobs = List<Job>(), start: Size = 0, size = 0
   for index, PatchRun { run, .. } in runs {
+    invariant start <= index and (index < runs.size or start == index) and follow_on(jobs, start)
+    invariant every job in jobs { ends_a_level(runs, job.end) }
+
     size += run.end - run.start
     end = index + 1
     if end == runs.size or (size >= least_job_size and runs[end].run.level != run.level) {
@@ -118,6 +127,17 @@ fn jobs_of(runs: [PatchRun]) -> List<Job> {
   }
 
   jobs
+}
+
+// Each job starts where the last one ended, from 0 up to `end`.
+spec fn follow_on(jobs: [Job], end: Int) -> Bool {
+  (jobs.last()?.end else 0) == end and every index, job in jobs {
+    job.start < job.end and job.start == if index == 0 { 0 } else { jobs[index - 1].end }
+  }
+}
+
+spec fn ends_a_level(runs: [PatchRun], end: Int) -> Bool {
+  end == runs.size or (0 < end < runs.size and runs[end - 1].run.level != runs[end].run.level)
 }
 
 fn text_of(contours: Contours, runs: [PatchRun], notation: Notation) -> List<u8> {

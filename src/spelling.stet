@@ -1,5 +1,7 @@
 // How a number is to be written, said as plainly as it can be. Only claims use this.
 
+part proofs/spelling
+
 // The text of count / unit, where the unit is a power of ten, as in "-12.05" or "7".
 pub spec fn spelled(count: Int, unit: Int) -> [u8] {
   opaque
@@ -37,4 +39,27 @@ pub spec fn is_power_of_ten(number: Int) -> Bool {
   decreases number
 
   number == 1 or (number >= 10 and number % 10 == 0 and is_power_of_ten(number / 10))
+}
+
+// Different numbers are spelled differently.
+pub proof fn spelling_keeps_apart(a: Int, b: Int, unit: Int) {
+  require is_power_of_ten(unit), spelled(a, unit) == spelled(b, unit)
+  claim a == b
+
+  (a_size, b_size) = (if a < 0 { -a } else { a }, if b < 0 { -b } else { b })
+  (a_whole, a_rest) = (decimal(a_size / unit), point_and_fraction(a_size % unit, unit))
+  (b_whole, b_rest) = (decimal(b_size / unit), point_and_fraction(b_size % unit, unit))
+  unfold spelled(a, unit)
+  unfold spelled(b, unit)
+  is_all_digits(a_size / unit)
+  is_all_digits(b_size / unit)
+  prove spelled(a, unit)[0] == if a < 0 { '-' } else { a_whole[0] }
+  prove spelled(b, unit)[0] == if b < 0 { '-' } else { b_whole[0] }
+  prove (a < 0) == (b < 0)
+  prove a_whole + a_rest == spelled(a, unit)[Int(a < 0)..]
+    and b_whole + b_rest == spelled(b, unit)[Int(b < 0)..]
+  point_parts_text(a_whole, a_rest, b_whole, b_rest)
+  decimal_back(a_size / unit)
+  decimal_back(b_size / unit)
+  fraction_keeps_apart(a_size % unit, b_size % unit, unit)
 }
