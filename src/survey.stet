@@ -1,10 +1,14 @@
 // Reads spot heights: a line of x, y and z for each, in whole millimetres.
+must only panic explicitly
+
 import cores
 import parallel
 import streams
 import ./geometry { Height, Offset, Point, max_offset }
 import ./ordering
-import ./survey_lines { Batch, Invalid, Reading }
+import ./survey_lines { Batch, Invalid, Reading, line_after }
+
+part proofs/survey
 
 // The south-west corner of the site, in the surveyor's own coordinates.
 pub data Origin { x: Int, y: Int }
@@ -62,64 +66,126 @@ fn check_lines(batches: [Batch]) {
   var lines_before = 0, has_readings = false
   for batch in batches {
     if has_readings and batch.heading is some(line) {
-      fail Invalid { line: lines_before + line, problem: :malformed }
+      fail Invalid { line: line_after(lines_before, line), problem: :malformed }
     }
 
     if batch.invalid is some(invalid) {
-      fail Invalid { ..invalid, line: lines_before + invalid.line }
+      fail Invalid { ..invalid, line: line_after(lines_before, invalid.line) }
     }
 
-    lines_before += batch.line_count
+    lines_before = line_after(lines_before, batch.line_count)
     has_readings = has_readings or not batch.spots.is_empty()
   }
 }
 
 // The site's corner and its width from west to east, or none if it's too large.
 fn site_of(batches: [Batch]) -> (Origin, Offset)? {
+  claim if result is some((origin, width)) { are_on_site(batches, origin, width) }
+
   if batches.any(batch => not batch.strays.is_empty()) { return none }
 
-  corners = parallel.map(batches, corners_of).flatten()
-  (xs, ys) = (corners.map(corner => corner.0), corners.map(corner => corner.1))
-  origin = Origin { x: try xs.min(), y: try ys.min() }
-  _ = try offset(try ys.max(), origin.y)
-  (origin, try offset(try xs.max(), origin.x))
+  var site = nowhere
+  boxes = parallel.map(batches, extent_of)
+  for done, box in boxes {
+    invariant every earlier in boxes[..done] { site.encloses(earlier) }
+
+    site = Extent {
+      west: min(site.west, box.west),
+      south: min(site.south, box.south),
+      east: max(site.east, box.east),
+      north: max(site.north, box.north),
+    }
+  }
+
+  prove every index, batch in batches { site.encloses(boxes[index]) and boxes[index].holds(batch) }
+  _ = try offset(site.north, site.south)
+  (Origin { x: site.west, y: site.south }, try offset(site.east, site.west))
 }
 
-// Two opposite corners of the box around a batch's spots, if it has any.
-simd fn corners_of(batch: Batch) -> List<(Int, Int)> {
-  if batch.spots.is_empty() { return [] }
+// A box in the surveyor's own coordinates.
+type Extent { west: Int, south: Int, east: Int, north: Int }
+
+const nowhere = Extent {
+  west: Int.max_value(),
+  south: Int.max_value(),
+  east: Int.min_value(),
+  north: Int.min_value(),
+}
+
+simd fn extent_of(batch: Batch) -> Extent {
+  claim result.holds(batch)
+
+  if batch.spots.is_empty() { return nowhere }
 
   var west: i32 = 0, south: i32 = 0, east: i32 = 0, north: i32 = 0
-  for spot in batch.spots {
+  for done, spot in batch.spots {
+    invariant west <= 0 <= east and south <= 0 <= north
+    invariant every earlier in batch.spots[..done] {
+      west <= earlier.east <= east and south <= earlier.north <= north
+    }
+
     (west, east) = (min(west, spot.east), max(east, spot.east))
     (south, north) = (min(south, spot.north), max(north, spot.north))
   }
 
-  (x, y) = batch.anchor
-  [(x + west, y + south), (x + east, y + north)]
+  (least, most) = (batch.place(west, south), batch.place(east, north))
+  Extent { west: least.0, south: least.1, east: most.0, north: most.1 }
 }
 
 fn offset(coordinate: Int, origin: Int) -> Offset? { Offset.of(i128(coordinate) - origin) }
 
 // The site is cut into strips that run from south to north, and each is sorted within one core's
 // cache. A strip is 2^shift mm wide.
-type Strips { shift: Int where 0 <= it <= 30, count: Size }
+type Strips { shift: Int where 0 <= it <= 30, count: Int where 1 <= it <= max_offset + 1 }
 
 fn Strips.new(width: Offset, point_count: Size) -> Strips {
+  claim result.count == (Int(width) >> result.shift) + 1
+
   wanted = (point_count / 4096).clamp(1, 1024)
   shift = u64(width / wanted).bit_width()
   Strips { shift, count: (Int(width) >> shift) + 1 }
 }
 
 // Sorts a batch's spots by strip. Returns where each strip starts, and where the last one ends.
-fn Strips.deal(self, edit batch: Batch, origin: Origin) -> List<u16> {
+fn Strips.deal(self, edit batch: Batch, origin: Origin, width: Offset) -> List<u16> {
+  proved require is_on_site(batch, origin, width), @count == (Int(width) >> @shift) + 1
+  claim is_on_site(batch, origin, width) and batch.spots.size == old batch.spots.size
+  claim are_starts(result, @count, batch.spots.size)
+
   var starts = List<u16>.filled(@count + 1, 0)
   if batch.spots.is_empty() { return starts }
+  if batch.spots.size > u16.max_value() { panic("a u16 can count a batch's spots") }
 
   (anchor, spots) = (Offset(batch.anchor.0 - origin.x), batch.spots.list())
-  for spot in spots { starts[(anchor + spot.east) >> @shift] += 1 }
-  for strip in 0..@count { starts[strip + 1] += starts[strip] }
-  for spot in reverse spots {
+  spec strip_of = spots.map(spot => (Int(anchor) + spot.east) >> @shift)
+  prove every strip in strip_of { 0 <= strip < @count }
+  for done, spot in spots {
+    invariant starts.size == @count + 1
+    invariant every strip, start in starts { start == strip_of[..done].count_of(strip) }
+
+    prove strip_of[done] == (Int(anchor) + spot.east) >> @shift
+    starts[(anchor + spot.east) >> @shift] += 1
+  }
+
+  proof counts_add_up(strip_of, @count)
+  for strip in 0..@count {
+    invariant starts.size == @count + 1
+    invariant every each, start in starts {
+      start == if each <= strip { before(strip_of, each + 1) } else { strip_of.count_of(each) }
+    }
+
+    starts[strip + 1] += starts[strip]
+  }
+
+  for left, spot in reverse spots {
+    invariant starts.size == @count + 1 and batch.spots.size == spots.size
+    invariant is_on_site(batch, origin, width)
+    invariant every strip, each in starts {
+      each == before(strip_of, strip) + strip_of[..left].count_of(strip)
+    }
+
+    prove strip_of[left] == (Int(anchor) + spot.east) >> @shift
+    prove 1 <= strip_of[..left + 1].count_of(strip_of[left]) <= strip_of.count_of(strip_of[left])
     edit start = starts[(anchor + spot.east) >> @shift]
     start -= 1
     batch.spots[start] = spot
@@ -130,13 +196,30 @@ fn Strips.deal(self, edit batch: Batch, origin: Origin) -> List<u16> {
 
 // The different points in eastward order, or none if a place has two heights.
 fn in_order(edit batches: [Batch], origin: Origin, width: Offset) -> List<Point>? {
-  count = batches.sum(batch => Int(batch.spots.size))
+  proved require are_on_site(batches, origin, width)
+  claim if result is some(points) { points.size <= (old batches).sum(batch => batch.spots.size) }
+
+  count = spot_count(batches)
   strips = Strips(width, count)
   var dealt = List.filled(batches.size, List<u16>())
-  parallel.each_index(batches.size, k => { dealt[k] = strips.deal(edit batches[k], origin) })
+  parallel.each_index(batches.size, k => {
+    invariant are_on_site(batches, origin, width) and dealt.size == batches.size
+    invariant every index, batch in batches { batch.spots.size == (old batches)[index].spots.size }
+    invariant every index in 0..k {
+      are_starts(dealt[index], strips.count, batches[index].spots.size)
+    }
 
-  bounds = List.filled_by(strips.count + 1, strip => dealt.sum(starts => Int(starts[strip])))
+    dealt[k] = strips.deal(edit batches[k], origin, width)
+  })
+
+  proof strips_fit(dealt, old batches, strips.count)
+  bounds = List.filled_by(strips.count + 1, strip => start_of(strip, dealt))
   var points = List.filled(count, Point { x: 0, y: 0, z: 0 })
+  prove every strip, bound in bounds { bound == total_before(dealt, strip) }
+  prove every k in 1..bounds.size { 0 <= bounds[k - 1] <= bounds[k] <= points.size } by {
+    prove total_in(dealt, k - 1) >= 0
+  }
+
   sizes = parallel.map_parts(edit points, bounds, (strip, edit part) => {
     gather(edit part, strip, batches, dealt, origin)
     ordering.sort_eastward(edit part)
@@ -144,7 +227,10 @@ fn in_order(edit batches: [Batch], origin: Origin, width: Offset) -> List<Point>
   })
 
   var kept = 0
+  prove every strip, distinct in sizes { (distinct else 0) <= bounds[strip + 1] - bounds[strip] }
   for strip, distinct in sizes {
+    invariant 0 <= kept <= bounds[strip] and points.size == count
+
     size = try distinct
     if kept < bounds[strip] { points.copy_items(bounds[strip], kept, size) }
     kept += size
@@ -154,15 +240,61 @@ fn in_order(edit batches: [Batch], origin: Origin, width: Offset) -> List<Point>
   points
 }
 
+fn spot_count(batches: [Batch]) -> Size {
+  claim result == batches.sum(batch => batch.spots.size) and result <= Size.max_items()
+
+  var count: Size = 0
+  for done, batch in batches {
+    invariant count == batches[..done].sum(each => each.spots.size) and count <= Size.max_items()
+
+    count += batch.spots.size
+    if count > Size.max_items() { panic("the spots fit in memory") }
+  }
+
+  count
+}
+
+// Where a strip starts among all of the points.
+fn start_of(strip: Size, dealt: [List<u16>]) -> Int {
+  proved require every starts in dealt { strip < starts.size },
+    total_before(dealt, strip) <= Size.max_items()
+  claim result == total_before(dealt, strip)
+
+  var total = 0
+  for done, starts in dealt {
+    invariant total == total_before(dealt[..done], strip)
+
+    prove total + starts[strip]
+      == total_before(dealt[..done + 1], strip)
+      <= total_before(dealt, strip)
+    total += starts[strip]
+  }
+
+  total
+}
+
 fn gather(edit points: [Point], strip: Size, batches: [Batch], dealt: [List<u16>], origin: Origin) {
+  proved require are_on_site(batches, origin, max_offset), dealt.size == batches.size
+  proved require every index, starts in dealt {
+    strip + 1 < starts.size and starts[strip] <= starts[strip + 1] <= batches[index].spots.size
+  }
+
+  proved require points.size == total_in(dealt, strip)
+
   var filled = 0
   for index, starts in dealt {
+    invariant filled == total_in(dealt[..index], strip)
+
+    proof totals_grow(dealt, index, strip)
     batch = batches[index]
     spots = batch.spots[starts[strip]..starts[strip + 1]]
     if spots.is_empty() { continue }
 
     (x, y) = (Offset(batch.anchor.0 - origin.x), Offset(batch.anchor.1 - origin.y))
-    for spot in spots {
+    spec first = filled
+    for done, spot in spots {
+      invariant filled == first + done
+
       points[filled] = Point { x: x + spot.east, y: y + spot.north, z: spot.z }
       filled += 1
     }
@@ -171,6 +303,8 @@ fn gather(edit points: [Point], strip: Size, batches: [Batch], dealt: [List<u16>
 
 // Moves one of each sorted point to the front. Returns how many that is, or none for a conflict.
 fn drop_repeats(edit points: [Point]) -> Size? {
+  claim (result else 0) <= points.size
+
   if points.is_empty() { return 0 }
 
   var kept = 1
@@ -193,7 +327,7 @@ fn first_misfit(batches: [Batch]) -> Invalid {
   var readings = List<Reading>(), lines_before = 0
   for batch in batches {
     readings.append(batch.readings(lines_before))
-    lines_before += batch.line_count
+    lines_before = line_after(lines_before, batch.line_count)
   }
 
   west = readings.min_by(reading => reading.x) else panic("there's a reading")

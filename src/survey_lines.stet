@@ -1,5 +1,7 @@
 // Parses some of a survey's lines, without knowing what came before them, so that each core can
 // parse a batch of its own.
+must only panic explicitly
+
 import masks
 import cpu/simd512
 import ./geometry { Height, max_height, max_offset }
@@ -64,24 +66,33 @@ pub simd fn Batch.new(text: [u8]) -> Batch {
 
 // The readings in the order of their lines, which are counted from the start of the survey.
 pub fn Batch.readings(self, lines_before: Int) -> List<Reading> {
-  var readings = @strays.map(stray => Reading { ..stray, line: lines_before + stray.line })
+  var readings =
+    @strays.map(stray => Reading { ..stray, line: line_after(lines_before, stray.line) })
   for Spot { line, east, north, z } in @spots {
-    readings.push(Reading {
-      line: lines_before + line,
-      x: @anchor.0 + east,
-      y: @anchor.1 + north,
-      z,
-    })
+    (x, y) = @place(east, north)
+    readings.push(Reading { line: line_after(lines_before, line), x, y, z })
   }
 
   readings.sorted_by(reading => reading.line)
+}
+
+// The surveyor's coordinates of a place that's within the box around the batch's spots.
+pub fn Batch.place(self, east: i32, north: i32) -> (Int, Int) {
+  x = @anchor.0.checked_add(east) else panic("a spot's x was read as an Int")
+  y = @anchor.1.checked_add(north) else panic("a spot's y was read as an Int")
+  (x, y)
+}
+
+pub fn line_after(lines_before: Int, line: Int) -> Int {
+  lines_before.checked_add(line) else panic("an Int can count a survey's lines")
 }
 
 inline fn Batch.add(edit self, x: Int, y: Int, z: Height) {
   if @spots.is_empty() { @anchor = (x, y) }
 
   if distance(x, @anchor.0) is some(east) and distance(y, @anchor.1) is some(north) {
-    @spots.push(Spot { line: u32(@line_count), east, north, z })
+    line = u32.of(@line_count) else panic("a u32 can count a batch's lines")
+    @spots.push(Spot { line, east, north, z })
   } else {
     @strays.push(Reading { line: @line_count, x, y, z })
   }
