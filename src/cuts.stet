@@ -84,7 +84,6 @@ pub fn Cuts.matches(self, other: Cuts) -> Bool {
   var unmatched =
     List<u32>.filled(Int(max(@triangles.max() else 0, other.triangles.max() else 0)) + 1, 0)
   for done, Run { start, end, .. } in @runs {
-    invariant every tally in unmatched { tally == 0 }
     invariant every index in 0..done { run_matches(self, other, index) }
 
     if not have_same_items(@triangles[start..end], other.triangles[start..end], edit unmatched) {
@@ -104,9 +103,7 @@ inline fn have_same_items(ours: [u16], theirs: [u16], edit unmatched: [u32]) -> 
   }
 
   for done, triangle in ours {
-    invariant every each, tally in unmatched { tally == ours[..done].count(item => item == each) }
     invariant unmatched.sum() == done
-    invariant every item in ours[..done] { item < unmatched.size }
 
     unmatched[triangle] += 1
   }

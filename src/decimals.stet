@@ -16,11 +16,7 @@ pub fn unit_for(greatest_scale: Rise) -> Unit {
   claim is_power_of_ten(result)
 
   var unit = 1
-  while unit < greatest_scale * greatest_scale {
-    invariant is_power_of_ten(unit)
-
-    unit *= 10
-  }
+  while unit < greatest_scale * greatest_scale { unit *= 10 }
 
   Unit(unit)
 }
@@ -39,7 +35,7 @@ pub proof fn rounding_keeps_apart(a: Int, a_scale: Int, b: Int, b_scale: Int, un
   claim rounded(a, a_scale, unit) < rounded(b, b_scale, unit)
 
   // They're at least 1 / (a_scale * b_scale) apart, which is at least one unit.
-  prove a_scale * b_scale <= unit by { cases a_scale <= b_scale }
+  prove a_scale * b_scale <= unit
 
   (low, high) = (rounded(a, a_scale, unit), rounded(b, b_scale, unit))
   mul_monotonic(2 * a_scale * low, 2 * a * unit + a_scale, b_scale)
@@ -72,7 +68,6 @@ pub fn Precision.new(unit: Unit) -> Precision {
 
   proof blocks_are_powers()
   proof powers_divide(max(if unit <= block { block } else { block * block }, unit), unit)
-  proof if unit > block * block { powers_divide(unit, block * block) }
   Precision {
     unit,
     stretch: u64(max(if unit <= block { block } else { block * block }, unit) / unit),
@@ -93,14 +88,9 @@ pub inline fn Precision.put(self, edit out: [u8], whole: Int, units: Int) -> Siz
   }
 
   proof spelled_in_parts(whole * @unit + units, @unit, magnitude, fraction)
-  spec sign = out[..size]
-  prove sign == if whole * @unit + units < 0 { "-" } else { "" }
   size += put_whole(edit out[size..size + 24], magnitude)
-  prove out[..size] == sign + decimal(magnitude)
   out[size] = '.'
   places = @put_fraction(edit out[size + 1..size + 18], u64(fraction))
-  prove out[..size] == sign + decimal(magnitude)
-  prove out[size..size + places + Int(places > 0)] == point_and_fraction(fraction, @unit)
   size + places + Int(places > 0)
 }
 
@@ -121,9 +111,7 @@ inline fn put_whole(edit out: [u8], number: u64) -> Size {
     size += 8
   }
 
-  prove out[..size] == decimal(upper)
   put_eight(edit out[size..size + 8], digits_of(number % block))
-  proof decimal_ends_in_eight(number)
   size + 8
 }
 
@@ -141,7 +129,6 @@ inline fn put_leading(edit out: [u8], number: u64) -> Size {
     prove every at in 0..8 { out[at] == byte_at((word | zeros) >> (8 * skipped), at) }
     prove out[..8 - skipped] == last_eight(number)[skipped..]
     digits_end_in_eight(number, block)
-    blocks_are_powers()
     prove digits(number, block) == last_eight(number)
     decimal_is_unpadded(number, block, skipped)
   }
@@ -198,11 +185,7 @@ inline fn put_sixteen(edit out: [u8], number: u64) -> Size {
 
   first = put_trailing(edit out[..8], number / block)
   second = put_trailing(edit out[8..], number % block)
-  proof {
-    digits_end_in_eight(number, block * block)
-    digits_end_in_eight(number % block, block)
-  }
-
+  proof digits_end_in_eight(number % block, block)
   max(first, second + 8 * Int(second > 0))
 }
 

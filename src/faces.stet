@@ -33,8 +33,6 @@ pub simd fn pack_block(graph: Graph<u32>, is_unsettled: [Bool], first_point: Siz
 
     corners.clear()
     for first in firsts[..count] {
-      invariant all_fit(corners, graph.points, false) and all_fit(drawing, graph.points, true)
-
       if by_height_alone(graph, first) is some(sorted) {
         corners.push(sorted)
         continue
@@ -70,16 +68,11 @@ pub fn pack_seams<I: Whole>(
   var patches = List<Patch>(), loose = List<Triangle>()
   prove every (packed, _) in parts { all_describe(packed, points) }
   for (packed, left_over) in take parts {
-    invariant all_describe(patches, points)
-
     patches.append(packed)
     loose.append(left_over)
   }
 
-  spec before = points
-  loose_patches = patch.pack_loose(loose, edit points)
-  proof patch.more_points_change_nothing(patches, before, points)
-  patches + loose_patches
+  patches + patch.pack_loose(loose, edit points)
 }
 
 // Also returns the triangles whose vertices are too far apart in the graph for a u16 to number.
@@ -98,8 +91,6 @@ fn pack_stretch<I: Whole>(
   var others = List<Corners>(), drawing = List<Corners>(), loose = List<Triangle>()
   near = graph.points[window..]
   for edge in start..end {
-    invariant all_fit(others, near, false) and all_fit(drawing, near, true)
-
     if is_packed[edge] | (not is_least(graph, edge)) { continue }
 
     // The outside never turns left.

@@ -37,28 +37,21 @@ pub fn Mesh.new(take points: List<Point>, block_size: BlockSize = 1 << 15) -> Me
     triangulate_block(edit part, blocks.bounds[number], blocks.axis)
   })
 
-  prove every number in 0..done.size { all_describe(done[number].0, points) } by {
-    (start, end) = (blocks.bounds[number], blocks.bounds[number + 1])
-    patch.part_of_the_whole(done[number].0, points[start..end], points, start)
-  }
+  prove every number in 0..done.size { all_describe(done[number].0, points) }
 
   var patches = List<Patch>(), margins = List<Margin>()
   for (final, rest) in take done {
-    invariant all_describe(patches, points)
-
     patches.append(final)
     margins.push(rest)
   }
 
-  spec in_blocks = points
-  in_seams = if seams.link_count(margins) <= u32.max_value() {
-    pack_seams<u32>(margins, edit points)
-  } else {
-    pack_seams<u64>(margins, edit points)
-  }
-
-  proof patch.more_points_change_nothing(patches, in_blocks, points)
-  patches.append(in_seams)
+  patches.append(
+    if seams.link_count(margins) <= u32.max_value() {
+      pack_seams<u32>(margins, edit points)
+    } else {
+      pack_seams<u64>(margins, edit points)
+    }
+  )
 
   lowest = patches.map(part => part.lowest).min() else fail NoSurface {}
   highest = patches.map(part => part.highest).max() else fail NoSurface {}

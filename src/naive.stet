@@ -44,7 +44,6 @@ simd fn slice_all<L: Lane>(patch: Patch, spans: Spans<L>, levels: Levels) -> Cut
   for done, level in levels.heights {
     invariant cuts.is_exact(patch, levels.heights[..done])
     invariant every run in cuts.runs { done > 0 and run.level <= levels.heights[done - 1] }
-    invariant picked.triangles.size == lows.size + 64
 
     // A level that doesn't fit in a lane misses every triangle, and so does the greatest that does.
     below = Int(level) - 1 - patch.lowest
@@ -117,7 +116,6 @@ inline fn Rough.new<L: Lane>(lows: [L], reaches: [L], relief: Int) -> Rough {
     }
   } by {
     shifting_keeps_order(lows[triangle].int(), probe, shift)
-    shifting_keeps_order(probe, lows[triangle].int() + reaches[triangle].int(), shift)
     shifting_keeps_order(lows[triangle].int() + reaches[triangle].int(), relief, shift)
   }
 
@@ -148,20 +146,11 @@ inline fn Rough.find_near(
   var count: Size = 0
   for group in 0..group_count {
     invariant count <= group and are_rising(groups[..count], group)
-    invariant every triangle in 0..group * group_size {
-      if @is_near(triangle, u32(probe)) { groups[..count].has(u8(triangle / group_size)) }
-    }
 
     at = group * group_size
     near = masks.bitmask_x64(k => rough_probe -% @lows[at + k] <= @reaches[at + k])
-    prove every triangle in at..at + group_size {
-      if @is_near(triangle, u32(probe)) { has_bit(near, triangle - at) }
-    }
-
-    spec before = groups[..count]
     groups[count] = u8(group)
     count += Int(near != 0)
-    prove groups[..count] == if near != 0 { before + [u8(group)] } else { before }
   }
 
   count
@@ -178,7 +167,6 @@ inline fn pick_hits<L: Lane>(edit picked: Picked, groups: [u8], lows: [L], reach
 
   picked.clear()
   for done, group in groups {
-    invariant picked.triangles.size == old picked.triangles.size
     invariant picked.size <= if done == 0 { 0 } else { (Int(groups[done - 1]) + 1) * group_size }
     invariant every triangle: u16 {
       picked.items().count_of(triangle) == Int(
@@ -190,12 +178,6 @@ inline fn pick_hits<L: Lane>(edit picked: Picked, groups: [u8], lows: [L], reach
     at = Int(group) * group_size
     (group_lows, group_reaches) = (lows[at..at + group_size], reaches[at..at + group_size])
     hits = masks.bitmask_x64(k => probe.wrapping_minus(group_lows[k]) < group_reaches[k])
-    prove every triangle: u16 {
-      has_bit(hits, triangle - at)
-        == (triangle / group_size == group and is_hit(lows, reaches, triangle, probe.int()))
-    }
-
-    prove not groups[..done].has(group)
     picked.add(at, hits)
   }
 }

@@ -47,10 +47,6 @@ pub fn Fractions.new(greatest_scale: Rise, segment_count: Size) -> Fractions {
   var texts = List.filled(first_of(covered + 1), snippet(""))
   bounds = List.filled_by(covered + 1, index => first_of(index + 1))
   parallel.parts(edit texts, bounds, (index, edit row) => {
-    invariant every scale in 1..index + 1 {
-      is_row(texts[bounds[scale - 1]..bounds[scale]], scale, precision.unit)
-    }
-
     fill_row(edit row, Rise(index + 1), precision)
   })
 
@@ -113,8 +109,6 @@ pub proof fn fields_keep_apart(
 
   (a_count, b_count) =
     (corner * unit + rounded(a, a_scale, unit), corner * unit + rounded(b, b_scale, unit))
-  prove spelled(a_count, unit) == field(corner, a, a_scale, unit)[1..]
-  prove spelled(b_count, unit) == field(corner, b, b_scale, unit)[1..]
   if spelled(a_count, unit) == spelled(b_count, unit) {
     spelling.spelling_keeps_apart(a_count, b_count, unit)
   }
@@ -152,10 +146,7 @@ pub inline fn Ruler.put(
   }
 
   (lead, fraction) = (@leads[marks / 10_000], fractions.texts[first_of(scale) + Int(rest)])
-  prove is_fraction(fraction, rest, scale, fractions.unit())
   proof field_in_parts(@corner, numerator, scale, fractions.unit(), fraction)
-  prove (@corner + whole) / 10_000 == @corner / 10_000 + marks / 10_000
-    and (@corner + whole) % 10_000 == marks % 10_000
   join(edit out, lead, marks % 10_000, fraction)
 }
 
@@ -185,8 +176,5 @@ simd fn Ruler.put_digits(
 
   (whole, units) = decimals.split(numerator, scale, precision.unit)
   out[0] = ','
-  size = precision.put(edit out[1..], @corner + whole, units)
-  prove (@corner + whole) * precision.unit + units
-    == @corner * precision.unit + rounded(numerator, scale, precision.unit)
-  1 + size
+  1 + precision.put(edit out[1..], @corner + whole, units)
 }

@@ -3,8 +3,6 @@ import ./geometry { Height, Point }
 import ./slicing { Triangle }
 import ./whole { Lane }
 
-part proofs/patch
-
 pub const max_size = 8192
 
 // Indexes of a triangle's points, counted from its patch's first point.
@@ -152,15 +150,9 @@ pub fn pack_loose(triangles: [Triangle], edit points: List<Point>) -> List<Patch
     invariant (old points).is_prefix_of(points) and all_describe(patches, points)
 
     for part in triangles.filter(triangle => has_edge_to_draw(triangle) == draws).chunks(max_size) {
-      invariant (old points).is_prefix_of(points) and all_describe(patches, points)
-
       (corners, own_points) = unshared(part)
-      packed = Patch(corners, own_points, points.size, draws)
-      spec before = points
+      patches.push(Patch(corners, own_points, points.size, draws))
       points.extend(own_points)
-      proof more_points_change_nothing(patches, before, points)
-      proof moving_changes_nothing(packed, own_points, points, before.size)
-      patches.push(packed)
     }
   }
 
@@ -172,9 +164,7 @@ fn unshared(triangles: [Triangle]) -> (List<Corners>, List<Point>) {
   claim are_unshared(result.0, result.1, triangles)
 
   var corners = List<Corners>(), points = List<Point>()
-  for done, Triangle { low, middle, high, .. } in triangles {
-    invariant are_unshared(corners, points, triangles[..done])
-
+  for Triangle { low, middle, high, .. } in triangles {
     first = u16(points.size)
     corners.push(Corners { low: first, middle: first + 1, high: first + 2 })
     points.extend([low, middle, high])

@@ -56,7 +56,6 @@ inline fn list_bits(edit room: [u16], first: Size, mask: u64) -> Size {
 
     spec added = room[count..count + bits.count_ones()]
     proof row_lists_bits(positions, bits, start, added)
-    proof byte_of_mask(mask, byte)
     count += bits.count_ones()
     prove room[..count] == before + added
   }
@@ -78,11 +77,7 @@ inline fn SetBits.of_byte(self, byte: u8) -> [u16; 8] {
 
 fn SetBits.new() -> SetBits {
   var rows = [[u16(0); 8]; 256]
-  for byte in 0..256 {
-    invariant every earlier: u8 { earlier >= byte or lists_bits(rows[earlier], earlier) }
-
-    rows[byte] = positions_in(u8(byte))
-  }
+  for byte in 0..256 { rows[byte] = positions_in(u8(byte)) }
 
   SetBits { rows }
 }
@@ -93,7 +88,6 @@ fn positions_in(byte: u8) -> [u16; 8] {
   var row = [u16(0); 8], count: Size = 0
   for bit in 0..8 {
     invariant count <= bit and count + (u64(byte) >> bit).count_ones() == byte.count_ones()
-    invariant every k in 0..8 { row[k] < 8 }
     invariant every each in 0..8 {
       row[..count].count(position => position == each) == Int(each < bit and has_bit(byte, each))
     }

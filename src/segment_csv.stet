@@ -115,9 +115,6 @@ fn jobs_of(runs: [PatchRun]) -> List<Job> {
 
   var jobs = List<Job>(), start: Size = 0, size = 0
   for index, PatchRun { run, .. } in runs {
-    invariant start <= index and (index < runs.size or start == index) and follow_on(jobs, start)
-    invariant every job in jobs { ends_a_level(runs, job.end) }
-
     size += run.end - run.start
     end = index + 1
     if end == runs.size or (size >= least_job_size and runs[end].run.level != run.level) {
@@ -179,10 +176,6 @@ simd fn Contours.segments(self, runs: [PatchRun]) -> List<Segment> {
     }
 
     for index in @triangles_of(item) {
-      invariant every segment in segments {
-        segment.scale() <= @greatest_scale and segment.level == runs[0].run.level
-      }
-
       triangle = @patches[item.patch].at(index, @points)
       segments.push(triangle.slice(item.run.level) else panic("the level cuts this triangle"))
     }
@@ -258,8 +251,7 @@ simd fn add_rows(edit text: List<u8>, segments: [Segment], order: [u64], notatio
   var page = [u8(0); page_size + row_room], size: Size = 0
   var prints = List<u32>.filled(order.size, 0)
   for done, index in order {
-    invariant prints.size == order.size
-      and are_fingerprints(prints[..done], segments, order[..done])
+    // The rows so far are in the text, apart from the last few, which are in the page.
     invariant size < page_size
       and text + page[..size] == old text + notation.rows(segments, order[..done])
 
@@ -267,9 +259,7 @@ simd fn add_rows(edit text: List<u8>, segments: [Segment], order: [u64], notatio
 
     segment = segments[Int(index)]
     prints[done] = repeats.fingerprint(segment)
-    spec before = page[..size]
     size += notation.put_row(edit page[size..size + row_room], level, label.size, segment)
-    prove page[..size] == before + notation.row(segment)
     if size < page_size { continue }
 
     // The first page shows about how long the rows are.
@@ -313,9 +303,5 @@ inline fn Notation.put_position(self, edit out: [u8], at: Size, position: Positi
 
   Position { x, y, scale } = position
   middle = at + @east.put(edit out[at..at + coordinate_room], x, scale, @fractions)
-  spec with_x = out[..middle]
-  prove with_x == (old out)[..at] + field(@east.corner, x, scale, @fractions.unit())
-  end = middle + @north.put(edit out[middle..middle + coordinate_room], y, scale, @fractions)
-  prove out[..end] == with_x + field(@north.corner, y, scale, @fractions.unit())
-  end
+  middle + @north.put(edit out[middle..middle + coordinate_room], y, scale, @fractions)
 }

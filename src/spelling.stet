@@ -50,16 +50,8 @@ pub proof fn spelling_keeps_apart(a: Int, b: Int, unit: Int) {
   (a_whole, a_rest) = (decimal(a_size / unit), point_and_fraction(a_size % unit, unit))
   (b_whole, b_rest) = (decimal(b_size / unit), point_and_fraction(b_size % unit, unit))
   unfold spelled(a, unit)
-  unfold spelled(b, unit)
-  is_all_digits(a_size / unit)
-  is_all_digits(b_size / unit)
   prove spelled(a, unit)[0] == if a < 0 { '-' } else { a_whole[0] }
-  prove spelled(b, unit)[0] == if b < 0 { '-' } else { b_whole[0] }
-  prove (a < 0) == (b < 0)
   prove a_whole + a_rest == spelled(a, unit)[Int(a < 0)..]
     and b_whole + b_rest == spelled(b, unit)[Int(b < 0)..]
-  point_parts_text(a_whole, a_rest, b_whole, b_rest)
-  decimal_back(a_size / unit)
-  decimal_back(b_size / unit)
   fraction_keeps_apart(a_size % unit, b_size % unit, unit)
 }

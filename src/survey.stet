@@ -97,7 +97,6 @@ fn site_of(batches: [Batch]) -> (Origin, Offset)? {
     }
   }
 
-  prove every index, batch in batches { site.encloses(boxes[index]) and boxes[index].holds(batch) }
   _ = try offset(site.north, site.south)
   (Origin { x: site.west, y: site.south }, try offset(site.east, site.west))
 }
@@ -118,12 +117,7 @@ simd fn extent_of(batch: Batch) -> Extent {
   if batch.spots.is_empty() { return nowhere }
 
   var west: i32 = 0, south: i32 = 0, east: i32 = 0, north: i32 = 0
-  for done, spot in batch.spots {
-    invariant west <= 0 <= east and south <= 0 <= north
-    invariant every earlier in batch.spots[..done] {
-      west <= earlier.east <= east and south <= earlier.north <= north
-    }
-
+  for spot in batch.spots {
     (west, east) = (min(west, spot.east), max(east, spot.east))
     (south, north) = (min(south, spot.north), max(north, spot.north))
   }
@@ -158,18 +152,10 @@ fn Strips.deal(self, edit batch: Batch, origin: Origin, width: Offset) -> List<u
 
   (anchor, spots) = (Offset(batch.anchor.0 - origin.x), batch.spots.list())
   spec strip_of = spots.map(spot => (Int(anchor) + spot.east) >> @shift)
-  prove every strip in strip_of { 0 <= strip < @count }
-  for done, spot in spots {
-    invariant starts.size == @count + 1
-    invariant every strip, start in starts { start == strip_of[..done].count_of(strip) }
-
-    prove strip_of[done] == (Int(anchor) + spot.east) >> @shift
-    starts[(anchor + spot.east) >> @shift] += 1
-  }
+  for spot in spots { starts[(anchor + spot.east) >> @shift] += 1 }
 
   proof counts_add_up(strip_of, @count)
   for strip in 0..@count {
-    invariant starts.size == @count + 1
     invariant every each, start in starts {
       start == if each <= strip { before(strip_of, each + 1) } else { strip_of.count_of(each) }
     }
@@ -178,13 +164,11 @@ fn Strips.deal(self, edit batch: Batch, origin: Origin, width: Offset) -> List<u
   }
 
   for left, spot in reverse spots {
-    invariant starts.size == @count + 1 and batch.spots.size == spots.size
-    invariant is_on_site(batch, origin, width)
+    // Each strip still has room for just those of its spots that are left.
     invariant every strip, each in starts {
       each == before(strip_of, strip) + strip_of[..left].count_of(strip)
     }
 
-    prove strip_of[left] == (Int(anchor) + spot.east) >> @shift
     prove 1 <= strip_of[..left + 1].count_of(strip_of[left]) <= strip_of.count_of(strip_of[left])
     edit start = starts[(anchor + spot.east) >> @shift]
     start -= 1
@@ -244,9 +228,7 @@ fn spot_count(batches: [Batch]) -> Size {
   claim result == batches.sum(batch => batch.spots.size) and result <= Size.max_items()
 
   var count: Size = 0
-  for done, batch in batches {
-    invariant count == batches[..done].sum(each => each.spots.size) and count <= Size.max_items()
-
+  for batch in batches {
     count += batch.spots.size
     if count > Size.max_items() { panic("the spots fit in memory") }
   }
@@ -261,14 +243,7 @@ fn start_of(strip: Size, dealt: [List<u16>]) -> Int {
   claim result == total_before(dealt, strip)
 
   var total = 0
-  for done, starts in dealt {
-    invariant total == total_before(dealt[..done], strip)
-
-    prove total + starts[strip]
-      == total_before(dealt[..done + 1], strip)
-      <= total_before(dealt, strip)
-    total += starts[strip]
-  }
+  for starts in dealt { total += starts[strip] }
 
   total
 }

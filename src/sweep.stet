@@ -6,7 +6,6 @@ import masks
 import parallel
 import cpu/simd512
 import ./cuts { Cuts, are_cut_at, are_exact }
-import ./geometry { Height }
 import ./levels { Interval, Levels }
 import ./patch { Patch, Spans, group_size, max_size }
 import ./picked { Picked }
@@ -38,11 +37,7 @@ simd fn sweep_spans<L: Lane>(patch: Patch, spans: Spans<L>, levels: Levels) -> C
   simd512.enable()
 
   inside = levels.between(patch.lowest, patch.highest)
-  if inside.is_empty() {
-    cuts = Cuts()
-    proof other_levels_cut_nothing(cuts, patch, inside, levels.heights)
-    return cuts
-  }
+  if inside.is_empty() { return Cuts() }
 
   var front = front_of(spans, inside[0] - patch.lowest, levels.interval)
   var cuts = Cuts(front.lows.size + front.lows.size / 4)
@@ -51,11 +46,9 @@ simd fn sweep_spans<L: Lane>(patch: Patch, spans: Spans<L>, levels: Levels) -> C
   for done, level in inside {
     invariant cuts.is_exact(patch, inside[..done]) and cuts.triangles.size <= done * max_size
     invariant every run in cuts.runs { done > 0 and run.level <= inside[done - 1] }
-    invariant front.spans == spans and front.lows == start.lows and found.size == start.lows.size
     invariant front.height == if done == 0 { 0 } else { inside[done - 1] - patch.lowest }
 
     height = level - patch.lowest
-    proof multiples_are_levels(level, inside[0], patch.lowest, levels.interval)
     prove start.covers(u32(height))
     front.rise_to(height)
 
@@ -67,7 +60,6 @@ simd fn sweep_spans<L: Lane>(patch: Patch, spans: Spans<L>, levels: Levels) -> C
     cuts.add_level(level, found[..size])
   }
 
-  proof other_levels_cut_nothing(cuts, patch, inside, levels.heights)
   cuts
 }
 
@@ -134,18 +126,9 @@ inline fn front_of<L: Lane>(spans: Spans<L>, level: Int, interval: Interval) -> 
   }
 
   crossed = crossed_of(spans, level, interval)
-  triangles = crossed.triangles[..crossed.size]
-  prove every triangle in triangles { triangle < spans.lows.size } by {
-    count_of_positive(triangles, triangle)
-  }
-
-  lows = sorted_lows(spans, triangles)
+  lows = sorted_lows(spans, crossed.triangles[..crossed.size])
   var highs = List<L.Key>.filled(lows.size, 0)
   for index, low in lows {
-    invariant every at in 0..index {
-      highs[at].exact() == high_key(spans, lows[at].exact() % max_size)
-    }
-
     highs[index] = low + key<L.Key>(spans.rises[triangle_of(low)].int(), 0)
   }
 
@@ -165,9 +148,7 @@ inline fn sorted_lows<L: Lane>(spans: Spans<L>, triangles: [u16]) -> List<L.Key>
   }
 
   proof keys_name_triangles(lows, triangles)
-  spec unsorted = lows
   L.Key.sort(edit lows)
-  prove is_permutation(lows, unsorted)
   lows
 }
 
@@ -194,7 +175,6 @@ inline fn crossed_of<L: Lane>(spans: Spans<L>, level: Int, interval: Interval) -
   var crossed = Picked(spans.lows.size), at: Size = 0
   while at + group_size <= spans.lows.size {
     invariant at % group_size == 0 and crossed.size <= at <= spans.lows.size
-    invariant crossed.triangles.size == spans.lows.size + 64
     invariant every triangle: u16 {
       crossed.items().count_of(triangle)
         == Int(triangle < at and is_crossed(spans, triangle, level, step))
@@ -204,11 +184,6 @@ inline fn crossed_of<L: Lane>(spans: Spans<L>, level: Int, interval: Interval) -
       rise = spans.rises[at + k]
       past_level(spans.lows[at + k].wrapping_plus(rise), spacing, inverse, phase) < rise
     })
-
-    prove every triangle: u16 {
-      has_bit(mask, triangle - at)
-        == (at <= triangle < at + group_size and is_crossed(spans, triangle, level, step))
-    }
 
     crossed.add(at, mask)
     at += group_size
@@ -240,10 +215,10 @@ inline fn remainder<L: Lane>(number: L, divisor: L, inverse: L) -> L {
   quotient = number.high_times(inverse)
   proof quotient_is_close(number.int(), divisor.int(), L.most().int(), quotient.int())
   rest = number.wrapping_minus(quotient.wrapping_times(divisor))
-  prove rest.int() == number.int() - quotient.int() * divisor.int()
   if rest < divisor { rest } else { rest.wrapping_minus(divisor) }
 }
 
+// Moves up to the level that's this far above the patch's lowest height.
 inline fn Front.rise_to<L: Lane>(edit self, height: Int) {
   proved require @height <= height <= L.most().int(), 0 <= height, @covers(height)
   claim @height == height and @lows == old @lows and @spans == old @spans
@@ -271,7 +246,6 @@ inline fn drop_below<K: SortKey>(edit keys: List<K>, least: K) {
 
   var kept: Size = 0
   for at in 0..keys.size {
-    invariant kept <= at and keys.size == old keys.size
     invariant keys[..kept] == (old keys)[..at].filter(key => least <= key)
     invariant every later in at..keys.size { keys[later] == (old keys)[later] }
 

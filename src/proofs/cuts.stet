@@ -22,11 +22,7 @@ proof fn compare_by_runs(a: Cuts, b: Cuts) {
 
   runs_are_levels(a)
   runs_are_levels(b)
-  if a.is_same_as(b) {
-    same_first_runs(a, b, a.runs.size)
-    prove b.is_same_as(a)
-    same_first_runs(b, a, b.runs.size)
-  }
+  if a.is_same_as(b) { same_first_runs(a, b, a.runs.size) }
 }
 
 // No run is empty and the levels rise, so there's only one way to lay out the same segments.
@@ -40,8 +36,4 @@ proof fn same_first_runs(a: Cuts, b: Cuts, size: Int) {
   same_first_runs(a, b, last)
   runs_are_levels(a)
   runs_are_levels(b)
-  permutation_size(a.at(a.runs[last].level), b.at(a.runs[last].level))
-  prove last < b.runs.size and b.runs[last].level <= a.runs[last].level
-  permutation_size(a.at(b.runs[last].level), b.at(b.runs[last].level))
-  prove a.runs[last].level == b.runs[last].level
 }

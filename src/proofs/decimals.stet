@@ -23,8 +23,6 @@ spec fn has_digits(word: u64, text: [u8]) -> Bool {
 pub proof fn decimal_ends_in_four(number: Int) {
   require number >= 10_000
   claim decimal(number) == decimal(number / 10_000) + last_four(number % 10_000)
-
-  unfold decimal(number) 4
 }
 
 proof fn decimal_ends_in_eight(number: Int) {
@@ -32,14 +30,11 @@ proof fn decimal_ends_in_eight(number: Int) {
   claim decimal(number) == decimal(number / block) + last_eight(number % block)
 
   decimal_ends_in_four(number)
-  decimal_ends_in_four(number / 10_000)
 }
 
 proof fn digits_end_in_four(number: Int, unit: Int) {
   require number >= 0, unit >= 10_000
   claim digits(number, unit) == digits(number / 10_000, unit / 10_000) + last_four(number % 10_000)
-
-  unfold digits(number, unit) 4
 }
 
 proof fn digits_end_in_eight(number: Int, unit: Int) {
@@ -47,7 +42,6 @@ proof fn digits_end_in_eight(number: Int, unit: Int) {
   claim digits(number, unit) == digits(number / block, unit / block) + last_eight(number % block)
 
   digits_end_in_four(number, unit)
-  digits_end_in_four(number / 10_000, unit / 10_000)
 }
 
 // A number's text is its padded digits, from the first that isn't a zero, or else from the last.
@@ -96,10 +90,6 @@ proof fn stretching_adds_zeros(count: Int, unit: Int, stretch: Int) {
 
   if stretch == 1 { return }
   stretching_adds_zeros(count, unit, stretch / 10)
-  prove count * stretch == 10 * (count * (stretch / 10))
-    and unit * stretch == 10 * (unit * (stretch / 10))
-  prove digits(count * stretch, unit * stretch)
-    == digits(count * (stretch / 10), unit * (stretch / 10)) + "0"
 }
 
 proof fn powers_divide(power: Int, lesser: Int) {
@@ -109,15 +99,10 @@ proof fn powers_divide(power: Int, lesser: Int) {
 
   if lesser == 1 { return }
   powers_divide(power / 10, lesser / 10)
-  prove lesser * (power / 10 / (lesser / 10)) == power
-  prove power / lesser == power / 10 / (lesser / 10)
 }
 
 proof fn blocks_are_powers() {
   claim is_power_of_ten(block) and is_power_of_ten(block_squared)
-
-  unfold is_power_of_ten(block) 9
-  unfold is_power_of_ten(block_squared) 9
 }
 
 pub proof fn spelled_in_parts(count: Int, unit: Int, whole: Int, fraction: Int) {
@@ -125,10 +110,6 @@ pub proof fn spelled_in_parts(count: Int, unit: Int, whole: Int, fraction: Int) 
   require count == whole * unit + fraction or -count == whole * unit + fraction
   claim spelled(count, unit)
     == (if count < 0 { "-" } else { "" }) + decimal(whole) + point_and_fraction(fraction, unit)
-
-  prove (whole * unit + fraction) / unit == whole and (whole * unit + fraction) % unit == fraction
-
-  unfold spelled(count, unit)
 }
 
 proof fn leading_bytes(word: u64, skipped: Int) {

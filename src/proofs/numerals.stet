@@ -27,8 +27,6 @@ proof fn field_in_parts(corner: Int, numerator: Int, scale: Rise, unit: Int, fra
     == "," + decimal(whole / 10_000) + decimals.last_four(whole % 10_000) + text_in(fraction)
 
   units = rounded(numerator % scale, scale, unit)
-  prove rounded(numerator, scale, unit) == numerator / scale * unit + units
   decimals.spelled_in_parts(corner * unit + rounded(numerator, scale, unit), unit, whole, units)
   decimals.decimal_ends_in_four(whole)
-  unfold field(corner, numerator, scale, unit)
 }

@@ -19,10 +19,3 @@ proof fn row_lists_bits(row: [u16; 8], bits: u8, start: u16, added: [u16]) {
     }
   }
 }
-
-proof fn byte_of_mask(mask: u64, byte: Int) {
-  require 0 <= byte < 8
-  claim every bit in 8 * byte..8 * byte + 8 {
-    has_bit(mask, bit) == has_bit(u8.wrap(mask >> (8 * byte)), bit - 8 * byte)
-  }
-}

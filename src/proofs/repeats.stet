@@ -33,8 +33,6 @@ proof fn same_fingerprint(a: Segment, b: Segment, a_print: u32, b_print: u32) {
   require is_same_segment(a, b), has_fingerprint(a, a_print), has_fingerprint(b, b_print)
   claim a_print == b_print
 
-  unfold has_fingerprint(a, a_print)
-  unfold has_fingerprint(b, b_print)
   if is_same_place(a.start, b.start) and is_same_place(a.end, b.end) {
     same_millimetre(a.start, b.start)
     same_millimetre(a.end, b.end)
@@ -60,15 +58,12 @@ proof fn same_floor(a: Int, a_scale: Int, b: Int, b_scale: Int) {
   whole = a.floor_div(a_scale)
   mul_monotonic(whole * a_scale, a, b_scale)
   mul_monotonic(a + 1, (whole + 1) * a_scale, b_scale)
-  prove whole * b_scale <= b < (whole + 1) * b_scale
 }
 
 proof fn ends_are_exact(a: Segment, b: Segment) {
   claim is_same_segment(a, b) == (exact_ends(a) == exact_ends(b))
 
   place_is_exact(a.start, b.start)
-  place_is_exact(a.start, b.end)
-  place_is_exact(a.end, b.start)
   place_is_exact(a.end, b.end)
 }
 
@@ -99,7 +94,6 @@ proof fn steps_keep_apart(a: Int, a_scale: Rise, b: Int, b_scale: Rise) {
 
   claim low < high
 
-  prove a_scale * b_scale <= steps_per_mm
   mul_monotonic(low * a_scale, a * steps_per_mm, b_scale)
   mul_monotonic(b * steps_per_mm + 1, (high + 1) * b_scale, a_scale)
 }
@@ -109,9 +103,5 @@ proof fn twice_is_counted(prints: [u32]) {
     every earlier in 0..later {
       if prints[earlier] == prints[later] { prints.count_of(prints[later]) > 1 }
     }
-  } by {
-    count_of_concat(prints[..later], prints[later..], prints[later])
-    count_of_positive(prints[..later], prints[later])
-    count_of_positive(prints[later..], prints[later])
   }
 }

@@ -40,13 +40,7 @@ proof fn counts_add_up(strip_of: [Int], strip_count: Int) {
   claim before(strip_of, 0) == 0
   claim every strip in 0..strip_count + 1 {
     before(strip_of, strip + 1) == before(strip_of, strip) + strip_of.count_of(strip)
-  } by {
-    count_adds_up(strip_of, strip)
   }
-}
-
-proof fn count_adds_up(strip_of: [Int], strip: Int) {
-  claim before(strip_of, strip + 1) == before(strip_of, strip) + strip_of.count_of(strip)
 }
 
 spec fn total_before(dealt: [List<u16>], strip: Int) -> Int {
@@ -67,8 +61,6 @@ proof fn totals_grow(dealt: [List<u16>], index: Int, strip: Int) {
     == total_in(dealt[..index], strip) + dealt[index][strip + 1] - dealt[index][strip]
   claim 0 <= total_in(dealt[..index], strip)
     and total_in(dealt[..index + 1], strip) <= total_in(dealt, strip)
-
-  prove total_in(dealt[index + 1..], strip) >= 0
 }
 
 proof fn strips_fit(dealt: [List<u16>], batches: [Batch], strip_count: Int) {
@@ -80,9 +72,5 @@ proof fn strips_fit(dealt: [List<u16>], batches: [Batch], strip_count: Int) {
   claim every strip in 0..strip_count { total_in(dealt, strip) >= 0 }
   claim every strip in 0..strip_count + 1 {
     0 <= total_before(dealt, strip) <= batches.sum(batch => batch.spots.size)
-  } by {
-    prove every n in 0..dealt.size + 1 {
-      total_before(dealt[..n], strip) <= batches[..n].sum(batch => batch.spots.size)
-    }
   }
 }

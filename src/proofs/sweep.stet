@@ -24,9 +24,7 @@ proof fn spanning_are_crossed<L: Lane>(spans: Spans<L>, level: Int, interval: In
       }
     }
   } by {
-    prove spans.high(triangle) <= L.most().int()
     prove height % step == level % step by { same_phase(height, level, interval, L.most().int()) }
-    nearest_is_nearest(spans.high(triangle), height, step)
   }
 }
 
@@ -34,12 +32,8 @@ proof fn same_phase(height: Int, level: Int, interval: Interval, most: Int) {
   require 1 <= height <= most, 1 <= level <= most, is_level(height, level, interval)
   claim height % min(interval, most) == level % min(interval, most)
 
+  // An interval that's too large for a lane leaves room for only one level.
   if interval > most { prove height == level } else { prove height % interval == level % interval }
-}
-
-proof fn nearest_is_nearest(top: Int, height: Int, step: Int) {
-  require 0 <= height <= top, step >= 1
-  claim above_phase(top, height % step, step) <= top - height
 }
 
 proof fn quotient_is_close(number: Int, divisor: Int, most: Int, quotient: Int) {
@@ -50,14 +44,12 @@ proof fn quotient_is_close(number: Int, divisor: Int, most: Int, quotient: Int) 
   claim 0 <= quotient * divisor <= number and rest < 2 * divisor
   claim number % divisor == if rest < divisor { rest } else { rest - divisor }
 
+  // The inverse is rounded down, so the quotient is never too great.
   inverse = most / divisor
-  mul_monotonic(quotient * (most + 1), number * inverse, divisor)
-  mul_monotonic(inverse * divisor, most + 1, number)
-  prove quotient * divisor <= number
-  mul_monotonic(number * inverse + 1, (quotient + 1) * (most + 1), divisor)
-  mul_monotonic(most + 1 - divisor, inverse * divisor, number)
-  mul_monotonic(number, most + 1, divisor)
-  prove rest < 2 * divisor
+  prove inverse * divisor <= most and quotient * divisor <= number
+
+  // It loses less than 1, which costs the quotient less than number / (most + 1).
+  prove inverse * divisor > most - divisor and rest < 2 * divisor
 }
 
 spec fn low_key<L: Lane>(spans: Spans<L>, triangle: Int) -> Int {
@@ -84,11 +76,7 @@ spec fn are_keys_of<L: Lane>(lows: [L.Key], highs: [L.Key], spans: Spans<L>) -> 
 proof fn keys_name_triangles<K: SortKey>(keys: [K], triangles: [u16]) {
   require keys.size == triangles.size,
     every at, key in keys { key.exact() % max_size == triangles[at] }
-  claim every triangle: u16 { times_in(keys, triangle) == triangles.count_of(triangle) } by {
-    prove every n in 0..keys.size + 1 {
-      times_in(keys[..n], triangle) == triangles[..n].count_of(triangle)
-    }
-  }
+  claim every triangle: u16 { times_in(keys, triangle) == triangles.count_of(triangle) }
 }
 
 // Dropping the keys that the level has passed leaves the same ones as filtering them all afresh.
@@ -122,14 +110,6 @@ proof fn active_are_spanning<L: Lane>(
     times_in(not_below(highs[..reached], height), triangle)
       == if spans.is_spanning(triangle, height) { times_in(lows, triangle) } else { 0 }
   } by {
-    prove every at, low in lows { low.exact() % max_size == highs[at].exact() % max_size }
-    prove every at, low in lows {
-      if low.exact() % max_size == triangle {
-        (at < reached) == (spans.low(triangle) < height)
-          and (height * max_size <= highs[at].exact()) == (height <= spans.high(triangle))
-      }
-    }
-
     kept_together(
       lows,
       highs,
@@ -167,8 +147,6 @@ proof fn kept_together<K: SortKey>(
   if size == 0 { return }
   last = size - 1
   kept_together(lows, highs, reached, height, triangle, is_kept, last)
-  prove times_in(lows[..size], triangle)
-    == times_in(lows[..last], triangle) + Int(lows[last].exact() % max_size == triangle)
   if last < reached {
     prove not_below(highs[..size], height)
       == not_below(highs[..last], height)
@@ -181,29 +159,5 @@ proof fn reaching_go_by_height<L: Lane>(tops: [L.Key], spans: Spans<L>, height: 
   claim every triangle: u16 {
     times_in(not_below(tops, height), triangle)
       == if height <= spans.high(triangle) { times_in(tops, triangle) } else { 0 }
-  } by {
-    kept_together(
-      tops,
-      tops,
-      tops.size,
-      height,
-      triangle,
-      height <= spans.high(triangle),
-      tops.size,
-    )
   }
-}
-
-proof fn multiples_are_levels(a: Int, b: Int, lowest: Int, interval: Interval) {
-  require a.floor_mod(interval) == 0, b.floor_mod(interval) == 0
-  claim is_level(a - lowest, b - lowest, interval)
-}
-
-proof fn other_levels_cut_nothing(cuts: Cuts, patch: Patch, inside: [Height], levels: [Height]) {
-  require cuts.is_exact(patch, inside)
-  require every level: Height {
-    inside.has(level) == (levels.has(level) and patch.lowest < level <= patch.highest)
-  }
-
-  claim cuts.is_exact(patch, levels)
 }
