@@ -35,3 +35,5 @@
   which 10^n is at least the square of the greatest rise along a cut edge, so steeper surveys get
   more decimals, up to 17.
 - If the two methods differ, no segments and no report are written.
+- If a level would have the same segment twice, the run stops before that level is written. Lower
+  levels may have been written by then.

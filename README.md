@@ -22,11 +22,11 @@ level up, and the times and the speedup go to standard error.
     500,1000,3000,3000,3000
     500,3000,1000,3000,3000
 
-The exit code is 1 if the two methods differ, and 2 for a bad option, a bad survey or a failed read
-or write. A site may be up to 1,000 km across, with heights within 100 km of zero. It uses every
-core. On four, a survey of 2,000,000 points and 1,900,000 segments takes about 0.3 s and 110 MB.
-Memory grows by about 45 bytes a point and 7 bytes a segment, and a level's segments take about 150
-bytes each while it's being written.
+The exit code is 1 if the two methods differ or a segment would be written twice, and 2 for a bad
+option, a bad survey or a failed read or write. A site may be up to 1,000 km across, with heights
+within 100 km of zero. It uses every core. On four, a survey of 2,000,000 points and 1,900,000
+segments takes about 0.3 s and 110 MB. Memory grows by about 45 bytes a point and 7 bytes a segment,
+and a level's segments take about 160 bytes each while it's being written.
 
 ## Timing
 
@@ -53,35 +53,60 @@ fast. It loses when there are few levels and most triangles cross one, since it 
 
 ## What's proved
 
-Of the code that runs:
+All of this is about the code that runs. It starts from whatever triangles the triangulation gives,
+and ends at the text of one level's rows.
 
+Finding the segments (src/agreement.stet puts the first two together):
+
+- The sweep gives naive slicing's segments, for any triangles at any interval, and neither panics.
+- Each finds a triangle once at each multiple of the interval where slicing that triangle's own
+  points gives a segment, and at no other height. So packing the heights and choosing the levels
+  can't lose a segment from both.
+- At each level within a patch's heights, the sweep's active set is exactly the patch's triangles
+  whose lowest vertex is below the level and whose highest is at or above it, each of them once.
 - Slicing a triangle gives one segment for each level that passes through its inside, and one for a
-  top edge along a level if it's marked to draw that edge. It gives no others. Every segment that's
-  written comes from this slicing, but choosing which triangles to slice is only tested.
+  top edge along a level if it's marked to draw that edge. It gives no others. Which triangle gets
+  that mark is only tested.
 - Both ends of a segment are exactly on the triangle's edges at that height, and they're different
   places, so no segment has zero length.
-- The levels are all the multiples of the interval above a given lowest height, up to a given
-  highest one.
-- Given the greatest rise along a cut edge, the precision that's chosen is fine enough that rounding
-  keeps different coordinates different. Finding that rise, and writing the digits, are only tested.
+
+Writing them:
+
+- A row's text is its segment's level, and each end's coordinates rounded to the nearest unit of the
+  precision, whether the digits are worked out or copied from a table. src/spelling.stet says how a
+  number is written. That each segment which was found gets a row is only tested.
+- The precision is fine enough for every segment that's written, so two coordinates on one axis that
+  differ are written differently. That it's the least such precision is only tested.
+
+Reading the survey:
+
+- No index or arithmetic in src/survey.stet or src/survey_lines.stet can go out of range on any
+  input, apart from plain counts and eight panics that say what they assume. The nearest to its limit
+  is that a batch of lines has fewer than 65,536 readings, which is tested. The sort that they call,
+  in src/ordering.stet, isn't covered.
 
 src/plain/ has a plain version of each part, which the program doesn't run and the tests compare it
-with. Of those, for any triangles, at any interval:
+with. The plain sweep is proved to give plain naive slicing's segments too.
 
-- The plain sweep gives the same segments as plain naive slicing, each as many times.
-- At each level, its active set is exactly the triangles whose lowest vertex is below the level and
-  whose highest is at or above it.
+## What's checked on every run
+
+- No segment is written twice. That rests on the triangulation, so each level's rows are checked
+  before they're written. The check is proved to fail just when two of them have the same ends,
+  either way round. That it never fails on a real survey is only tested.
+- The two methods agree. The comparison is proved to pass just when both found the same segments,
+  equally often. That a difference gives exit code 1, with nothing written, is tested.
+- A triangle that's sliced has an area.
 
 ## What's only tested
 
-- That the fast sweep and fast naive slicing give the plain ones' segments. Each run also checks
-  that they agree with each other.
-- That the fast sweep's active set is exactly the triangles that span the level.
-- That the comparison which each run makes passes just when both have the same segments.
 - That the triangles are Delaunay, use every point, and cover the site with no gap or overlap, and
   that they're the plain version's, whatever the size of the blocks that the cores share out.
-- That no segment is written twice. This rests on the triangulation, and on marking just one
-  triangle to draw a ridge. It's tested against a model on grids with many vertices on a level, and
-  on a survey of 250,000 points.
-- Reading the survey, finding its lowest and highest points, ordering and writing the rows, and the
-  report. The whole output is checked against the plain program's on up to 2,000,000 points.
+- That some triangle draws each ridge that's on a level. It's tested against a model on grids with
+  many vertices on a level.
+- That the survey's lines are read as the right points, or refused for the right reason.
+- Gathering each level's segments from the patches, putting the rows in order, handing the site's
+  corner to the code that writes them, and the report. The whole output is checked against the plain
+  program's on up to 2,000,000 points.
+
+Nothing checks that naive slicing really tests every triangle at every level, since passing over
+some would change only its time.
