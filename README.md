@@ -81,9 +81,9 @@ Writing them:
 Reading the survey:
 
 - No index or arithmetic in src/survey.stet or src/survey_lines.stet can go out of range on any
-  input, apart from plain counts and eight panics that say what they assume. The nearest to its limit
-  is that a batch of lines has fewer than 65,536 readings, which is tested. The sort that they call,
-  in src/ordering.stet, isn't covered.
+  input, apart from plain counts and eight panics that say what they assume. The tightest is that a
+  batch of lines has fewer than 65,536 readings, which is tested. The sort that they call, in
+  src/ordering.stet, isn't covered.
 
 src/plain/ has a plain version of each part, which the program doesn't run and the tests compare it
 with. The plain sweep is proved to give plain naive slicing's segments too.
