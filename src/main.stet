@@ -59,6 +59,11 @@ fn run_bench(options: Bench, sweep_patches: fn([Patch], Levels) -> List<Cuts>) {
 }
 
 fn run(command: Command, sweep_patches: fn([Patch], Levels) -> List<Cuts>) {
+  // A run never succeeds after losing something that it wrote to standard error.
+  claim if succeeds {
+    every Stderr.write(_) returned outcome { outcome is :done }
+  }
+
   match command {
     :trace(options) => run_trace(options, sweep_patches)
     :bench(options) => run_bench(options, sweep_patches)
