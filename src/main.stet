@@ -43,7 +43,11 @@ fn run_trace(options: Trace, sweep_patches: fn([Patch], Levels) -> List<Cuts>) {
   (patches, points) = ground.into_parts()
   contours = segment_csv.Contours(found, patches, points)
   segment_csv.write(contours, origin, (), (edit _, text) => io.with_stdout(add => add(text)))
-  io.print_error(race.report([score]).trim_end())
+  write_stderr(race.report([score]))
+}
+
+fn write_stderr(text: Str) {
+  if Stderr.write(text) is :failed(reason) { fail io.Error { path: "standard error", reason } }
 }
 
 fn run_bench(options: Bench, sweep_patches: fn([Patch], Levels) -> List<Cuts>) {
