@@ -1,5 +1,6 @@
 import random
 import sim
+import tasks
 import ./plain/survey as plain
 
 fn parsed(input: [u8], batch_size: BatchSize = 1000) -> Survey {
@@ -26,6 +27,12 @@ test "commas, spaces, comments, a heading and a spreadsheet's line ends are all 
 test "a line that isn't three whole numbers is refused" {
   line = each("1 2", "1 2 3 4", "1 2 3.5", "1,,2,3", "1,2,", "1,000 2 3", "x,y,z", "1 2 three")
   expect parsed("0 0 0\n\n{line}\n") fails Invalid { line: 3, problem: :malformed }
+}
+
+test "a file that's one long line is refused in little memory" {
+  line = each("[1,2,3],", "1 2 3\r", ",").repeat(200_000)
+  invalid = tasks.isolated(tasks.Limits { memory: line.size }, f: () => Batch(line).invalid)
+  expect invalid == Invalid { line: 1, problem: :malformed }
 }
 
 test "a repeated point counts once, unless its heights differ" {
