@@ -104,8 +104,24 @@ inline fn distance(coordinate: Int, anchor: Int) -> Distance? {
 
 // Takes a line of any kind.
 fn Batch.add_line(edit self, whole_line: [u8]) {
+  line = @line_count
+  match parse_line(whole_line) {
+    :blank => {}
+    :heading if @spots.is_empty() => @heading = @heading else line
+    :heading | :malformed => @invalid = Invalid { line, problem: :malformed }
+    :numbers(x, y, height) if Height.of(height) is some(z) => @add(x, y, z)
+    :numbers(_, _, _) => @invalid = Invalid { line, problem: :height_out_of_range }
+  }
+}
+
+type Line = blank | heading | numbers(Int, Int, Int) | malformed
+
+fn parse_line(whole_line: [u8]) -> Line {
+  // A file of the wrong kind can be one huge line.
+  claim never allocates
+
   content = whole_line.cut('#').0.trim()
-  if content.is_empty() { return }
+  if content.is_empty() { return :blank }
 
   fields = if content.has(',') {
     content.split(',').map(field => field.trim())
@@ -113,18 +129,8 @@ fn Batch.add_line(edit self, whole_line: [u8]) {
     content.words().list()
   }
 
-  line = @line_count
-  if fields.map(field => field.to_int()) is [some(x), some(y), some(height)] {
-    if Height.of(height) is some(z) {
-      @add(x, y, z)
-    } else {
-      @invalid = Invalid { line, problem: :height_out_of_range }
-    }
-  } else if @spots.is_empty() and is_heading(fields) {
-    @heading = @heading else line
-  } else {
-    @invalid = Invalid { line, problem: :malformed }
-  }
+  if fields.map(field => field.to_int()) is [some(x), some(y), some(z)] { return :numbers(x, y, z) }
+  if is_heading(fields) { :heading } else { :malformed }
 }
 
 fn is_heading(fields: [[u8]]) -> Bool {
