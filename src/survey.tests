@@ -85,6 +85,9 @@ const odd_lines: List<Text> = [
   "# note",
   "x,y,z",
   "X Y Z",
+  " x , y , z ",
+  "x,y,z,",
+  "y,x,z",
   "\u{feff}1,2,3",
   "1,2 3",
   "1 2,3",

@@ -124,17 +124,26 @@ fn parse_line(whole_line: [u8]) -> Line {
   if content.is_empty() { return :blank }
 
   fields = if content.has(',') {
-    content.split(',').map(field => field.trim())
+    just_three(content.split(','))
   } else {
-    content.words().list()
+    just_three(content.words())
   }
 
-  if fields.map(field => field.to_int()) is [some(x), some(y), some(z)] { return :numbers(x, y, z) }
-  if is_heading(fields) { :heading } else { :malformed }
+  (x, y, z) = fields else return :malformed
+  if (x.to_int(), y.to_int(), z.to_int()) is (some(east), some(north), some(height)) {
+    return :numbers(east, north, height)
+  }
+
+  is_heading =
+    x.equals_no_case_ascii("x") and y.equals_no_case_ascii("y") and z.equals_no_case_ascii("z")
+  if is_heading { :heading } else { :malformed }
 }
 
-fn is_heading(fields: [[u8]]) -> Bool {
-  fields.map(field => field.lower_ascii()).join(",") == "x,y,z"
+// The fields without the spaces around them, or none if there are more or fewer than three.
+fn just_three<I: Iterator of [u8]>(take fields: I) -> ([u8], [u8], [u8])? {
+  (x, y, z) = (try fields.next(), try fields.next(), try fields.next())
+  if fields.next() is not none { return none }
+  (x.trim(), y.trim(), z.trim())
 }
 
 // This has room for the longest usual line, and for reading 8 bytes at a time within it.
