@@ -24,6 +24,9 @@ pub fn contours(patches: [Patch], levels: Levels) -> List<Cuts> {
 fn slice_patch(patch: Patch, levels: Levels) -> Cuts {
   claim result.is_exact(patch, levels.heights)
 
+  // No level is passed over, even one that's outside the patch's heights.
+  claim Rough.find_near.calls.size == levels.heights.size
+
   match patch.spans {
     :narrow(spans) => slice_all(patch, spans, levels)
     :wide(spans) => slice_all(patch, spans, levels)
@@ -33,6 +36,8 @@ fn slice_patch(patch: Patch, levels: Levels) -> Cuts {
 simd fn slice_all<L: Lane>(patch: Patch, spans: Spans<L>, levels: Levels) -> Cuts {
   proved require patch.has_spans(spans)
   claim result.is_exact(patch, levels.heights)
+  claim Rough.find_near.calls.size == levels.heights.size
+  claim before Rough.find_near(_, _, group_count, _) { group_count * group_size == spans.lows.size }
 
   simd512.enable()
 
@@ -140,6 +145,9 @@ inline fn Rough.find_near(
     if @is_near(triangle, u32(probe)) { groups[..result].has(u8(triangle / group_size)) }
   }
 
+  // No group is passed over.
+  claim Rough.test_group.calls.size == group_count
+
   rough_probe = u8(min(probe >> @shift, 255))
 
   // Every group is stored and only the near ones are kept, which needs no branch.
@@ -147,13 +155,20 @@ inline fn Rough.find_near(
   for group in 0..group_count {
     invariant count <= group and are_rising(groups[..count], group)
 
-    at = group * group_size
-    near = masks.bitmask_x64(k => rough_probe -% @lows[at + k] <= @reaches[at + k])
+    near = @test_group(group, rough_probe)
     groups[count] = u8(group)
     count += Int(near != 0)
   }
 
   count
+}
+
+// A bit for each of a group's triangles, which is set if it passes the rough test.
+inline fn Rough.test_group(self, group: Size, rough_probe: u8) -> u64 {
+  require group < max_groups
+
+  at = group * group_size
+  masks.bitmask_x64(k => rough_probe -% @lows[at + k] <= @reaches[at + k])
 }
 
 inline fn pick_hits<L: Lane>(edit picked: Picked, groups: [u8], lows: [L], reaches: [L], probe: L) {
