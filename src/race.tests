@@ -1,3 +1,4 @@
+import tasks
 import ./geometry { Height, Point }
 import ./sweep
 
@@ -46,6 +47,20 @@ test "a race counts what it worked on" {
   (found, score) = run(mesh, 10, each(1, 3), sweep.contours)
   expect found == [cuts_of([(10, 0), (20, 0)])]
   expect (score.points, score.triangles, score.levels, score.segments) == (3, 1, 3, 2)
+}
+
+fn slow_sweep(patches: [Patch], levels: Levels) -> List<Cuts> {
+  _ = tasks.sleep(1s)
+  sweep.contours(patches, levels)
+}
+
+test "each method is given its own time" {
+  mesh = Mesh([Point { x: 0, y: 0, z: 0 }, Point { x: 9, y: 0, z: 0 }, Point { x: 0, y: 9, z: 30 }])
+  rounds = each(1, 3)
+  for score in [run(mesh, 10, rounds, slow_sweep).1, benchmark(mesh, 10, rounds, slow_sweep)] {
+    // The clock is simulated, so only the sleep takes any time to speak of.
+    expect ((score.naive_ns / 1e6).round(), (score.sweep_ns / 1e6).round()) == (0.0, 1000.0)
+  }
 }
 
 test "the report gives naive slicing's time over the sweep's" {
