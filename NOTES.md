@@ -9,6 +9,11 @@
 - SPEC.md doesn't say how plain the two methods should be when they're timed. Both are tuned, and
   naive slicing gains far more from vector instructions, so at 160 levels the speedup is about 1x
   where the plain versions give about 12x. Should `bench` be able to time the plain ones too?
+- SPEC.md has every run slice every triangle at every level, so one mistyped or "no data" height can
+  turn a second's run into minutes, and it's contoured like any other. Should `trace` warn of a
+  height far from the rest, or have a way to run the sweep alone?
+- A last line needn't have a line ending, so a survey that's cut off within its last height is read
+  with a wrong height there, and no warning. Should such a line be refused?
 
 ## Rules that must always hold
 1. The sweep and naive slicing give the same segments. If they ever differ, the run fails.
@@ -27,8 +32,8 @@
 - The surface fills the points' convex hull. Fewer than three points, or points all on one line, are
   refused.
 - A point that's repeated counts once. Two heights for one place are refused, naming both lines.
-- Blank lines, `#` comments and an `x,y,z` heading are skipped. Any other line that isn't three whole
-  numbers is refused.
+- Blank lines and `#` comments are skipped, and so is an `x,y,z` heading that's before the first
+  point. Any other line that isn't three whole numbers is refused.
 - The order of the input's lines doesn't change the output, and nor does the number of cores.
 - Segments aren't joined into lines, and a segment's direction means nothing.
 - Coordinates are rounded to the nearest 10^-n mm, with trailing zeros dropped. n is the least for

@@ -23,10 +23,18 @@ level up, and the times and the speedup go to standard error.
     500,3000,1000,3000,3000
 
 The exit code is 1 if the two methods differ or a segment would be written twice, and 2 for a bad
-option, a bad survey or a failed read or write. A site may be up to 1,000 km across, with heights
-within 100 km of zero. It uses every core. On four, a survey of 2,000,000 points and 1,900,000
-segments takes about 0.3 s and 110 MB. Memory grows by about 45 bytes a point and 7 bytes a segment,
-and a level's segments take about 160 bytes each while it's being written.
+option, a bad survey or a failed read or write, even of the report. If standard output is a pipe
+that closes early, as with `| head`, the run ends quietly with 141.
+
+A site may be up to 1,000 km across, with heights within 100 km of zero. It uses every core. On
+four, a survey of 2,000,000 points and 1,900,000 segments takes about 0.3 s and 110 MB. Memory grows
+by about 45 bytes a point, 7 bytes a segment and 50 bytes a level, and a level's segments take about
+160 bytes each while it's being written. Points that lie along a ring or a few lines take about 200
+bytes each.
+
+Naive slicing's time grows with the triangles times the levels, so one wild height makes a run slow.
+A height of 100 km among 2,000,000 points takes about 30 s at an interval of 250, or a fifth of that
+with `--rounds 1`.
 
 ## Timing
 
@@ -53,8 +61,8 @@ fast. It loses when there are few levels and most triangles cross one, since it 
 
 ## What's proved
 
-All of this is about the code that runs. It starts from whatever triangles the triangulation gives,
-and ends at the text of one level's rows.
+All of this is about the code that runs. It starts from whatever triangles are in the patches, and
+ends at the text of one level's rows.
 
 Finding the segments (src/agreement.stet puts the first two together):
 
@@ -62,6 +70,8 @@ Finding the segments (src/agreement.stet puts the first two together):
 - Each finds a triangle once at each multiple of the interval where slicing that triangle's own
   points gives a segment, and at no other height. So packing the heights and choosing the levels
   can't lose a segment from both.
+- Naive slicing makes as many tests in a patch as the patch has groups of 64 triangles, at every
+  level, even one outside the patch's heights.
 - At each level within a patch's heights, the sweep's active set is exactly the patch's triangles
   whose lowest vertex is below the level and whose highest is at or above it, each of them once.
 - Slicing a triangle gives one segment for each level that passes through its inside, and one for a
@@ -84,6 +94,9 @@ Reading the survey:
   input, apart from plain counts and eight panics that say what they assume. The tightest is that a
   batch of lines has fewer than 65,536 readings, which is tested. The sort that they call, in
   src/ordering.stet, isn't covered.
+- Parsing a line takes no memory beyond the line itself, however long it is.
+
+A run that succeeds has lost nothing that it wrote to standard error.
 
 src/plain/ has a plain version of each part, which the program doesn't run and the tests compare it
 with. The plain sweep is proved to give plain naive slicing's segments too.
@@ -101,12 +114,14 @@ with. The plain sweep is proved to give plain naive slicing's segments too.
 
 - That the triangles are Delaunay, use every point, and cover the site with no gap or overlap, and
   that they're the plain version's, whatever the size of the blocks that the cores share out.
+- That each triangle is put in just one patch.
 - That some triangle draws each ridge that's on a level. It's tested against a model on grids with
   many vertices on a level.
 - That the survey's lines are read as the right points, or refused for the right reason.
 - Gathering each level's segments from the patches, putting the rows in order, handing the site's
   corner to the code that writes them, and the report. The whole output is checked against the plain
   program's on up to 2,000,000 points.
+- That each method is given its own time.
 
-Nothing checks that naive slicing really tests every triangle at every level, since passing over
-some would change only its time.
+Nothing checks that `naive.contours` doesn't skip a whole patch that no level cuts, since that would
+change only its time.
