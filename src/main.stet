@@ -68,6 +68,9 @@ fn run(command: Command, sweep_patches: fn([Patch], Levels) -> List<Cuts>) {
     every Stderr.write(_) returned outcome { outcome is :done }
   }
 
+  // Log can't say whether a line was lost.
+  claim never uses Log except [Stderr.write]
+
   match command {
     :trace(options) => run_trace(options, sweep_patches)
     :bench(options) => run_bench(options, sweep_patches)
