@@ -33,7 +33,7 @@ by about 45 bytes a point, 7 bytes a segment and 50 bytes a level, and a level's
 bytes each.
 
 Naive slicing's time grows with the triangles times the levels, so one wild height makes a run slow.
-A height of 100 km among 2,000,000 points takes about 30 s at an interval of 250, or a fifth of that
+A height of 100 km among 2,000,000 points takes 30 to 60 s at an interval of 250, or a fifth of that
 with `--rounds 1`.
 
 ## Timing
@@ -70,8 +70,8 @@ Finding the segments (src/agreement.stet puts the first two together):
 - Each finds a triangle once at each multiple of the interval where slicing that triangle's own
   points gives a segment, and at no other height. So packing the heights and choosing the levels
   can't lose a segment from both.
-- Naive slicing makes as many tests in a patch as the patch has groups of 64 triangles, at every
-  level, even one outside the patch's heights.
+- In a patch, naive slicing passes over no level, even one outside the patch's heights. At each, it
+  makes one test for every 64 triangles.
 - At each level within a patch's heights, the sweep's active set is exactly the patch's triangles
   whose lowest vertex is below the level and whose highest is at or above it, each of them once.
 - Slicing a triangle gives one segment for each level that passes through its inside, and one for a
