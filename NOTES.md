@@ -1,19 +1,7 @@
 # Notes
 
 ## Open questions about the spec
-- SPEC.md says that treating a vertex on a level as just above it means that no segment has zero
-  length and none is emitted twice. That rule alone gives neither. A peak exactly on a level gives
-  each triangle around it a segment from the peak to the peak, and a ridge exactly on a level is
-  drawn by the triangles on both sides. So the program keeps the rule, and also leaves out the
-  peak's segments and draws the ridge once. Should a peak on a level be marked in some other way?
-- SPEC.md doesn't say how plain the two methods should be when they're timed. Both are tuned, and
-  naive slicing gains far more from vector instructions, so at 160 levels the speedup is about 1x
-  where the plain versions give about 12x. Should `bench` be able to time the plain ones too?
-- SPEC.md has every run slice every triangle at every level, so one mistyped or "no data" height can
-  turn a second's run into minutes, and it's contoured like any other. Should `trace` warn of a
-  height far from the rest, or have a way to run the sweep alone?
-- A last line needn't have a line ending, so a survey that's cut off within its last height is read
-  with a wrong height there, and no warning. Should such a line be refused?
+None.
 
 ## Rules that must always hold
 1. The sweep and naive slicing give the same segments. If they ever differ, the run fails.
@@ -25,20 +13,39 @@
    patch of triangles is sorted and swept by itself, and has its own part of that set.
 6. The triangles use every surveyed point, and cover the site with no gap and no overlap.
 7. Naive slicing tests every triangle at every level.
+8. When segments are joined, every segment is in exactly one line, exactly once, and a line has no
+   step that isn't a segment.
+9. Every line has lower ground on its right. Unless it's a ridge, it's closed or has both ends on
+   the site's edge.
+10. No output depends on the input's order or the number of cores.
 
 ## Other rules
 - Since a vertex on a level is above it, a plateau on a level is outlined, and a valley floor or a
-  pit on a level draws nothing.
+  pit on a level draws nothing. A peak on a level draws nothing either, and a ridge is drawn once.
+- A wild height gets no warning, and both methods always run. `bench` times only the tuned ones.
 - The surface fills the points' convex hull. Fewer than three points, or points all on one line, are
   refused.
 - A point that's repeated counts once. Two heights for one place are refused, naming both lines.
 - Blank lines and `#` comments are skipped, and so is an `x,y,z` heading that's before the first
   point. Any other line that isn't three whole numbers is refused.
-- The order of the input's lines doesn't change the output, and nor does the number of cores.
-- Segments aren't joined into lines, and a segment's direction means nothing.
+- In the `segments` format, a segment's direction means nothing.
 - Coordinates are rounded to the nearest 10^-n mm, with trailing zeros dropped. n is the least for
   which 10^n is at least the square of the greatest rise along a cut edge, so steeper surveys get
-  more decimals, up to 17.
+  more decimals, up to 17. Every format spells them the same way.
 - If the two methods differ, no segments and no report are written.
 - If a level would have the same segment twice, the run stops before that level is written. Lower
   levels may have been written by then.
+
+Joining, for the `lines` and `dxf` formats, where east is +x and north is +y:
+- Only segments of one level join, at shared ends. Every end is kept, even along a straight run.
+- A ridge segment has lower ground on both sides, so one along the site's edge isn't a ridge. Every
+  other segment runs with the lower ground on its right.
+- A line that arrives at a point by such a segment looks at the other segments there, ridges aside,
+  and picks the one that's exactly the sharpest right turn. If that runs away from the point, the
+  line follows it. Otherwise, or if there's none, the line ends.
+- Ridge segments make lines of their own. Two join only where no third segment, of either kind,
+  meets them.
+- A line that ends where it began is closed, even a ridge that other segments meet there.
+- A closed line might start at any of its points, and a ridge might run either way. It's written the
+  way whose list of points comes first, comparing point by point, by x and then y, as numbers.
+- Lines go from the lowest level up, and within a level by that same comparison.

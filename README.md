@@ -22,6 +22,9 @@ level up, and the times and the speedup go to standard error.
     500,1000,3000,3000,3000
     500,3000,1000,3000,3000
 
+The last line needs no line ending, so a survey that's cut off within its last height goes
+unnoticed, and is read with a wrong height there.
+
 The exit code is 1 if the two methods differ or a segment would be written twice, and 2 for a bad
 option, a bad survey or a failed read or write, even of the report. If standard output is a pipe
 that closes early, as with `| head`, the run ends quietly with 141.
