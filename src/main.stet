@@ -3,6 +3,7 @@ import cli
 import cores
 import io
 import ./cuts { Cuts }
+import ./gathering { Contours }
 import ./levels { Interval, Levels }
 import ./mesh { Mesh }
 import ./patch { Patch }
@@ -41,7 +42,7 @@ fn run_trace(options: Trace, sweep_patches: fn([Patch], Levels) -> List<Cuts>) {
   ground = Mesh(take site.points)
   (found, score) = race.run(ground, options.interval, options.rounds, sweep_patches)
   (patches, points) = ground.into_parts()
-  contours = segment_csv.Contours(found, patches, points)
+  contours = Contours(found, patches, points)
   segment_csv.write(contours, origin, (), (edit _, text) => io.with_stdout(add => add(text)))
   write_stderr(race.report([score]))
 }

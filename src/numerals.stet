@@ -2,8 +2,9 @@
 // out their digits. A coordinate that the tables don't cover is left to decimals.
 import parallel
 import ./decimals { Precision, is_fine_enough, room, rounded }
-import ./slicing { Rise }
+import ./slicing { Position, Rise }
 import ./spelling { point_and_fraction, spelled }
+import ./survey { Origin }
 
 part proofs/numerals
 
@@ -177,4 +178,33 @@ simd fn Ruler.put_digits(
   (whole, units) = decimals.split(numerator, scale, precision.unit)
   out[0] = ','
   1 + precision.put(edit out[1..], @corner + whole, units)
+}
+
+// How a run spells its coordinates, which is the same in every format.
+pub data Notation { east: Ruler, north: Ruler, fractions: Fractions }
+
+pub fn Notation.new(origin: Origin, greatest_scale: Rise, segment_count: Size) -> Notation {
+  claim result.fractions.are_fine_enough(greatest_scale)
+
+  Notation {
+    east: Ruler(origin.x, segment_count),
+    north: Ruler(origin.y, segment_count),
+    fractions: Fractions(greatest_scale, segment_count),
+  }
+}
+
+pub spec fn Notation.fields(self, position: Position) -> [u8] {
+  field(@east.corner, position.x, position.scale, @fractions.unit())
+    + field(@north.corner, position.y, position.scale, @fractions.unit())
+}
+
+// Returns where its text ends.
+pub inline fn Notation.put_position(self, edit out: [u8], at: Size, position: Position) -> Size {
+  proved require @fractions.are_fine_enough(position.scale)
+  claim at <= result <= min(out.size, at + 2 * coordinate_room)
+    and out[..result] == (old out)[..at] + @fields(position)
+
+  Position { x, y, scale } = position
+  middle = at + @east.put(edit out[at..at + coordinate_room], x, scale, @fractions)
+  middle + @north.put(edit out[middle..middle + coordinate_room], y, scale, @fractions)
 }

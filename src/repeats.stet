@@ -2,7 +2,8 @@
 // one of them draws each ridge, which isn't proved, so every run checks it.
 import sorted/numbers
 import ./geometry { Height }
-import ./slicing { Position, Rise, Segment, is_same_place }
+import ./places { Place, place_of }
+import ./slicing { Position, Segment, is_same_place }
 
 part proofs/repeats
 
@@ -110,17 +111,6 @@ fn shared_prints(prints: [u32]) -> Set<u32> {
   proof twice_is_counted(prints)
   shared
 }
-
-// A position in steps of 2^-56 mm, which is less than any two can differ by.
-type Place = (i128, i128)
-
-const steps_per_mm = 1 << 56
-
-fn place_of(position: Position) -> Place {
-  (steps(position.x, position.scale), steps(position.y, position.scale))
-}
-
-fn steps(numerator: Int, scale: Rise) -> i128 { (i128(numerator) * steps_per_mm).floor_div(scale) }
 
 fn exact_ends(segment: Segment) -> (Place, Place) {
   (start, end) = (place_of(segment.start), place_of(segment.end))

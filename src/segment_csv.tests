@@ -1,9 +1,10 @@
 import random
 import sim
 import ./fixtures
-import ./geometry { Height, Offset, max_height, max_offset, turn }
+import ./geometry { Height, Offset, Point, max_height, max_offset, turn }
 import ./levels { Levels }
 import ./naive
+import ./patch
 import ./plain/naive as plain_naive
 import ./plain/segment_csv as plain
 import ./slicing { Triangle }

@@ -1,6 +1,8 @@
 // The lemmas that show that the same segment has the same fingerprint and the same exact ends.
 part of repeats
 
+import ../places
+
 pub spec fn has_fingerprint(segment: Segment, print: u32) -> Bool {
   opaque
   Segment { start, end, .. } = segment
@@ -47,55 +49,15 @@ proof fn same_millimetre(a: Position, b: Position) {
   claim a.x.floor_div(a.scale) == b.x.floor_div(b.scale)
     and a.y.floor_div(a.scale) == b.y.floor_div(b.scale)
 
-  same_floor(a.x, a.scale, b.x, b.scale)
-  same_floor(a.y, a.scale, b.y, b.scale)
-}
-
-proof fn same_floor(a: Int, a_scale: Int, b: Int, b_scale: Int) {
-  require a_scale > 0, b_scale > 0, a * b_scale == b * a_scale
-  claim a.floor_div(a_scale) == b.floor_div(b_scale)
-
-  whole = a.floor_div(a_scale)
-  mul_monotonic(whole * a_scale, a, b_scale)
-  mul_monotonic(a + 1, (whole + 1) * a_scale, b_scale)
+  places.same_floor(a.x, a.scale, b.x, b.scale)
+  places.same_floor(a.y, a.scale, b.y, b.scale)
 }
 
 proof fn ends_are_exact(a: Segment, b: Segment) {
   claim is_same_segment(a, b) == (exact_ends(a) == exact_ends(b))
 
-  place_is_exact(a.start, b.start)
-  place_is_exact(a.end, b.end)
-}
-
-proof fn place_is_exact(a: Position, b: Position) {
-  claim is_same_place(a, b) == (place_of(a) == place_of(b))
-
-  steps_are_exact(a.x, a.scale, b.x, b.scale)
-  steps_are_exact(a.y, a.scale, b.y, b.scale)
-}
-
-proof fn steps_are_exact(a: Int, a_scale: Rise, b: Int, b_scale: Rise) {
-  claim (a * b_scale == b * a_scale) == (steps(a, a_scale) == steps(b, b_scale))
-
-  if a * b_scale == b * a_scale {
-    same_floor(a * steps_per_mm, a_scale, b * steps_per_mm, b_scale)
-  } else if a * b_scale < b * a_scale {
-    steps_keep_apart(a, a_scale, b, b_scale)
-  } else {
-    steps_keep_apart(b, b_scale, a, a_scale)
-  }
-}
-
-proof fn steps_keep_apart(a: Int, a_scale: Rise, b: Int, b_scale: Rise) {
-  spec low = (a * steps_per_mm).floor_div(a_scale)
-  spec high = (b * steps_per_mm).floor_div(b_scale)
-
-  require a * b_scale < b * a_scale
-
-  claim low < high
-
-  mul_monotonic(low * a_scale, a * steps_per_mm, b_scale)
-  mul_monotonic(b * steps_per_mm + 1, (high + 1) * b_scale, a_scale)
+  places.place_is_exact(a.start, b.start)
+  places.place_is_exact(a.end, b.end)
 }
 
 proof fn twice_is_counted(prints: [u32]) {
