@@ -1,6 +1,11 @@
 // Helpers that several modules' tests share.
+import random
 import ./cuts { Cuts, Run }
-import ./geometry { Height, Point }
+import ./gathering { Contours }
+import ./geometry { Height, Offset, Point }
+import ./levels { Interval }
+import ./mesh { Mesh }
+import ./naive
 import ./patch { Patch }
 import ./slicing { Segment, Triangle }
 
@@ -38,4 +43,29 @@ pub fn segments(found: [Cuts], patches: [Patch], points: [Point]) -> List<Segmen
   }
 
   all.sorted()
+}
+
+// Heights in rows from south to north, on a grid of 12 mm squares.
+pub fn grid(rows: [List<Height>]) -> Mesh {
+  var points = List<Point>()
+  for y, row in rows {
+    for x, z in row {
+      points.push(Point { x: Offset(12 * x), y: Offset(12 * y), z })
+    }
+  }
+
+  Mesh(points)
+}
+
+// Random places and heights. On a small site they fill a grid, and a low relief makes many ridges.
+pub fn any_points(count: Size, width: Int, depth: Int, relief: Int, seed: Int) -> List<Point> {
+  var rng = random.new(seed)
+  places = Set.of(List.filled_by(count, _ => (Offset(rng.below(width)), Offset(rng.below(depth)))))
+  places.map(((x, y)) => Point { x, y, z: Height(rng.below(relief) - 1) })
+}
+
+pub fn contours(take ground: Mesh, interval: Interval) -> Contours {
+  found = naive.contours(ground.patches, ground.levels(interval))
+  (patches, points) = ground.into_parts()
+  Contours(found, patches, points)
 }

@@ -128,3 +128,44 @@ pub simd fn Contours.segments(self, runs: [PatchRun]) -> List<Segment> {
 fn Contours.triangles_of(self, item: PatchRun) -> [u16] {
   @found[item.patch].triangles[item.run.start..item.run.end]
 }
+
+// A segment that runs with the lower ground on its right. A ridge has it on both sides.
+pub data Stroke { segment: Segment, is_ridge: Bool }
+
+// The level edges that have lower ground on both sides, as each one's `middle` and `high` corners.
+// Both triangles beside an edge list its ends in the same order.
+pub type Ridges { edges: Set<(Point, Point)> }
+
+// A triangle only leaves its level top edge undrawn if the one across it slopes down too.
+pub fn Contours.ridges(self) -> Ridges {
+  undrawn = parallel.filled_by(@patches.size, k => undrawn_top_edges(@patches[k], @points))
+  Ridges { edges: Set.of(undrawn.flatten()) }
+}
+
+fn undrawn_top_edges(triangles: Triangles, points: [Point]) -> List<(Point, Point)> {
+  if triangles.draws_top_edges { return [] }
+
+  own = points[triangles.first_point..]
+  triangles.corners.filter_map(corners => {
+    (low, middle, high) = (own[corners.low], own[corners.middle], own[corners.high])
+    if low.z < middle.z == high.z { (middle, high) } else { none }
+  })
+}
+
+// The segments that `segments` gives, each with its direction.
+pub fn Contours.strokes(self, runs: [PatchRun], ridges: Ridges) -> List<Stroke> {
+  var strokes = List<Stroke>()
+  strokes.reserve(runs.sum(item => item.run.end - item.run.start))
+  for item in runs {
+    level = item.run.level
+    for index in @triangles_of(item) {
+      triangle = @patches[item.patch].at(index, @points)
+      strokes.push(Stroke {
+        segment: triangle.directed_slice(level) else panic("the level cuts this triangle"),
+        is_ridge: level == triangle.high.z and ridges.edges.has((triangle.middle, triangle.high)),
+      })
+    }
+  }
+
+  strokes
+}

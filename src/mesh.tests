@@ -1,23 +1,10 @@
 import random
 import sim
-import ./fixtures
-import ./geometry { Offset }
+import ./fixtures { any_points, grid }
 import ./naive
 import ./plain/mesh as plain
 import ./slicing { Position, Segment, Triangle }
 import ./sweep
-
-// Heights in rows from south to north, on a grid of 12 mm squares.
-fn grid(rows: [List<Height>]) -> Mesh {
-  var points = List<Point>()
-  for y, row in rows {
-    for x, z in row {
-      points.push(Point { x: Offset(12 * x), y: Offset(12 * y), z })
-    }
-  }
-
-  Mesh(points)
-}
 
 // A position in its lowest terms, so that the same place is always the same value.
 type Place = (Int, Int, Int)
@@ -141,13 +128,6 @@ test "contours close, unless they reach the edge of the site" (seed: u32) {
 
 fn in_order(triangles: [Triangle]) -> List<Triangle> {
   triangles.sorted_by(t => (t.low.x, t.low.y, t.middle.x, t.middle.y, t.high.x, t.high.y))
-}
-
-// Random places and heights. On a small site they fill a grid, and a low relief makes many ridges.
-fn any_points(count: Size, width: Int, depth: Int, relief: Int, seed: Int) -> List<Point> {
-  var rng = random.new(seed)
-  places = Set.of(List.filled_by(count, _ => (Offset(rng.below(width)), Offset(rng.below(depth)))))
-  places.map(((x, y)) => Point { x, y, z: Height(rng.below(relief) - 1) })
 }
 
 fn expect_plain_triangles(points: [Point], block_size: BlockSize) {

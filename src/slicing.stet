@@ -28,6 +28,8 @@ pub Segment is Ordered
 // The greater of its ends' scales.
 pub spec fn Segment.scale(self) -> Rise { max(@start.scale, @end.scale) }
 
+pub fn Segment.reversed(self) -> Segment { Segment { level: @level, start: @end, end: @start } }
+
 // A vertex exactly on the level counts as just above it.
 pub fn Triangle.spans(self, level: Height) -> Bool { @low.z < level <= @high.z }
 
@@ -61,6 +63,12 @@ pub fn Triangle.slice(self, level: Height) -> Segment? {
   }
 
   Segment { level, start, end }
+}
+
+// The same segment, running so that the triangle's lower ground is on its right.
+pub fn Triangle.directed_slice(self, level: Height) -> Segment? {
+  segment = try @slice(level)
+  if turn(@low, @middle, @high) > 0 { segment } else { segment.reversed() }
 }
 
 fn crossing(below: Point, above: Point, level: Height) -> Position {

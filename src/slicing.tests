@@ -39,3 +39,19 @@ test "a top edge on the level is drawn only by the triangle that has that job" {
   expect neighbour.slice(40) is none
   expect ends(neighbour.slice(20)) == "0,60 to 60,0"
 }
+
+test "a directed slice has the lower ground on its right, whichever way the corners go round" {
+  ramp = triangle(0, 20, 40)
+  expect ends(ramp.directed_slice(10)) == "0,30 to 60,0"
+  expect ends(ramp.directed_slice(30)) == "0,90 to 60,60"
+
+  mirrored = Triangle {
+    ..ramp,
+    middle: Point { ..ramp.high, z: 20 },
+    high: Point { ..ramp.middle, z: 40 },
+  }
+
+  expect ends(mirrored.directed_slice(10)) == "0,60 to 30,0"
+  expect ends(mirrored.directed_slice(30)) == "60,60 to 90,0"
+  expect mirrored.directed_slice(each(0, 40)) is none
+}
