@@ -1,6 +1,11 @@
-import ./fixtures { grid }
-import ./geometry { Offset, Point, max_height, max_offset }
+import sim
+import ./fixtures { any_points, grid }
+import ./geometry { Offset, Point, max_height, max_offset, turn }
 import ./mesh { Mesh }
+import ./naive
+import ./plain/joining as plain
+import ./plain/mesh as plain_mesh
+import ./slicing { Triangle }
 
 fn lines_on(take ground: Mesh, interval: Int) -> List<Line> {
   contours = fixtures.contours(ground, interval)
@@ -104,4 +109,79 @@ test "headings are told apart exactly, however long and close they are" {
   ].map(((east, north)) => Heading { east, north })
   (a, b) = (each(0..10), each(0..10))
   expect in_order[a].is_before(in_order[b]) == (a < b)
+}
+
+// Few places and few heights make many saddles, ridges and flats. The largest sites and heights try
+// the arithmetic. Returns the points and an interval.
+fn any_survey(seed: Int) -> (List<Point>, Int) {
+  (width, depth) = sim.one_of([(4, 4), (7, 7), (12, 3), (1000, 1000), (max_offset, max_offset)])
+  (relief, interval) = sim.one_of([(2, 1), (3, 1), (4, 1), (6, 2), (20, 5)])
+  stretch = sim.one_of([1, 7, max_height / 20])
+  points = any_points(Sim.below(90), width, depth, relief, seed)
+  (points.map(point => Point { ..point, z: Height(point.z * stretch) }), interval * stretch)
+}
+
+fn points_of(line: Line) -> List<Position> {
+  points = line.points.map(at => plain.reduced(at))
+  if line.is_closed { points + [points[0]] } else { points }
+}
+
+test "any survey's lines are the plain version's" (seed: u32) {
+  (points, interval) = any_survey(seed)
+  ground = Mesh(points, sim.one_of([4, 20, 1000])) catch _ { return }
+  triangles = plain_mesh.triangles_of(points)
+  expected = ground.levels(interval).heights.flat_map(level => {
+    plain.lines(triangles, level).map(line => (level, line, line.first() == line.last()))
+  })
+
+  expect lines_on(ground, interval).map(line => (line.level, points_of(line), line.is_closed))
+    == expected
+}
+
+fn undirected(level: Height, a: Position, b: Position) -> (Height, Position, Position) {
+  (level, min(plain.reduced(a), plain.reduced(b)), max(plain.reduced(a), plain.reduced(b)))
+}
+
+fn steps_of(line: Line) -> List<(Position, Position)> {
+  points = points_of(line)
+  List.filled_by(points.size - 1, k => (points[k], points[k + 1]))
+}
+
+test "the lines' steps are the segments, each of them once" (seed: u32) {
+  (points, interval) = any_survey(seed)
+  ground = Mesh(points) catch _ { return }
+  found = naive.contours(ground.patches, ground.levels(interval))
+  segments = fixtures.segments(found, ground.patches, ground.points)
+    .map(each => undirected(each.level, each.start, each.end))
+  steps = lines_on(ground, interval)
+    .flat_map(line => steps_of(line).map(((a, b)) => undirected(line.level, a, b)))
+  expect steps.sorted() == segments.sorted()
+}
+
+// Positive if the position is to the left of the line from a to b, and 0 if it's on it.
+fn side(a: Point, b: Point, at: Position) -> Int {
+  (east, north) = (i128(at.x) - i128(a.x) * at.scale, i128(at.y) - i128(a.y) * at.scale)
+  Int(((b.x - a.x) * north - (b.y - a.y) * east).sign())
+}
+
+// Whether the position is on a line through two of the points that has none of them to its right.
+fn is_on_edge(points: [Point], at: Position) -> Bool {
+  points.any(
+    a => points.any(b => a != b and side(a, b, at) == 0 and points.all(c => turn(a, b, c) >= 0))
+  )
+}
+
+test "a line that's open has both ends on the site's edge, unless it's a ridge" (seed: u32) {
+  (points, interval) = any_survey(seed)
+  ground = Mesh(points) catch _ { return }
+  slices =
+    plain_mesh.triangles_of(points).map(triangle => Triangle { ..triangle, draws_top_edge: true })
+  for line in lines_on(ground, interval).filter(each => not each.is_closed) {
+    (first, last) = (line.points[0], line.points[line.points.size - 1])
+    sloping_sides = slices.filter_map(triangle => triangle.slice(line.level)).count(each => {
+      undirected(line.level, each.start, each.end) == undirected(line.level, first, line.points[1])
+    })
+
+    expect sloping_sides == 2 or (is_on_edge(points, first) and is_on_edge(points, last))
+  }
 }
