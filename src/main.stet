@@ -5,6 +5,7 @@ import io
 import ./cuts { Cuts }
 import ./gathering { Contours }
 import ./levels { Interval, Levels }
+import ./line_output
 import ./mesh { Mesh }
 import ./patch { Patch }
 import ./race { Rounds }
@@ -16,14 +17,17 @@ import ./terrain { PointCount }
 
 // Draws contours by a sweep and by naive slicing, and times the two. All lengths are millimetres.
 type Command =
-  | trace(Trace)  // write a survey's contour segments as CSV
+  | trace(Trace)  // write a survey's contours
   | bench(Bench)  // time the two methods on made-up hills of several sizes
 
 data Trace {
-  file: cli.File?,     // lines of x, y and z (default: standard input)
-  interval: Interval,  // the height between contours
-  rounds: Rounds = 5,  // how many times to time each method
+  file: cli.File?,             // lines of x, y and z (default: standard input)
+  interval: Interval,          // the height between contours
+  format: Format = :segments,  // loose segments, or segments joined into lines
+  rounds: Rounds = 5,          // how many times to time each method
 }
+
+type Format = segments | lines
 
 data Bench {
   points: List<PointCount> = [1000, 10_000, 100_000],  // a number of points to try
@@ -33,7 +37,11 @@ data Bench {
 }
 
 Command is cli.Cli
-Trace is cli.Cli { file as "FILE", interval as "-i --interval MM" }
+
+Trace is cli.Cli {
+  file as "FILE", interval as "-i --interval MM", format as "--format"
+}
+
 Bench is cli.Cli { points as "-n --points", intervals as "-i --interval MM" }
 
 fn run_trace(options: Trace, sweep_patches: fn([Patch], Levels) -> List<Cuts>) {
@@ -43,9 +51,15 @@ fn run_trace(options: Trace, sweep_patches: fn([Patch], Levels) -> List<Cuts>) {
   (found, score) = race.run(ground, options.interval, options.rounds, sweep_patches)
   (patches, points) = ground.into_parts()
   contours = Contours(found, patches, points)
-  segment_csv.write(contours, origin, (), (edit _, text) => io.with_stdout(add => add(text)))
+  match options.format {
+    :segments => segment_csv.write(contours, origin, (), (edit _, text) => write_stdout(text))
+    :lines => line_output.write(contours, origin, (), (edit _, text) => write_stdout(text))
+  }
+
   write_stderr(race.report([score]))
 }
+
+fn write_stdout(text: [u8]) { io.with_stdout(add => add(text)) }
 
 fn write_stderr(text: Str) {
   if Stderr.write(text) is :failed(reason) { fail io.Error { path: "standard error", reason } }

@@ -65,7 +65,8 @@ fn muddled_sweep(patches: [Patch], levels: Levels) -> List<Cuts> {
 
 test "if the sweep finds other segments, the exit code is 1 and nothing is written" with scenarios {
   scenarios.run(() => run_command_line(muddled_sweep), autostart: false, () => {
-    expect run_command("trace -i 500", input: pyramid) == CommandResult {
+    format = each(Format.all)
+    expect run_command("trace -i 500 --format {format.name}", input: pyramid) == CommandResult {
       exit_code: 1,
       stderr: "contours: the outputs differ: naive slicing gave 4 segments, and the sweep 4\n",
     }
@@ -95,5 +96,117 @@ test "bench has a line for each point count at each interval" with scenarios {
     expect rows.map(row => "{row[0]} {row[2]}")
       == ["points interval", "10 5,000", "10 1,000", "50 5,000", "50 1,000"]
     expect run_command("bench -n 2").exit_code == 2
+  })
+}
+
+// What a run that succeeds writes.
+fn output_of(options: Str, survey: Str) -> Text {
+  result = run_command("trace {options}", input: survey)
+  expect result.exit_code == 0 and result.stderr.contains("speedup")
+  result.stdout
+}
+
+const no_contours = "0 0 100\n1000 0 200\n0 1000 300\n"
+
+test "a line goes anticlockwise round a hill, and repeats its first point" with scenarios {
+  with_tool(() => {
+    input = "0 0 0\n4000 0 0\n4000 4000 0\n0 4000 0\n2000 2000 1000\n"
+    expect output_of("-i 500 --format lines", input) == """
+      level,line,x,y
+      500,1,1000,1000
+      500,1,3000,1000
+      500,1,3000,3000
+      500,1,1000,3000
+      500,1,1000,1000
+
+      """
+  })
+}
+
+test "lines go clockwise round a hollow, and are numbered through all the levels" with scenarios {
+  with_tool(() => {
+    input = "0 0 0\n4000 0 0\n4000 4000 0\n0 4000 0\n2000 2000 -1000\n"
+    expect output_of("-i 500 --format lines", input) == """
+      level,line,x,y
+      -500,1,1000,1000
+      -500,1,1000,3000
+      -500,1,3000,3000
+      -500,1,3000,1000
+      -500,1,1000,1000
+      0,2,0,0
+      0,2,0,4000
+      0,2,4000,4000
+      0,2,4000,0
+      0,2,0,0
+
+      """
+  })
+}
+
+test "open lines are spelled as segments are" with scenarios {
+  with_tool(() => {
+    input = "-1000 0 -300\n2000 0 600\n0 1000 0\n"
+    expect output_of("-i 250 --format lines", input) == """
+      level,line,x,y
+      -250,1,-833.333333,166.666667
+      -250,1,-833.333333,0
+      0,2,0,1000
+      0,2,0,0
+      250,3,833.333333,583.333333
+      250,3,833.333333,0
+      500,4,1666.666667,166.666667
+      500,4,1666.666667,0
+
+      """
+  })
+}
+
+test "lines touch at a saddle" with scenarios {
+  with_tool(() => {
+    input = "0 0 0\n4000 0 1000\n4000 4000 0\n0 4000 1000\n2000 2000 500\n"
+    expect output_of("-i 500 --format lines", input) == """
+      level,line,x,y
+      500,1,0,2000
+      500,1,2000,2000
+      500,1,2000,0
+      500,2,4000,2000
+      500,2,2000,2000
+      500,2,2000,4000
+
+      """
+  })
+}
+
+test "a ridge is a line of its own" with scenarios {
+  with_tool(() => {
+    input = "0 0 1000\n2000 0 500\n4000 0 500\n6000 0 500\n-2000 0 0\n0 2000 0\n"
+      + "0 -2000 0\n3000 2000 0\n3000 -2000 0\n5000 2000 0\n5000 -2000 0\n8000 0 0\n"
+    expect output_of("-i 500 --format lines", input) == """
+      level,line,x,y
+      500,1,-1000,0
+      500,1,0,-1000
+      500,1,2000,0
+      500,1,0,1000
+      500,1,-1000,0
+      500,2,2000,0
+      500,2,4000,0
+      500,2,6000,0
+
+      """
+  })
+}
+
+test "with no contours, the lines format has only its heading" with scenarios {
+  with_tool(() => {
+    expect output_of("-i 500 --format lines", no_contours) == "level,line,x,y\n"
+  })
+}
+
+test "segments are the default format, and an unknown one is refused" with scenarios {
+  with_tool(() => {
+    expect output_of("-i 500 --format segments", pyramid) == pyramid_contours
+
+    refused = run_command("trace pyramid.txt -i 500 --format svg")
+    expect (refused.exit_code, refused.stdout) == (2, "") and refused.stderr.contains("--format")
   })
 }

@@ -50,6 +50,14 @@ pub spec fn are_fingerprints(prints: [u32], segments: [Segment], order: [u64]) -
   }
 }
 
+// Fails if two of one level's segments are the same.
+pub fn check(segments: [Segment]) {
+  order = List.filled_by(segments.size, index => u64(index))
+  if any_in(segments, order, segments.map(segment => fingerprint(segment))) {
+    fail Repeated { level: segments[0].level }
+  }
+}
+
 // Only the rows that share a fingerprint are compared exactly, and most levels have none.
 pub fn any_in(segments: [Segment], order: [u64], prints: [u32]) -> Bool {
   proved require are_fingerprints(prints, segments, order)
