@@ -1,27 +1,33 @@
-// Writes contour lines as CSV, in the surveyor's own coordinates.
+// Writes contour lines as CSV or DXF, in the surveyor's own coordinates.
 import cores
 import ./cuts
 import ./gathering { Contours, PatchRun, Ridges, jobs_of }
+import ./geometry { Height }
 import ./joining { Line }
-import ./numerals { Notation, coordinate_room }
+import ./levels { Interval }
+import ./numerals { Notation, Ruler, coordinate_room }
 import ./repeats
 import ./slicing { Position, Rise }
 import ./survey { Origin }
+
+// In DXF, the lines at the multiples of `index` go on a layer of their own.
+pub type Layout = csv | dxf(index: Interval?)
 
 // Passes the text to `add` in order, while other cores join the levels that follow. Returns
 // `output`. It stops before any level that has a segment twice.
 pub fn write<S: Owned, E: Copy>(
   contours: Contours,
   origin: Origin,
+  layout: Layout,
   take output: S,
   add: concurrent fn(edit S, [u8]) fails E,
 ) -> S {
   speller = Speller(contours, origin)
   (runs, ridges) = (contours.runs_by_level(), contours.ridges())
-  add(edit output, "level,line,x,y\n")
+  add(edit output, layout.opening())
 
   // A line's number depends on all the levels below it, so the text is made in order too.
-  written = cores.fold(
+  var written = cores.fold(
     jobs_of(runs),
     :in_order,
     Written { output, line_count: 0 },
@@ -30,17 +36,35 @@ pub fn write<S: Owned, E: Copy>(
       var text = List<u8>()
       for line in lines {
         so_far.line_count += 1
-        speller.add_rows(edit text, line, so_far.line_count)
+        match layout {
+          :csv => speller.add_rows(edit text, line, so_far.line_count)
+          :dxf(index) => speller.add_polyline(edit text, line, layer(line.level, index))
+        }
       }
 
       add(edit so_far.output, text)
     },
   )
 
+  add(edit written.output, layout.closing())
   take written.output
 }
 
 type Written<S> { output: S, line_count: Int }
+
+fn Layout.opening(self) -> Str {
+  match self {
+    :csv => "level,line,x,y\n"
+    :dxf(_) => "0\nSECTION\n2\nENTITIES\n"
+  }
+}
+
+fn Layout.closing(self) -> Str {
+  match self {
+    :csv => ""
+    :dxf(_) => "0\nENDSEC\n0\nEOF\n"
+  }
+}
 
 fn lines_of(contours: Contours, runs: [PatchRun], ridges: Ridges) -> List<Line> {
   runs.chunks_by(item => item.run.level).flat_map(level => {
@@ -71,5 +95,41 @@ fn Speller.add_row(self, edit text: List<u8>, label: Str, point: Position) {
   size = @notation.put_position(edit fields, 0, point)
   text.extend(label)
   text.extend(fields[..size])
+  text.push('\n')
+}
+
+fn layer(level: Height, index: Interval?) -> Text {
+  if index is some(step) and level % step == 0 { "INDEX" } else { "CONTOUR" }
+}
+
+fn Speller.add_polyline(self, edit text: List<u8>, line: Line, layer_name: Str) {
+  text.extend("0\nPOLYLINE\n8\n{layer_name}\n66\n1\n")
+  text.extend("10\n0\n20\n0\n30\n{line.level}\n70\n{Int(line.is_closed)}\n")
+
+  (vertex, height) = ("0\nVERTEX\n8\n{layer_name}\n", "30\n{line.level}\n")
+  for point in line.points {
+    text.extend(vertex)
+    @add_coordinate(edit text, "10\n", @notation.east, point.x, point.scale)
+    @add_coordinate(edit text, "20\n", @notation.north, point.y, point.scale)
+    text.extend(height)
+  }
+
+  text.extend("0\nSEQEND\n")
+}
+
+fn Speller.add_coordinate(
+  self,
+  edit text: List<u8>,
+  code: Str,
+  ruler: Ruler,
+  numerator: Int,
+  scale: Rise,
+) {
+  require scale <= @greatest_scale
+
+  var field = [u8(0); coordinate_room]
+  size = ruler.put(edit field, numerator, scale, @notation.fractions)
+  text.extend(code)
+  text.extend(field[1..size])  // without its comma
   text.push('\n')
 }

@@ -10,8 +10,9 @@ import ./repeats { Repeated }
 import ./segment_csv
 import ./slicing { Triangle }
 
-fn text_of(contours: Contours, origin: Origin) -> Text {
-  write(contours, origin, List<u8>(), (edit all, text) => all.extend(text)).into_text_lossy()
+fn text_of(contours: Contours, origin: Origin, layout: Layout = :csv) -> Text {
+  write(contours, origin, layout, List<u8>(), (edit all, text) => all.extend(text))
+    .into_text_lossy()
 }
 
 fn rows_of(csv: Str) -> List<List<Text>> {
@@ -22,6 +23,22 @@ fn undirected(level: Str, a: [Text], b: [Text]) -> Text {
   "{level} {[a.join(","), b.join(",")].sorted()}"
 }
 
+// The rows that CSV would have for the same lines.
+fn rows_in_dxf(dxf: Str) -> List<List<Text>> {
+  var rows = List<List<Text>>()
+  for index, polyline in dxf.split_text("POLYLINE\n").list()[1..] {
+    first = rows.size
+    for vertex in polyline.split_text("VERTEX\n").list()[1..] {
+      ["8", _, "10", x, "20", y, "30", level, ..] = vertex.lines() else panic("it isn't a vertex")
+      rows.push([level, "{index + 1}", x, y])
+    }
+
+    if polyline.contains("\n70\n1\n0\nVERTEX") { rows.push(rows[first]) }
+  }
+
+  rows
+}
+
 // The lines have to be numbered in turn, and their steps spelled just as the segments are.
 fn expect_same_segments(contours: Contours, origin: Origin) {
   segments = segment_csv
@@ -29,6 +46,7 @@ fn expect_same_segments(contours: Contours, origin: Origin) {
     .into_text_lossy()
   var steps = List<Text>()
   rows = rows_of(text_of(contours, origin))
+  expect rows_in_dxf(text_of(contours, origin, :dxf(none))) == rows
   for index, line in rows.chunks_by(row => row[..2].join(",")) {
     expect line[0][1] == "{index + 1}"
     for k in 1..line.size {
@@ -40,7 +58,7 @@ fn expect_same_segments(contours: Contours, origin: Origin) {
     == rows_of(segments).map(row => undirected(row[0], row[1..3], row[3..])).sorted()
 }
 
-test "the lines are the segments that the other format writes" (seed: u32) {
+test "both layouts have the segments that are written loose" (seed: u32) {
   (width, relief) = (sim.one_of([5, 1000, max_offset]), sim.one_of([4, 1000, max_height]))
   ground = Mesh(any_points(Sim.below(40), width, width, relief, seed)) catch _ { return }
   corners = [0, -width / 2, 5_400_000_000, Int.min_value(), Int.max_value() - width]
@@ -73,5 +91,9 @@ test "a segment that's drawn twice is refused" {
   var points = List<Point>()
   patches = patch.pack_loose(slopes, edit points)
   contours = Contours(naive.contours(patches, Levels(0, 10, 10)), patches, points)
-  expect text_of(contours, Origin { x: 0, y: 0 }) fails Repeated { level: 10 }
+  expect text_of(
+    contours,
+    Origin { x: 0, y: 0 },
+    each(Layout.csv, Layout.dxf(none)),
+  ) fails Repeated { level: 10 }
 }

@@ -23,11 +23,14 @@ type Command =
 data Trace {
   file: cli.File?,             // lines of x, y and z (default: standard input)
   interval: Interval,          // the height between contours
-  format: Format = :segments,  // loose segments, or segments joined into lines
+  format: Format = :segments,  // loose segments or joined lines as CSV, or lines for CAD
+  index: Interval?,            // in DXF, put the multiples of this height on the layer INDEX
   rounds: Rounds = 5,          // how many times to time each method
 }
+  where index is none or format is :dxf, "--index needs --format dxf",
+    (index else interval) % interval == 0, "--index has to be a multiple of --interval"
 
-type Format = segments | lines
+type Format = segments | lines | dxf
 
 data Bench {
   points: List<PointCount> = [1000, 10_000, 100_000],  // a number of points to try
@@ -39,7 +42,7 @@ data Bench {
 Command is cli.Cli
 
 Trace is cli.Cli {
-  file as "FILE", interval as "-i --interval MM", format as "--format"
+  file as "FILE", interval as "-i --interval MM", format as "--format", index as "--index MM"
 }
 
 Bench is cli.Cli { points as "-n --points", intervals as "-i --interval MM" }
@@ -53,10 +56,15 @@ fn run_trace(options: Trace, sweep_patches: fn([Patch], Levels) -> List<Cuts>) {
   contours = Contours(found, patches, points)
   match options.format {
     :segments => segment_csv.write(contours, origin, (), (edit _, text) => write_stdout(text))
-    :lines => line_output.write(contours, origin, (), (edit _, text) => write_stdout(text))
+    :lines => write_lines(contours, origin, :csv)
+    :dxf => write_lines(contours, origin, :dxf(options.index))
   }
 
   write_stderr(race.report([score]))
+}
+
+fn write_lines(contours: Contours, origin: survey.Origin, layout: line_output.Layout) {
+  line_output.write(contours, origin, layout, (), (edit _, text) => write_stdout(text))
 }
 
 fn write_stdout(text: [u8]) { io.with_stdout(add => add(text)) }
