@@ -52,6 +52,10 @@ pub spec fn are_fingerprints(prints: [u32], segments: [Segment], order: [u64]) -
 
 // Fails if two of one level's segments are the same.
 pub fn check(segments: [Segment]) {
+  claim fails == any later in 0..segments.size {
+    any earlier in 0..later { is_same_segment(segments[earlier], segments[later]) }
+  }
+
   order = List.filled_by(segments.size, index => u64(index))
   if any_in(segments, order, segments.map(segment => fingerprint(segment))) {
     fail Repeated { level: segments[0].level }

@@ -67,7 +67,18 @@ pub fn Triangle.slice(self, level: Height) -> Segment? {
 
 // The same segment, running so that the triangle's lower ground is on its right.
 pub fn Triangle.directed_slice(self, level: Height) -> Segment? {
+  claim result == @slice(level) or result == @slice(level).map(segment => segment.reversed())
+  claim if result is some(segment) {
+    every corner in [@low, @middle, @high] { (corner.z < level) == (leftness(segment, corner) < 0) }
+  }
+
   segment = try @slice(level)
+  proof if level <= @middle.z {
+    sides_of_cut(@low, @high, @middle, segment, level - @low.z)
+  } else {
+    sides_of_cut(@high, @low, @middle, segment, @high.z - level)
+  }
+
   if turn(@low, @middle, @high) > 0 { segment } else { segment.reversed() }
 }
 
@@ -95,6 +106,13 @@ pub spec fn is_on_outline(position: Position, triangle: Triangle, level: Int) ->
   is_on_edge(position, triangle.low, triangle.middle, level)
     or is_on_edge(position, triangle.middle, triangle.high, level)
     or is_on_edge(position, triangle.low, triangle.high, level)
+}
+
+// Positive if the point is to the left of the segment's line, and negative if it's to the right.
+spec fn leftness(segment: Segment, point: Point) -> Int {
+  Segment { start, end, .. } = segment
+  (start.x - point.x * start.scale) * (end.y - point.y * end.scale)
+    - (start.y - point.y * start.scale) * (end.x - point.x * end.scale)
 }
 
 pub spec fn is_same_place(a: Position, b: Position) -> Bool {
