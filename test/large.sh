@@ -28,14 +28,50 @@ expect() {
   test "$found" = "$1" || { echo "expected the checksum $1, and not $found"; exit 1; }
 }
 
+# Prints a checksum of the rows' segments, whatever their order and their direction.
+undirected() {
+  awk -F, '{ a = $2 "," $3; b = $4 "," $5; print $1, (a < b ? a " " b : b " " a) }' \
+    | LC_ALL=C sort | cksum
+}
+
+# Joins the survey that `expect` last traced.
+expect_lines() {
+  "$PROGRAM" trace survey.csv --interval 250 --format lines > lines.csv
+  steps=$(awk -F, '$2 == line { print $1 "," from "," $3 "," $4 } { line = $2; from = $3 "," $4 }' \
+    lines.csv | undirected)
+  test "$steps" = "$(tail -n +2 segments.csv | undirected)" \
+    || { echo "the lines' steps aren't the segments"; exit 1; }
+
+  "$PROGRAM" trace survey.csv --interval 250 --format dxf | awk '
+    BEGIN { print "level,line,x,y" }
+    NR % 2 { code = $0; next }
+    code != 0 { value[code] = $0; next }
+    entity == "POLYLINE" { line++; first = "" }
+    entity == "VERTEX" {
+      row = value[30] "," line "," value[10] "," value[20]; print row
+      if (first == "") first = row
+    }
+    entity == "SEQEND" && value[70] == 1 { print first }
+    { entity = $0 }' | cmp - lines.csv
+
+  # Neither the input's order nor the number of cores changes them.
+  tac survey.csv | $on_one_core "$PROGRAM" trace --interval 250 --format lines | cmp - lines.csv
+}
+
+on_one_core="taskset -c 0"
+$on_one_core true || { on_one_core=; echo "taskset can't be used, so one core isn't tried"; }
+
 survey 1600 1250 1000 1  # scattered
 expect '2033413655 152991875'
+expect_lines
 
 survey 800 600 1 50      # a grid, where points share circles and there are many ridges on a level
 expect '1023401253 13760334'
+expect_lines
 
 survey 3 100000 1000 50  # a strip, which is nearly all seam
 expect '3471706484 30730992'
+expect_lines
 
 # A pipe's pieces end anywhere.
 test "$(cat survey.csv | "$PROGRAM" trace --interval 250 | cksum)" = "$found"

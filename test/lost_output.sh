@@ -12,6 +12,11 @@ printf '0 0 0\n2 0 0\n0 2 2\n' > survey.txt
 "$PROGRAM" trace survey.txt --interval 1 > /dev/full
 expect_2 $? "trace's CSV"
 
+for format in lines dxf; do
+  "$PROGRAM" trace survey.txt --interval 1 --format $format > /dev/full
+  expect_2 $? "trace's $format"
+done
+
 "$PROGRAM" bench -n 10 -i 1000 --rounds 1 > /dev/full
 expect_2 $? "bench's table"
 
