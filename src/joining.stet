@@ -23,9 +23,6 @@ pub fn lines(strokes: [Stroke]) -> List<Line> {
   joined = routes.map(route => line_along(strokes, route))
   prove every stroke in 0..strokes.size {
     joined.sum(line => times_in(line.route, stroke)) == routes.sum(route => times_in(route, stroke))
-  } by {
-    prove joined.map(line => times_in(line.route, stroke))
-      == routes.map(route => times_in(route, stroke))
   }
 
   joined
@@ -155,8 +152,6 @@ fn routes_of(strokes: [Stroke], partners: [End?]) -> List<Route> {
 
   var routes = List<Route>(), is_used = List.filled(strokes.size, false)
   for end, partner in partners {
-    invariant are_routes_of(strokes, routes, is_used)
-
     if partner is none and (is_start(end) or is_ridge(strokes, end)) and not is_used[end / 2] {
       routes.push(follow(strokes, end, partners, edit is_used))
     }
@@ -188,7 +183,6 @@ fn follow(strokes: [Stroke], first: End, partners: [End?], edit is_used: [Bool])
   var route = List<End>(), end = first
   while not is_used[end / 2] {
     invariant may_enter(strokes, end) and is_ridge(strokes, end) == is_ridge(strokes, first)
-    invariant every each in route { is_ridge(strokes, each) == is_ridge(strokes, first) }
     invariant if route.is_empty() {
       end == first
     } else {

@@ -48,6 +48,5 @@ proof fn ridges_turn_round(strokes: [Stroke], route: [End], back: [End]) {
   prove back.map(end => end / 2) == route.map(end => end / 2).reversed()
   prove every stroke: Int { times_in(back, stroke) == times_in(route, stroke) } by {
     prove times_in(back, stroke) == back.map(end => end / 2).count_of(stroke)
-    prove times_in(route, stroke) == route.map(end => end / 2).count_of(stroke)
   }
 }
