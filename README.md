@@ -1,9 +1,9 @@
 # contours
 
-Turns scattered spot heights into contour segments. It triangulates the points (Delaunay, in exact
-arithmetic), and extracts the contours twice: by slicing every triangle at every level, and by a
-sweep over the triangles sorted by their lowest vertex. It times both, and fails if they differ.
-All lengths are millimetres.
+Turns scattered spot heights into contours, as loose segments or as lines for CAD. It triangulates
+the points (Delaunay, in exact arithmetic), and extracts the contours twice: by slicing every
+triangle at every level, and by a sweep over the triangles sorted by their lowest vertex. It times
+both, and fails if they differ. All lengths are millimetres.
 
     stet build -o tmp/contours
 
@@ -39,6 +39,44 @@ Naive slicing's time grows with the triangles times the levels, so one wild heig
 A height of 100 km among 2,000,000 points takes 30 to 60 s at an interval of 250, or a fifth of that
 with `--rounds 1`.
 
+## Lines, and DXF for CAD
+
+`--format` is `segments` (the default), `lines` or `dxf`. The last two write the same segments,
+joined into lines that have the lower ground on their right, so they go anticlockwise round a hill.
+Lines may touch at a saddle, and never cross. A ridge that's exactly on a level is a line of its
+own. NOTES.md has the exact rules, and the order of the lines.
+
+    tmp/contours trace tmp/pyramid.txt --interval 500 --format lines
+
+Each point has a row. Lines are numbered from 1 through the whole output, and a closed line repeats
+its first point last. With no contours, there's just the heading.
+
+    level,line,x,y
+    500,1,1000,1000
+    500,1,3000,1000
+    500,1,3000,3000
+    500,1,1000,3000
+    500,1,1000,1000
+
+DXF has a polyline for each line, at its level's height:
+
+    tmp/contours trace tmp/pyramid.txt --interval 100 --format dxf --index 500 > tmp/pyramid.dxf
+
+Each item below goes on its own line, unpadded, and ends with a line feed.
+
+- First: `0 SECTION 2 ENTITIES`
+- For each line: `0 POLYLINE 8 LAYER 66 1 10 0 20 0 30 LEVEL 70 CLOSED`, then for each point
+  `0 VERTEX 8 LAYER 10 X 20 Y 30 LEVEL`, then `0 SEQEND`
+- Last: `0 ENDSEC 0 EOF`
+
+CLOSED is 1 or 0, and here a closed line doesn't repeat its first point. LAYER is `CONTOUR`, but
+with `--index MM` it's `INDEX` at the multiples of MM, zero and negative ones too. `--index` is
+refused unless the format is `dxf` and MM is a positive multiple of the interval. The file doesn't
+name its unit, so import it as millimetres.
+
+Either format takes about 0.3 s for 2,000,000 points on hills. Each level is joined on one core, so
+with 4,000,000 segments on a single level it takes about 2 s and 600 MB.
+
 ## Timing
 
     tmp/contours bench
@@ -65,7 +103,7 @@ fast. It loses when there are few levels and most triangles cross one, since it 
 ## What's proved
 
 All of this is about the code that runs. It starts from whatever triangles are in the patches, and
-ends at the text of one level's rows.
+ends at the text of one level's rows of segments, or at one level's lines before they're written.
 
 Finding the segments (src/agreement.stet puts the first two together):
 
@@ -91,6 +129,15 @@ Writing them:
 - The precision is fine enough for every segment that's written, so two coordinates on one axis that
   differ are written differently. That it's the least such precision is only tested.
 
+Joining them:
+
+- When a segment is given its direction, its triangle's corners that are below the level are on its
+  right, and the others aren't.
+- Each of a level's segments is in exactly one line, exactly once, and a line has no other steps.
+- A line takes each segment in that direction, unless the segment is marked as a ridge. Finding the
+  ridges is only tested.
+- A line is closed just when it ends where it began.
+
 Reading the survey:
 
 - No index or arithmetic in src/survey.stet or src/survey_lines.stet can go out of range on any
@@ -106,12 +153,13 @@ with. The plain sweep is proved to give plain naive slicing's segments too.
 
 ## What's checked on every run
 
-- No segment is written twice. That rests on the triangulation, so each level's rows are checked
-  before they're written. The check is proved to fail just when two of them have the same ends,
-  either way round. That it never fails on a real survey is only tested.
+- No segment is written twice. That rests on the triangulation, so each level's segments are checked
+  before they're written, in every format. The check is proved to fail just when two of them have
+  the same ends, either way round. That it never fails on a real survey is only tested.
 - The two methods agree. The comparison is proved to pass just when both found the same segments,
   equally often. That a difference gives exit code 1, with nothing written, is tested.
 - A triangle that's sliced has an area.
+- The precision is fine enough for each point of a line.
 
 ## What's only tested
 
@@ -124,6 +172,12 @@ with. The plain sweep is proved to give plain naive slicing's segments too.
 - Gathering each level's segments from the patches, putting the rows in order, handing the site's
   corner to the code that writes them, and the report. The whole output is checked against the plain
   program's on up to 2,000,000 points.
+- Which segments join, where a line starts, which way a ridge runs, and the order of the lines.
+  They're compared with the plain version's on small surveys with many saddles and ridges.
+- That a line which isn't a ridge is closed, or has both ends on the site's edge.
+- Handing each level's segments to the join, and the text of the `lines` and `dxf` formats. On up to
+  2,000,000 points, both are checked to have just the segments that `segments` writes.
+- That the output doesn't depend on the input's order or the number of cores.
 - That each method is given its own time.
 
 Nothing checks that `naive.contours` doesn't skip a whole patch that no level cuts, since that would
