@@ -1,12 +1,15 @@
 # Notes
 
 ## Open questions about the spec
-None.
+`--decimals` can round a segment to no length, or two segments to the same ends, which rule 3
+forbids. Its ticket doesn't say what happens then. Rules 3, 8 and 9 are kept, by leaving such
+segments out, as "Rounding" below says. Is that what the owner wants? The other way is to give just
+those points more decimals than were asked for.
 
 ## Rules that must always hold
 1. The sweep and naive slicing give the same segments. If they ever differ, the run fails.
 2. A vertex exactly on a level counts as just above it.
-3. No segment has zero length, and none is written twice.
+3. No segment has zero length, and none is written twice, even after rounding.
 4. A triangle gives at most one segment for each level, and it lies where the triangle is at that
    height.
 5. At each level, the sweep's active set is exactly the triangles whose height range spans it. Each
@@ -18,6 +21,8 @@ None.
 9. Every line has lower ground on its right. Unless it's a ridge, it's closed or has both ends on
    the site's edge.
 10. No output depends on the input's order or the number of cores.
+11. Every point that's written is a point of its level's exact contour, rounded once.
+12. With the same survey and the same `--decimals`, all three formats draw the same segments.
 
 ## Other rules
 - Since a vertex on a level is above it, a plateau on a level is outlined, and a valley floor or a
@@ -29,9 +34,10 @@ None.
 - Blank lines and `#` comments are skipped, and so is an `x,y,z` heading that's before the first
   point. Any other line that isn't three whole numbers is refused.
 - In the `segments` format, a segment's direction means nothing.
-- Coordinates are rounded to the nearest 10^-n mm, with trailing zeros dropped. n is the least for
-  which 10^n is at least the square of the greatest rise along a cut edge, so steeper surveys get
-  more decimals, up to 17. Every format spells them the same way.
+- Coordinates are rounded to the nearest 10^-n mm, with trailing zeros dropped, and a half goes east
+  or north. n is the least for which 10^n is at least the square of the greatest rise along a cut
+  edge, so steeper surveys get more decimals, up to 17. If `--decimals` is less than that, it's n.
+  Every format spells them the same way.
 - If the two methods differ, no segments and no report are written.
 - If a level would have the same segment twice, the run stops before that level is written. Lower
   levels may have been written by then.
@@ -49,3 +55,19 @@ Joining, for the `lines` and `dxf` formats, where east is +x and north is +y:
 - A closed line might start at any of its points, and a ridge might run either way. It's written the
   way whose list of points comes first, comparing point by point, by x and then y, as numbers.
 - Lines go from the lowest level up, and within a level by that same comparison.
+
+Rounding, when `--decimals` takes digits away:
+- Segments are joined and put in order by their exact positions, and rounded afterwards.
+- A segment whose ends round to one point is left out, and its line carries on. A line that rounds
+  to one point is left out too, and gets no number.
+- Where segments of a level round to the same two ends, those that run opposite ways cancel in
+  pairs, ridges aside. A line that reaches one of a pair carries on from the end of the other, so a
+  neck with no width can part a line in two, or join two into one.
+- If one is left over, it's drawn. If none is, the strip is drawn once as a ridge if it has lower
+  ground on both sides, and otherwise it draws nothing, like a valley floor.
+- If two or more are left over, no lines could keep rules 3, 8 and 9. The run stops with exit code 1
+  before that level is written, and asks for more decimals.
+- Of the segments that could be the one that's drawn, it's the first in that format's order.
+- A line that's parted or joined goes where its first step was among the exact lines, and starts
+  there. The ridges that follow one another along an exact line make one line.
+- An open line whose ends round to one point is closed.
