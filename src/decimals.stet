@@ -9,6 +9,14 @@ part proofs/decimals
 // The power of ten to divide a millimetre by.
 pub type Unit = Int where 1 <= it <= 100_000_000_000_000_000
 
+pub type DecimalCount = Int where 0 <= it <= 17
+
+pub fn unit_with(count: DecimalCount) -> Unit {
+  claim result == 10.pow(count) and is_power_of_ten(result)
+
+  Unit(10.pow(count))
+}
+
 // With any fixed, short precision, rounding could give a segment no length, or make two the same.
 // This is fine enough to keep all places apart, if none has a greater scale.
 pub fn unit_for(greatest_scale: Rise) -> Unit {
@@ -51,6 +59,14 @@ pub inline fn split(numerator: Int, scale: Rise, unit: Unit) -> (Int, Int) {
   (whole, rest) = (numerator / scale, numerator % scale)
   if unit <= 10_000_000_000 { return (whole, (2 * rest * unit + scale) / (2 * scale)) }
   (whole, Int((2 * i128(rest) * unit + scale) / (2 * scale)))
+}
+
+// Whether rest / scale rounds up to 1, which takes a unit that isn't fine enough for the scale.
+pub inline fn carries(rest: Int, scale: Rise, unit: Unit) -> Bool {
+  require 0 <= rest < scale
+  claim result == (rounded(rest, scale, unit) == unit)
+
+  2 * i128(scale - rest) * unit <= scale
 }
 
 // Writing a number may overwrite this many bytes, which is more than it keeps.

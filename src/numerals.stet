@@ -1,7 +1,7 @@
 // Writes coordinates by copying their text from tables, which is several times faster than working
 // out their digits. A coordinate that the tables don't cover is left to decimals.
 import parallel
-import ./decimals { Precision, is_fine_enough, room, rounded }
+import ./decimals { DecimalCount, Precision, Unit, is_fine_enough, room, rounded }
 import ./slicing { Position, Rise }
 import ./spelling { point_and_fraction, spelled }
 import ./survey { Origin }
@@ -24,7 +24,13 @@ fn snippet(text: [u8]) -> Snippet {
 }
 
 // The text of each rest / scale from its decimal point on, for each scale up to `greatest_scale`.
-pub type Fractions { precision: Precision, greatest_scale: Size, texts: List<Snippet> }
+pub type Fractions {
+  precision: Precision,
+  pub readonly coarse_unit: Unit?,  // the unit, if the user asked for one that isn't fine enough
+  greatest_scale: Size,
+  texts: List<Snippet>,
+}
+  claim if @coarse_unit is some(unit) { unit == @precision.unit }
   claim has_rows(@texts, @greatest_scale, @precision.unit)
 
 pub spec fn Fractions.unit(self) -> Int { @precision.unit }
@@ -34,11 +40,25 @@ pub spec fn Fractions.are_fine_enough(self, scale: Rise) -> Bool {
   every lesser in 1..scale + 1 { is_fine_enough(@precision.unit, lesser) }
 }
 
-// A table's size is held to a part of the number of segments, so that it's worth its making.
-pub fn Fractions.new(greatest_scale: Rise, segment_count: Size) -> Fractions {
-  claim result.are_fine_enough(greatest_scale)
+// Only the user's choice lets a coordinate be written too coarsely for its scale.
+pub spec fn Fractions.suit(self, scale: Rise) -> Bool {
+  @coarse_unit is not none or @are_fine_enough(scale)
+}
 
-  precision = Precision(decimals.unit_for(greatest_scale))
+// A table's size is held to a part of the number of segments, so that it's worth its making.
+pub fn Fractions.new(
+  greatest_scale: Rise,
+  segment_count: Size,
+  max_decimals: DecimalCount?,
+) -> Fractions {
+  claim if max_decimals is some(count) and not is_fine_enough(10.pow(count), greatest_scale) {
+    result.coarse_unit is some(unit) and unit == 10.pow(count)
+  } else {
+    result.coarse_unit is none and result.are_fine_enough(greatest_scale)
+  }
+
+  coarse_unit = coarse_unit_for(greatest_scale, max_decimals)
+  precision = Precision(coarse_unit else decimals.unit_for(greatest_scale))
   covered = if precision.unit <= 10.pow(14) {
     min(greatest_scale, min((segment_count / 4).isqrt(), 512))
   } else {
@@ -51,7 +71,12 @@ pub fn Fractions.new(greatest_scale: Rise, segment_count: Size) -> Fractions {
     fill_row(edit row, Rise(index + 1), precision)
   })
 
-  Fractions { precision, greatest_scale: covered, texts }
+  Fractions { precision, coarse_unit, greatest_scale: covered, texts }
+}
+
+fn coarse_unit_for(greatest_scale: Rise, max_decimals: DecimalCount?) -> Unit? {
+  unit = decimals.unit_with(try max_decimals)
+  if unit < greatest_scale * greatest_scale { unit } else { none }
 }
 
 fn fill_row(edit row: [Snippet], scale: Rise, precision: Precision) {
@@ -62,7 +87,8 @@ fn fill_row(edit row: [Snippet], scale: Rise, precision: Precision) {
   for rest in 0..scale {
     invariant every done in 0..rest { is_fraction(row[done], done, scale, precision.unit) }
 
-    (whole, units) = decimals.split(rest, scale, precision.unit)
+    (whole, nearest) = decimals.split(rest, scale, precision.unit)
+    units = if nearest == precision.unit { 0 } else { nearest }
     size = precision.put(edit out, 0, units)
     proof decimals.spelled_in_parts(units, precision.unit, 0, units)
     prove whole == 0 and out[1..size] == point_and_fraction(units, precision.unit)
@@ -136,12 +162,13 @@ pub inline fn Ruler.put(
   fractions: Fractions,
 ) -> Size {
   require out.size == coordinate_room, numerator >= 0
-  proved require fractions.are_fine_enough(scale)
+  proved require fractions.suit(scale)
   claim result <= coordinate_room
     and out[..result] == field(@corner, numerator, scale, fractions.unit())
 
   (whole, rest) = (u64(numerator) / u64(scale), u64(numerator) % u64(scale))
-  marks = u32(whole + @phase)
+  carry = decimals.carries(Int(rest), scale, fractions.precision.unit)
+  marks = u32(whole + u64(carry) + @phase)
   if scale > fractions.greatest_scale or marks / 10_000 >= @leads.size {
     return @put_digits(edit out, numerator, scale, fractions.precision)
   }
@@ -176,20 +203,27 @@ simd fn Ruler.put_digits(
     and out[..result] == field(@corner, numerator, scale, precision.unit)
 
   (whole, units) = decimals.split(numerator, scale, precision.unit)
+  carry = units == precision.unit
   out[0] = ','
-  1 + precision.put(edit out[1..], @corner + whole, units)
+  1 + precision.put(edit out[1..], @corner + whole + Int(carry), if carry { 0 } else { units })
 }
 
 // How a run spells its coordinates, which is the same in every format.
 pub data Notation { east: Ruler, north: Ruler, fractions: Fractions }
 
-pub fn Notation.new(origin: Origin, greatest_scale: Rise, segment_count: Size) -> Notation {
-  claim result.fractions.are_fine_enough(greatest_scale)
+pub fn Notation.new(
+  origin: Origin,
+  greatest_scale: Rise,
+  segment_count: Size,
+  max_decimals: DecimalCount? = none,
+) -> Notation {
+  claim result.fractions.suit(greatest_scale)
+  claim if max_decimals is none { result.fractions.are_fine_enough(greatest_scale) }
 
   Notation {
     east: Ruler(origin.x, segment_count),
     north: Ruler(origin.y, segment_count),
-    fractions: Fractions(greatest_scale, segment_count),
+    fractions: Fractions(greatest_scale, segment_count, max_decimals),
   }
 }
 
@@ -200,7 +234,7 @@ pub spec fn Notation.fields(self, position: Position) -> [u8] {
 
 // Returns where its text ends.
 pub inline fn Notation.put_position(self, edit out: [u8], at: Size, position: Position) -> Size {
-  proved require @fractions.are_fine_enough(position.scale)
+  proved require @fractions.suit(position.scale)
   claim at <= result <= min(out.size, at + 2 * coordinate_room)
     and out[..result] == (old out)[..at] + @fields(position)
 

@@ -3,8 +3,8 @@ part of numerals
 
 spec fn is_fraction(text: Snippet, rest: Int, scale: Int, unit: Int) -> Bool {
   scale >= 1
-    and 0 <= rounded(rest, scale, unit) < unit
-    and text_in(text) == point_and_fraction(rounded(rest, scale, unit), unit)
+    and unit >= 1
+    and text_in(text) == point_and_fraction(rounded(rest, scale, unit) % unit, unit)
 }
 
 spec fn is_row(row: [Snippet], scale: Int, unit: Int) -> Bool {
@@ -19,14 +19,15 @@ spec fn has_rows(texts: [Snippet], greatest_scale: Int, unit: Int) -> Bool {
 }
 
 proof fn field_in_parts(corner: Int, numerator: Int, scale: Rise, unit: Int, fraction: Snippet) {
-  spec whole = corner + numerator / scale
+  spec carry = Int(rounded(numerator % scale, scale, unit) == unit)
+  spec whole = corner + numerator / scale + carry
 
   require corner >= 10_000, numerator >= 0, is_fraction(fraction, numerator % scale, scale, unit)
 
   claim field(corner, numerator, scale, unit)
     == "," + decimal(whole / 10_000) + decimals.last_four(whole % 10_000) + text_in(fraction)
 
-  units = rounded(numerator % scale, scale, unit)
+  units = rounded(numerator % scale, scale, unit) % unit
   decimals.spelled_in_parts(corner * unit + rounded(numerator, scale, unit), unit, whole, units)
   decimals.decimal_ends_in_four(whole)
 }
