@@ -40,7 +40,7 @@ pub inline fn fingerprint(segment: Segment) -> u32 {
   mixed(east, north)
 }
 
-inline fn mixed(east: u64, north: u64) -> u32 {
+pub inline fn mixed(east: u64, north: u64) -> u32 {
   u32((east *% 0x9e37_79b9_7f4a_7c15 +% north *% 0xc2b2_ae3d_27d4_eb4f) >> 32)
 }
 
@@ -100,7 +100,7 @@ pub fn any_in(segments: [Segment], order: [u64], prints: [u32]) -> Bool {
   false
 }
 
-fn shared_prints(prints: [u32]) -> Set<u32> {
+pub fn shared_prints(prints: [u32]) -> Set<u32> {
   claim every later in 0..prints.size {
     every earlier in 0..later {
       if prints[earlier] == prints[later] { result.has(prints[later]) }

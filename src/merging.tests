@@ -1,0 +1,56 @@
+import ./geometry { max_height, max_offset }
+
+// A stroke between two points, which are given in tenths of a millimetre.
+fn stroke(from: (Int, Int), to: (Int, Int), is_ridge: Bool = false) -> Stroke {
+  start = Position { x: from.0, y: from.1, scale: 10 }
+  end = Position { x: to.0, y: to.1, scale: 10 }
+  Stroke { segment: Segment { level: 7, start, end }, is_ridge }
+}
+
+fn eastward(y: Int) -> Stroke { stroke((0, y), (50, y)) }
+fn westward(y: Int) -> Stroke { stroke((50, y), (0, y)) }
+fn ridge(y: Int) -> Stroke { stroke((0, y), (50, y), true) }
+
+fn merged(strokes: [Stroke], unit: Unit = 1) -> Merger {
+  merge(strokes.map(each => each.segment), unit, index => strokes[index])
+}
+
+test "a segment whose ends round to one point isn't drawn" {
+  strokes = [stroke((5, 5), (14, 14)), stroke((14, 14), (15, 14)), stroke((6, 5), (7, 5))]
+  expect merged(strokes) == Merger { fates: [:shrunk, :kept, :shrunk], cancelled: [] }
+  expect merged(strokes, 10).fates == [:kept, :kept, :kept]
+}
+
+test "segments that only have the same middle are both drawn" {
+  expect merged([stroke((0, 0), (50, 50)), stroke((0, 50), (50, 0))]).fates == [:kept, :kept]
+}
+
+test "high ground with no width is drawn once, and low ground isn't drawn" {
+  expect merged([eastward(1), westward(2)])
+    == Merger { fates: [:ridge, :hidden], cancelled: [(1, 0)] }
+  expect merged([westward(2), eastward(1)]).fates == [:ridge, :hidden]
+  expect merged([westward(1), eastward(2)])
+    == Merger { fates: [:hidden, :hidden], cancelled: [(0, 1)] }
+}
+
+test "the outermost of a bundle say whether it's a ridge" {
+  expect merged([westward(2), eastward(3), eastward(1), westward(4)]).fates
+    == [:ridge, :hidden, :hidden, :hidden]
+  expect merged([ridge(2), westward(1), eastward(3)]).fates == [:hidden, :hidden, :hidden]
+  expect merged([ridge(1), ridge(2)]) == Merger { fates: [:ridge, :hidden], cancelled: [] }
+}
+
+test "a segment that's left over is drawn, and two are refused" {
+  expect merged([westward(2), eastward(1), eastward(3)])
+    == Merger { fates: [:hidden, :kept, :hidden], cancelled: [(0, 2)] }
+  expect merged([ridge(1), westward(2)]) == Merger { fates: [:hidden, :kept], cancelled: [] }
+  expect merged([eastward(1), eastward(3)]) fails Crowded { level: 7 }
+}
+
+test "strands are told apart exactly, however long and close they are" {
+  scale = 2 * max_height
+  (start, far) = (Position { x: 0, y: 0, scale }, max_offset * scale)
+  left = Segment { level: 0, start, end: Position { x: far, y: far - 1, scale } }
+  right = Segment { level: 0, start, end: Position { x: far - 1, y: far - 2, scale } }
+  expect is_left_of(left, right) and not is_left_of(right, left)
+}
