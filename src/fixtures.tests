@@ -1,8 +1,9 @@
 // Helpers that several modules' tests share.
 import random
+import sim
 import ./cuts { Cuts, Run }
 import ./gathering { Contours }
-import ./geometry { Height, Offset, Point }
+import ./geometry { Height, Offset, Point, max_height }
 import ./levels { Interval }
 import ./mesh { Mesh }
 import ./naive
@@ -62,6 +63,13 @@ pub fn any_points(count: Size, width: Int, depth: Int, relief: Int, seed: Int) -
   var rng = random.new(seed)
   places = Set.of(List.filled_by(count, _ => (Offset(rng.below(width)), Offset(rng.below(depth)))))
   places.map(((x, y)) => Point { x, y, z: Height(rng.below(relief) - 1) })
+}
+
+// Points so close or so steep that rounding brings many ends together, and an interval for them.
+pub fn crowded_survey(seed: Int) -> (List<Point>, Interval) {
+  (width, depth) = sim.one_of([(4, 4), (8, 8), (20, 20), (60, 3), (3, 1000), (1000, 1000)])
+  (relief, interval) = sim.one_of([(4, 1), (7, 2), (30, 10), (1000, 300), (max_height, 30_000_000)])
+  (any_points(Sim.below(50), width, depth, relief, seed), interval)
 }
 
 pub fn contours(take ground: Mesh, interval: Interval) -> Contours {

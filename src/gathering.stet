@@ -136,6 +136,8 @@ pub data Stroke { segment: Segment, is_ridge: Bool }
 // Both triangles beside an edge list its ends in the same order.
 pub type Ridges { edges: Set<(Point, Point)> }
 
+pub fn Ridges.new() -> Ridges { Ridges { edges: Set() } }
+
 // A triangle only leaves its level top edge undrawn if the one across it slopes down too.
 pub fn Contours.ridges(self) -> Ridges {
   undrawn = parallel.filled_by(@patches.size, k => undrawn_top_edges(@patches[k], @points))

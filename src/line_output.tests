@@ -42,7 +42,7 @@ fn rows_in_dxf(dxf: Str) -> List<List<Text>> {
 // The lines have to be numbered in turn, and their steps spelled just as the segments are.
 fn expect_same_segments(contours: Contours, origin: Origin) {
   segments = segment_csv
-    .write(contours, origin, List<u8>(), (edit all, text) => all.extend(text))
+    .write(contours, origin, none, List<u8>(), (edit all, text) => all.extend(text))
     .into_text_lossy()
   var steps = List<Text>()
   rows = rows_of(text_of(contours, origin))

@@ -55,7 +55,7 @@ fn run_trace(options: Trace, sweep_patches: fn([Patch], Levels) -> List<Cuts>) {
   (patches, points) = ground.into_parts()
   contours = Contours(found, patches, points)
   match options.format {
-    :segments => segment_csv.write(contours, origin, (), (edit _, text) => write_stdout(text))
+    :segments => segment_csv.write(contours, origin, none, (), (edit _, text) => write_stdout(text))
     :lines => write_lines(contours, origin, :csv)
     :dxf => write_lines(contours, origin, :dxf(options.index))
   }

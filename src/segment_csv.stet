@@ -2,7 +2,9 @@
 import cores
 import sorted/numbers
 import ./cuts
-import ./gathering { Contours, PatchRun, jobs_of }
+import ./decimals { DecimalCount, Unit }
+import ./gathering { Contours, PatchRun, Ridges, Stroke, jobs_of }
+import ./merging
 import ./numerals { Notation, coordinate_room }
 import ./repeats { Repeated, are_fingerprints, has_repeat }
 import ./slicing { Position, Segment }
@@ -13,17 +15,19 @@ import ./survey { Origin }
 pub fn write<S: Owned, E: Copy>(
   contours: Contours,
   origin: Origin,
+  max_decimals: DecimalCount?,
   take output: S,
   add: concurrent fn(edit S, [u8]) fails E,
 ) -> S {
-  notation = Notation(origin, contours.greatest_scale, cuts.count(contours.found))
+  notation = Notation(origin, contours.greatest_scale, cuts.count(contours.found), max_decimals)
+  ridges = if notation.fractions.coarse_unit is none { Ridges() } else { contours.ridges() }
   runs = contours.runs_by_level()
   add(edit output, "level,x1,y1,x2,y2\n")
   cores.fold(
     jobs_of(runs),
     :in_order,
     output,
-    job => text_of(contours, runs[job.start..job.end], notation),
+    job => text_of(contours, runs[job.start..job.end], ridges, notation),
     (edit so_far, take text) => add(edit so_far, text),
   )
 }
@@ -44,16 +48,45 @@ spec fn row(notation: Notation, segment: Segment) -> [u8] {
     + "\n"
 }
 
-fn text_of(contours: Contours, runs: [PatchRun], notation: Notation) -> List<u8> {
-  proved require notation.fractions.are_fine_enough(contours.greatest_scale)
+fn text_of(contours: Contours, runs: [PatchRun], ridges: Ridges, notation: Notation) -> List<u8> {
+  proved require notation.fractions.suit(contours.greatest_scale)
 
   var text = List<u8>()
   for level in runs.chunks_by(item => item.run.level) {
     segments = contours.segments(level)
-    add_rows(edit text, segments, order_of(segments), notation)
+    var order = order_of(segments)
+    if notation.fractions.coarse_unit is some(unit) {
+      order = drawn_rows(segments, order, unit, () => contours.strokes(level, ridges))
+    }
+
+    add_rows(edit text, segments, order, notation)
   }
 
   text
+}
+
+// The part of `order` that's still drawn after rounding.
+fn drawn_rows(
+  segments: [Segment],
+  order: [u64],
+  unit: Unit,
+  find_strokes: fn() -> List<Stroke>,
+) -> List<u64> {
+  // Merging mustn't hide a segment that was found twice.
+  repeats.check(segments)
+
+  var strokes = List<Stroke>()
+  merger = merging.merge(order.map(index => segments[Int(index)]), unit, row => {
+    if strokes.is_empty() { strokes = find_strokes() }
+    strokes[Int(order[row])]
+  })
+
+  var drawn = List<u64>()
+  for row, index in order {
+    if merger.fates[row].is_drawn { drawn.push(index) }
+  }
+
+  drawn
 }
 
 // The indexes that put one level's segments in order.
@@ -107,7 +140,7 @@ const page_size = 4096
 // Adds a row for each of one level's segments. If two are the same it fails, and the text mustn't
 // be written.
 simd fn add_rows(edit text: List<u8>, segments: [Segment], order: [u64], notation: Notation) {
-  proved require every segment in segments { notation.fractions.are_fine_enough(segment.scale()) }
+  proved require every segment in segments { notation.fractions.suit(segment.scale()) }
   proved require every segment in segments { segment.level == segments[0].level }
   claim text == old text + rows(notation, segments, order)
   claim fails == has_repeat(segments, order)
@@ -152,7 +185,7 @@ inline fn put_row(
 ) -> Size {
   require out.size == row_room, level_size <= 16
   proved require level[..level_size] == signed_decimal(segment.level),
-    notation.fractions.are_fine_enough(segment.scale())
+    notation.fractions.suit(segment.scale())
   claim result <= row_room and out[..result] == row(notation, segment)
 
   out[..16].copy_from(level)

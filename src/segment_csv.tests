@@ -3,17 +3,26 @@ import sim
 import ./fixtures
 import ./geometry { Height, Offset, Point, max_height, max_offset, turn }
 import ./levels { Levels }
+import ./merging { Crowded }
+import ./mesh { Mesh }
 import ./naive
 import ./patch
+import ./plain/merging as plain_merging
 import ./plain/naive as plain_naive
 import ./plain/segment_csv as plain
 import ./slicing { Triangle }
 
-fn csv(triangles: [Triangle], levels: Levels, origin: Origin) -> Text {
+fn csv(
+  triangles: [Triangle],
+  levels: Levels,
+  origin: Origin,
+  max_decimals: DecimalCount? = none,
+) -> Text {
   var points = List<Point>()
   patches = patch.pack_loose(triangles, edit points)
   found = naive.contours(patches, levels)
-  write(Contours(found, patches, points), origin, List<u8>(), (edit all, text) => all.extend(text))
+  contours = Contours(found, patches, points)
+  write(contours, origin, max_decimals, List<u8>(), (edit all, text) => all.extend(text))
     .into_text_lossy()
 }
 
@@ -100,6 +109,7 @@ test "a ridge that both of its triangles draw is refused, whichever way they run
   north = Triangle { low: Point { x: 3, y: 9, z: 4 }, middle, high }
   (levels, origin) = (Levels(0, 10, 10), Origin { x: 0, y: 0 })
   expect csv([south, north], levels, origin) fails Repeated { level: 10 }
+  expect csv([south, north], levels, origin, 0) fails Repeated { level: 10 }
   expect csv([south, Triangle { ..north, draws_top_edge: false }], levels, origin)
     == "level,x1,y1,x2,y2\n10,7,5,0,5\n"
 }
@@ -119,4 +129,27 @@ test "enough segments for several jobs" {
   })
 
   expect_plain_text(triangles, Levels(0, 70, 10), Origin { x: 500_000_000, y: 5_400_000_000 })
+}
+
+test "with few decimals, any survey's rows are the plain version's" (seed: u32) {
+  (points, interval) = fixtures.crowded_survey(seed)
+  ground = Mesh(points) catch _ { return }
+  (triangles, levels) = (fixtures.triangles(ground.patches, ground.points), ground.levels(interval))
+  corners = [0, -3, 99_998, 5_400_000_000, Int.min_value(), Int.max_value() - 1000]
+  origin = Origin { x: sim.one_of(corners), y: sim.one_of(corners) }
+  count = DecimalCount(sim.one_of([0, 0, 0, 1, 2, 11, 17]))
+  unit = min(10.pow(count), plain.unit_for(plain_naive.contours(triangles, levels)))
+
+  var segments = List<Segment>(), expected = List<u8>()
+  for level in levels.heights {
+    drawn = plain_merging.drawn(triangles, level, unit) else {
+      expect csv(triangles, levels, origin, count) fails Crowded { level }
+      return
+    }
+
+    segments.extend(drawn)
+  }
+
+  plain.write_rounded(segments, origin, unit, text => expected.extend(text))
+  expect csv(triangles, levels, origin, count) == expected.into_text_lossy()
 }

@@ -27,21 +27,21 @@ pub fn lines(triangles: [Triangle], level: Height) -> List<List<Position>> {
   found
 }
 
-type Vector = (i128, i128)
+pub type Vector = (i128, i128)
 
-data Step { from: Position, to: Position, along: Vector }
+pub data Step { from: Position, to: Position, along: Vector }
 
-fn cross(a: Vector, b: Vector) -> i128 { a.0 * b.1 - a.1 * b.0 }
+pub fn cross(a: Vector, b: Vector) -> i128 { a.0 * b.1 - a.1 * b.0 }
 fn negated(a: Vector) -> Vector { (-a.0, -a.1) }
 
-fn offset(from: Position, to: Position) -> Vector {
+pub fn offset(from: Position, to: Position) -> Vector {
   (
     i128(to.x) * from.scale - i128(from.x) * to.scale,
     i128(to.y) * from.scale - i128(from.y) * to.scale,
   )
 }
 
-fn step_of(triangle: Triangle, level: Height) -> Step? {
+pub fn step_of(triangle: Triangle, level: Height) -> Step? {
   segment = try Triangle { ..triangle, draws_top_edge: true }.slice(level)
   (a, b) = (reduced(segment.start), reduced(segment.end))
 

@@ -3,7 +3,10 @@ import ../slicing { Position, Segment }
 import ../survey { Origin }
 
 pub fn write<E>(segments: [Segment], origin: Origin, add: fn([u8]) fails E) {
-  unit = unit_for(segments)
+  write_rounded(segments, origin, unit_for(segments), add)
+}
+
+pub fn write_rounded<E>(segments: [Segment], origin: Origin, unit: Int, add: fn([u8]) fails E) {
   var row = List<u8>()
   add("level,x1,y1,x2,y2\n")
   for segment in segments {
@@ -18,7 +21,7 @@ pub fn write<E>(segments: [Segment], origin: Origin, add: fn([u8]) fails E) {
 
 // The power of ten to divide a millimetre by. With any fixed, short precision, rounding could give
 // a segment no length, or make two the same. This is fine enough to keep all places apart.
-fn unit_for(segments: [Segment]) -> Int {
+pub fn unit_for(segments: [Segment]) -> Int {
   claim result >= 1
   claim every segment in segments {
     is_fine_enough(result, segment.start.scale) and is_fine_enough(result, segment.end.scale)
@@ -36,7 +39,7 @@ fn unit_for(segments: [Segment]) -> Int {
 spec fn is_fine_enough(unit: Int, scale: Int) -> Bool { scale * scale <= unit }
 
 // The nearest whole number of units to numerator / scale.
-fn rounded(numerator: Int, scale: Int, unit: Int) -> i128 {
+pub fn rounded(numerator: Int, scale: Int, unit: Int) -> i128 {
   (2 * i128(numerator) * unit + scale).floor_div(2 * i128(scale))
 }
 
