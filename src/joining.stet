@@ -7,7 +7,13 @@ import ./slicing { Position }
 part proofs/joining
 
 // A closed line doesn't repeat its first point.
-pub data Line { level: Height, points: List<Position>, is_closed: Bool, route: ProofOnly<Route> }
+pub data Line {
+  level: Height,
+  points: List<Position>,
+  is_closed: Bool,
+  is_ridge: Bool,
+  route: ProofOnly<Route>,
+}
 
 // The end by which a line enters each of its strokes in turn.
 type Route = List<End>
@@ -251,6 +257,7 @@ fn line_along(strokes: [Stroke], route: [End]) -> Line {
     level: strokes[route[0] / 2].segment.level,
     points,
     is_closed: closes,
+    is_ridge: is_ridge(strokes, route[0]),
     route: proof_only(route),
   }
 }

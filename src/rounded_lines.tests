@@ -1,0 +1,126 @@
+import sim
+import ./fixtures
+import ./geometry { Point, turn }
+import ./merging { Crowded, Spot }
+import ./mesh { Mesh }
+import ./slicing { Position }
+
+// A line through these points, which are in tenths of a millimetre.
+fn line(points: [(Int, Int)], is_ridge: Bool = false) -> Line {
+  is_closed = points.first() == points.last()
+  Line {
+    level: 0,
+    points: points[..points.size - Int(is_closed)].map(((x, y)) => Position { x, y, scale: 10 }),
+    is_closed,
+    is_ridge,
+    route: proof_only([]),
+  }
+}
+
+// The lines in whole millimetres.
+fn drawn(exact: [Line]) -> List<Text> {
+  lines(exact, 1).map(each => {
+    points = each.points.map(at => spot_of(at, 1)).map(((x, y)) => "{x},{y}").join(" ")
+    if each.is_closed { "closed {points}" } else { points }
+  })
+}
+
+test "a line carries on past a step with no length, and one with no other steps is left out" {
+  expect drawn([
+    line([(0, 0), (2, 0), (50, 0), (52, 1), (90, 0), (91, 0)]),
+    line([(8, 48), (12, 48), (10, 52), (8, 48)]),
+    line([(20, 80), (50, 80), (51, 80), (90, 80)], true),
+  ]) == ["0,0 5,0 9,0", "2,8 5,8 9,8"]
+}
+
+test "lines keep their exact order and their exact starts" {
+  // Once they're rounded, the second line's last point is the least of all.
+  expect drawn([line([(1, 90), (50, 90)]), line([(2, 50), (4, 0), (40, 20), (2, 50)])])
+    == ["0,9 5,9", "closed 0,5 0,0 4,2"]
+}
+
+test "an open line whose ends round to one point is closed" {
+  expect drawn([line([(0, 48), (50, 0), (50, 90), (0, 52)])]) == ["closed 0,5 5,0 5,9"]
+}
+
+test "a spur with no width is a ridge of its own, and a gully with no width draws nothing" {
+  expect drawn([line([(0, 90), (48, 90), (48, 50), (50, 0), (52, 50), (52, 90), (90, 90)])])
+    == ["0,9 5,9 9,9", "5,9 5,5 5,0"]
+  expect drawn([line([(0, 0), (48, 0), (48, 50), (50, 90), (52, 50), (52, 0), (90, 0)])])
+    == ["0,0 5,0 9,0"]
+}
+
+test "a hill whose neck has no width is two hills and a ridge" {
+  expect drawn([
+    line([(0, 0), (30, 19), (60, 19), (90, 0), (90, 40), (60, 21), (30, 21), (0, 40), (0, 0)]),
+  ]) == ["closed 0,0 3,2 0,4", "3,2 6,2", "closed 6,2 9,0 9,4"]
+}
+
+test "two hills with no gap between them are one" {
+  expect drawn([
+    line([(0, 20), (29, 0), (29, 40), (0, 20)]),
+    line([(31, 0), (60, 20), (31, 40), (31, 0)]),
+  ]) == ["closed 0,2 3,0 6,2 3,4"]
+}
+
+test "a line that zigzags between two points passes once" {
+  expect drawn([line([(0, 0), (30, 28), (60, 29), (30, 31), (60, 32), (90, 60)])])
+    == ["0,0 3,3 6,3 9,6"]
+}
+
+test "a ridge stops where it's rounded onto another line" {
+  expect drawn([
+    line([(0, 0), (30, 28), (60, 28), (90, 0)], true),
+    line([(0, 60), (30, 32), (60, 32), (90, 60)]),
+  ]) == ["0,0 3,3", "6,3 9,0", "0,6 3,3 6,3 9,6"]
+}
+
+// In the order that CSV has them.
+fn spots_of(each: Line, unit: Unit) -> List<Spot> {
+  spots = each.points.map(at => spot_of(at, unit))
+  if each.is_closed { spots + [spots[0]] } else { spots }
+}
+
+fn moves_of(each: Line, unit: Unit) -> List<(Spot, Spot)> {
+  spots = spots_of(each, unit)
+  List.filled_by(spots.size - 1, k => (spots[k], spots[k + 1]))
+}
+
+test "any survey's rounded lines keep the rules" (seed: u32) {
+  (points, interval) = fixtures.crowded_survey(seed)
+  contours = fixtures.contours(Mesh(points) catch _ { return }, interval)
+  (ridges, unit) = (contours.ridges(), Unit(sim.one_of([1, 1, 10])))
+  for level in contours.runs_by_level().chunks_by(item => item.run.level) {
+    exact = joining.lines(contours.strokes(level, ridges))
+    rounded = lines(exact, unit) catch Crowded(_) { continue }
+
+    // No step has zero length, and none is there twice.
+    moves = rounded.flat_map(each => moves_of(each, unit))
+    expect moves.all(((a, b)) => a != b)
+    expect Set.of(moves.map(((a, b)) => (min(a, b), max(a, b)))).size == moves.size
+
+    // Unless it's a ridge, a line runs as exact ones do, and can only end where they end.
+    slopes = exact.filter(each => not each.is_ridge)
+    downhill_right = Set.of(slopes.flat_map(each => moves_of(each, unit)))
+    open = slopes.filter(each => not each.is_closed).map(each => spots_of(each, unit))
+    for each in rounded.filter(each => not each.is_ridge) {
+      spots = spots_of(each, unit)
+      expect moves_of(each, unit).all(move => downhill_right.has(move))
+      expect each.is_closed
+        or (open.any(other => other.first() == spots.first())
+          and open.any(other => other.last() == spots.last()))
+    }
+
+    // The lines that share no step with any are as they were, and in the same order.
+    all = exact.flat_map(each => moves_of(each, unit))
+    untouched = exact
+      .filter(
+        each => moves_of(each, unit)
+          .all(((a, b)) => a == b or all.count(move => move == (a, b) or move == (b, a)) == 1)
+      )
+      .map(each => spots_of(each, unit).chunks_by(spot => spot).map(same => same[0]))
+      .filter(spots => spots.size > 1)
+    expect rounded.map(each => spots_of(each, unit)).filter(spots => untouched.has(spots))
+      == untouched
+  }
+}
