@@ -1,12 +1,14 @@
 // Writes contour lines as CSV or DXF, in the surveyor's own coordinates.
 import cores
 import ./cuts
+import ./decimals { DecimalCount, Unit }
 import ./gathering { Contours, PatchRun, Ridges, jobs_of }
 import ./geometry { Height }
 import ./joining { Line }
 import ./levels { Interval }
 import ./numerals { Notation, Ruler, coordinate_room }
 import ./repeats
+import ./rounded_lines
 import ./slicing { Position, Rise }
 import ./survey { Origin }
 
@@ -19,10 +21,12 @@ pub fn write<S: Owned, E: Copy>(
   contours: Contours,
   origin: Origin,
   layout: Layout,
+  max_decimals: DecimalCount?,
   take output: S,
   add: concurrent fn(edit S, [u8]) fails E,
 ) -> S {
-  speller = Speller(contours, origin)
+  speller = Speller(contours, origin, max_decimals)
+  coarse_unit = speller.notation.fractions.coarse_unit
   (runs, ridges) = (contours.runs_by_level(), contours.ridges())
   add(edit output, layout.opening())
 
@@ -31,7 +35,7 @@ pub fn write<S: Owned, E: Copy>(
     jobs_of(runs),
     :in_order,
     Written { output, line_count: 0 },
-    job => lines_of(contours, runs[job.start..job.end], ridges),
+    job => lines_of(contours, runs[job.start..job.end], ridges, coarse_unit),
     (edit so_far, take lines) => {
       var text = List<u8>()
       for line in lines {
@@ -66,20 +70,27 @@ fn Layout.closing(self) -> Str {
   }
 }
 
-fn lines_of(contours: Contours, runs: [PatchRun], ridges: Ridges) -> List<Line> {
+fn lines_of(
+  contours: Contours,
+  runs: [PatchRun],
+  ridges: Ridges,
+  coarse_unit: Unit?,
+) -> List<Line> {
   runs.chunks_by(item => item.run.level).flat_map(level => {
     strokes = contours.strokes(level, ridges)
     repeats.check(strokes.map(stroke => stroke.segment))
-    joining.lines(strokes)
+    exact = joining.lines(strokes)
+    if coarse_unit is some(unit) { rounded_lines.lines(exact, unit) } else { exact }
   })
 }
 
 type Speller { notation: Notation, greatest_scale: Rise }
-  claim @notation.fractions.are_fine_enough(@greatest_scale)
+  claim @notation.fractions.suit(@greatest_scale)
 
-fn Speller.new(contours: Contours, origin: Origin) -> Speller {
+fn Speller.new(contours: Contours, origin: Origin, max_decimals: DecimalCount?) -> Speller {
   greatest_scale = contours.greatest_scale
-  Speller { notation: Notation(origin, greatest_scale, cuts.count(contours.found)), greatest_scale }
+  notation = Notation(origin, greatest_scale, cuts.count(contours.found), max_decimals)
+  Speller { notation, greatest_scale }
 }
 
 fn Speller.add_rows(self, edit text: List<u8>, line: Line, number: Int) {

@@ -3,6 +3,7 @@ import sim
 import ./fixtures { any_points }
 import ./geometry { Point, max_height, max_offset }
 import ./levels { Levels }
+import ./merging { Crowded }
 import ./mesh { Mesh }
 import ./naive
 import ./patch
@@ -10,8 +11,19 @@ import ./repeats { Repeated }
 import ./segment_csv
 import ./slicing { Triangle }
 
-fn text_of(contours: Contours, origin: Origin, layout: Layout = :csv) -> Text {
-  write(contours, origin, layout, List<u8>(), (edit all, text) => all.extend(text))
+fn text_of(
+  contours: Contours,
+  origin: Origin,
+  layout: Layout = :csv,
+  max_decimals: DecimalCount? = none,
+) -> Text {
+  write(contours, origin, layout, max_decimals, List<u8>(), (edit all, text) => all.extend(text))
+    .into_text_lossy()
+}
+
+fn segments_of(contours: Contours, origin: Origin, max_decimals: DecimalCount?) -> Text {
+  segment_csv
+    .write(contours, origin, max_decimals, List<u8>(), (edit all, text) => all.extend(text))
     .into_text_lossy()
 }
 
@@ -40,13 +52,11 @@ fn rows_in_dxf(dxf: Str) -> List<List<Text>> {
 }
 
 // The lines have to be numbered in turn, and their steps spelled just as the segments are.
-fn expect_same_segments(contours: Contours, origin: Origin) {
-  segments = segment_csv
-    .write(contours, origin, none, List<u8>(), (edit all, text) => all.extend(text))
-    .into_text_lossy()
+fn expect_same_segments(contours: Contours, origin: Origin, max_decimals: DecimalCount? = none) {
+  segments = segments_of(contours, origin, max_decimals)
   var steps = List<Text>()
-  rows = rows_of(text_of(contours, origin))
-  expect rows_in_dxf(text_of(contours, origin, :dxf(none))) == rows
+  rows = rows_of(text_of(contours, origin, :csv, max_decimals))
+  expect rows_in_dxf(text_of(contours, origin, :dxf(none), max_decimals)) == rows
   for index, line in rows.chunks_by(row => row[..2].join(",")) {
     expect line[0][1] == "{index + 1}"
     for k in 1..line.size {
@@ -64,6 +74,18 @@ test "both layouts have the segments that are written loose" (seed: u32) {
   corners = [0, -width / 2, 5_400_000_000, Int.min_value(), Int.max_value() - width]
   origin = Origin { x: sim.one_of(corners), y: sim.one_of(corners) }
   expect_same_segments(fixtures.contours(ground, relief / 4), origin)
+}
+
+test "with few decimals, both layouts still have the segments that are written loose" (seed: u32) {
+  (points, interval) = fixtures.crowded_survey(seed)
+  contours = fixtures.contours(Mesh(points) catch _ { return }, interval)
+  (origin, count) = (Origin { x: -3, y: 99_998 }, DecimalCount(sim.one_of([0, 0, 1, 2])))
+  _ = text_of(contours, origin, :csv, count) catch Crowded(crowded) {
+    expect segments_of(contours, origin, count) fails Crowded { level: crowded.level }
+    return
+  }
+
+  expect_same_segments(contours, origin, count)
 }
 
 test "enough lines for several jobs" {
@@ -95,5 +117,6 @@ test "a segment that's drawn twice is refused" {
     contours,
     Origin { x: 0, y: 0 },
     each(Layout.csv, Layout.dxf(none)),
+    each<DecimalCount?>(none, 0),
   ) fails Repeated { level: 10 }
 }

@@ -3,9 +3,11 @@ import cli
 import cores
 import io
 import ./cuts { Cuts }
+import ./decimals { DecimalCount }
 import ./gathering { Contours }
 import ./levels { Interval, Levels }
 import ./line_output
+import ./merging
 import ./mesh { Mesh }
 import ./patch { Patch }
 import ./race { Rounds }
@@ -25,6 +27,7 @@ data Trace {
   interval: Interval,          // the height between contours
   format: Format = :segments,  // loose segments or joined lines as CSV, or lines for CAD
   index: Interval?,            // in DXF, put the multiples of this height on the layer INDEX
+  decimals: DecimalCount?,     // round x and y to at most this many decimals of a millimetre
   rounds: Rounds = 5,          // how many times to time each method
 }
   where index is none or format is :dxf, "--index needs --format dxf",
@@ -42,7 +45,11 @@ data Bench {
 Command is cli.Cli
 
 Trace is cli.Cli {
-  file as "FILE", interval as "-i --interval MM", format as "--format", index as "--index MM"
+  file as "FILE",
+  interval as "-i --interval MM",
+  format as "--format",
+  index as "--index MM",
+  decimals as "--decimals N"
 }
 
 Bench is cli.Cli { points as "-n --points", intervals as "-i --interval MM" }
@@ -55,16 +62,34 @@ fn run_trace(options: Trace, sweep_patches: fn([Patch], Levels) -> List<Cuts>) {
   (patches, points) = ground.into_parts()
   contours = Contours(found, patches, points)
   match options.format {
-    :segments => segment_csv.write(contours, origin, none, (), (edit _, text) => write_stdout(text))
-    :lines => write_lines(contours, origin, :csv)
-    :dxf => write_lines(contours, origin, :dxf(options.index))
+    :segments => segment_csv.write(
+      contours,
+      origin,
+      options.decimals,
+      (),
+      (edit _, text) => write_stdout(text),
+    )
+    :lines => write_lines(contours, origin, :csv, options.decimals)
+    :dxf => write_lines(contours, origin, :dxf(options.index), options.decimals)
   }
 
   write_stderr(race.report([score]))
 }
 
-fn write_lines(contours: Contours, origin: survey.Origin, layout: line_output.Layout) {
-  line_output.write(contours, origin, layout, (), (edit _, text) => write_stdout(text))
+fn write_lines(
+  contours: Contours,
+  origin: survey.Origin,
+  layout: line_output.Layout,
+  max_decimals: DecimalCount?,
+) {
+  line_output.write(
+    contours,
+    origin,
+    layout,
+    max_decimals,
+    (),
+    (edit _, text) => write_stdout(text),
+  )
 }
 
 fn write_stdout(text: [u8]) { io.with_stdout(add => add(text)) }
@@ -109,7 +134,12 @@ fn main() -> u8 {
 fn run_command_line(sweep_patches: fn([Patch], Levels) -> List<Cuts>) -> u8 {
   command = cli.read<Command>("contours") catch e { return cli.report(e) }
   run(command, sweep_patches) catch e {
-    exit_code: u8 = if e is race.Disagreement(_) | repeats.Repeated(_) { 1 } else { 2 }
+    exit_code: u8 = if e is race.Disagreement(_) | repeats.Repeated(_) | merging.Crowded(_) {
+      1
+    } else {
+      2
+    }
+
     return io.report(exit_code, "contours: {e}")
   }
 

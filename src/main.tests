@@ -282,3 +282,166 @@ test "an index is refused unless it's for DXF, and a positive multiple of the in
     }
   })
 }
+
+test "whole millimetres, in lines" with scenarios {
+  with_tool(() => {
+    input = "-1000 0 -300\n2000 0 600\n0 1000 0\n"
+    expect output_of("-i 250 --format lines --decimals 0", input) == """
+      level,line,x,y
+      -250,1,-833,167
+      -250,1,-833,0
+      0,2,0,1000
+      0,2,0,0
+      250,3,833,583
+      250,3,833,0
+      500,4,1667,167
+      500,4,1667,0
+
+      """
+  })
+}
+
+test "two decimals, in segments" with scenarios {
+  with_tool(() => {
+    input = "512000000 5400000000 100\n512007000 5400000000 1000\n512000000 5400011000 800\n"
+    expect output_of("-i 250 --decimals 2", input) == """
+      level,x1,y1,x2,y2
+      250,512001166.67,5400000000,512000000,5400002357.14
+      500,512003111.11,5400000000,512000000,5400006285.71
+      750,512005055.56,5400000000,512000000,5400010214.29
+
+      """
+  })
+}
+
+test "one decimal, in DXF" with scenarios {
+  with_tool(() => {
+    input = "0 0 0\n4000 0 0\n4000 4000 800\n0 4000 800\n2000 2000 1200\n"
+    expected = """
+      0 SECTION 2 ENTITIES
+      0 POLYLINE 8 CONTOUR 66 1 10 0 20 0 30 500 70 0
+      0 VERTEX 8 CONTOUR 10 0 20 2500 30 500
+      0 VERTEX 8 CONTOUR 10 833.3 20 833.3 30 500
+      0 VERTEX 8 CONTOUR 10 3166.7 20 833.3 30 500
+      0 VERTEX 8 CONTOUR 10 4000 20 2500 30 500
+      0 SEQEND
+      0 POLYLINE 8 INDEX 66 1 10 0 20 0 30 1000 70 1
+      0 VERTEX 8 INDEX 10 1000 20 3000 30 1000
+      0 VERTEX 8 INDEX 10 1666.7 20 1666.7 30 1000
+      0 VERTEX 8 INDEX 10 2333.3 20 1666.7 30 1000
+      0 VERTEX 8 INDEX 10 3000 20 3000 30 1000
+      0 SEQEND
+      0 ENDSEC
+      0 EOF
+      """
+
+    expect output_of("-i 500 --format dxf --index 1000 --decimals 1", input) == items(expected)
+  })
+}
+
+test "a half goes east or north" with scenarios {
+  with_tool(() => {
+    input = "-1001 -1001 0\n2002 -1000 1000\n1000 4000 1000\n"
+    expect output_of("-i 500 --format lines --decimals 0", input) == """
+      level,line,x,y
+      500,1,0,1500
+      500,1,501,-1000
+      1000,2,1000,4000
+      1000,2,2002,-1000
+
+      """
+  })
+}
+
+test "a coordinate is rounded once, from its exact position" with scenarios {
+  with_tool(() => {
+    input = "0 0 499\n3102 0 530\n0 24999 524\n"
+    expect output_of("-i 500 --format lines --decimals 2", input) == """
+      level,line,x,y
+      500,1,0,999.96
+      500,1,100.06,0
+
+      """
+  })
+}
+
+test "rounding leaves no trailing zeros and no bare point" with scenarios {
+  with_tool(() => {
+    input = "0 0 499\n3100 0 530\n0 24999 524\n"
+    expect output_of("-i 500 --format lines --decimals 1", input) == """
+      level,line,x,y
+      500,1,0,1000
+      500,1,100,0
+
+      """
+  })
+}
+
+test "--decimals never adds digits" with scenarios {
+  with_tool(() => {
+    input = "-1000 0 -300\n2000 0 600\n0 1000 0\n"
+    expect output_of("-i 250 --format lines --decimals 17", input) == """
+      level,line,x,y
+      -250,1,-833.333333,166.666667
+      -250,1,-833.333333,0
+      0,2,0,1000
+      0,2,0,0
+      250,3,833.333333,583.333333
+      250,3,833.333333,0
+      500,4,1666.666667,166.666667
+      500,4,1666.666667,0
+
+      """
+  })
+}
+
+test "decimals are refused unless they're a whole number from 0 to 17" with scenarios {
+  with_tool(() => {
+    for count in ["18", "-1", "1.5", "1e1", "two", "99999999999999999999", ""] {
+      refused = run_command(
+        "trace -i 250 --decimals {count}",
+        input: "-1000 0 -300\n2000 0 600\n0 1000 0\n",
+      )
+      expect (refused.exit_code, refused.stdout) == (2, "")
+        and refused.stderr.contains("--decimals")
+    }
+
+    expect run_command("bench --decimals 1").exit_code == 2
+    expect run_command("trace --help").stdout.contains("--decimals N")
+  })
+}
+
+test "a peak that rounds to a point draws nothing, in any format" with scenarios {
+  with_tool(() => {
+    input = "0 0 0\n40 0 0\n40 40 0\n0 40 0\n20 20 501\n"
+    options = "-i 500 --format {each(Format.all).name}"
+    expect output_of("{options} --decimals 0", input) == output_of(options, no_contours)
+    expect output_of("{options} --decimals 2", input).contains("19.96")
+  })
+}
+
+test "a wall that rounds to no width is drawn once, and such a ditch isn't drawn" with scenarios {
+  with_tool(() => {
+    wall = "0 0 501\n90 0 501\n45 99 1\n45 -99 1\n"
+    expect output_of("-i 500 --decimals 0", wall) == "level,x1,y1,x2,y2\n500,90,0,0,0\n"
+    expect output_of("-i 500 --decimals 0 --format lines", wall)
+      == "level,line,x,y\n500,1,0,0\n500,1,90,0\n"
+
+    ditch = "0 0 499\n90 0 499\n45 99 999\n45 -99 999\n"
+    expect output_of("-i 500 --decimals 0", ditch) == "level,x1,y1,x2,y2\n"
+    expect output_of("-i 500 --decimals 0 --format lines", ditch) == "level,line,x,y\n"
+  })
+}
+
+test "a level that can't be rounded by the rules stops the run, in any format" with scenarios {
+  with_tool(() => {
+    // Two segments run the same way between the same rounded ends, and none runs back.
+    input = "2 2 25\n3 3 15\n7 6 14\n4 4 27\n4 5 5\n"
+    options = "-i 20 --format {each(Format.all).name}"
+    stopped = run_command("trace {options} --decimals 0", input: input)
+    expect (stopped.exit_code, stopped.stderr)
+      == (1, "contours: rounding would write a segment twice at level 20, so use more --decimals\n")
+    expect not stopped.stdout.lines().any(line => line == "POLYLINE" or line.starts_with("20,"))
+    expect output_of("{options} --decimals 1", input).size > stopped.stdout.size
+  })
+}

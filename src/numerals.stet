@@ -215,7 +215,7 @@ pub fn Notation.new(
   origin: Origin,
   greatest_scale: Rise,
   segment_count: Size,
-  max_decimals: DecimalCount? = none,
+  max_decimals: DecimalCount?,
 ) -> Notation {
   claim result.fractions.suit(greatest_scale)
   claim if max_decimals is none { result.fractions.are_fine_enough(greatest_scale) }

@@ -1,6 +1,5 @@
 import sim
 import ./fixtures
-import ./geometry { Point, turn }
 import ./merging { Crowded, Spot }
 import ./mesh { Mesh }
 import ./slicing { Position }
