@@ -167,8 +167,8 @@ pub inline fn Ruler.put(
     and out[..result] == field(@corner, numerator, scale, fractions.unit())
 
   (whole, rest) = (u64(numerator) / u64(scale), u64(numerator) % u64(scale))
-  carry = decimals.carries(Int(rest), scale, fractions.precision.unit)
-  marks = u32(whole + u64(carry) + @phase)
+  var marks = u32(whole + @phase)
+  if fractions.coarse_unit is some(unit) { marks += u32(decimals.carries(Int(rest), scale, unit)) }
   if scale > fractions.greatest_scale or marks / 10_000 >= @leads.size {
     return @put_digits(edit out, numerator, scale, fractions.precision)
   }
@@ -203,9 +203,9 @@ simd fn Ruler.put_digits(
     and out[..result] == field(@corner, numerator, scale, precision.unit)
 
   (whole, units) = decimals.split(numerator, scale, precision.unit)
-  carry = units == precision.unit
+  carries = units == precision.unit
   out[0] = ','
-  1 + precision.put(edit out[1..], @corner + whole + Int(carry), if carry { 0 } else { units })
+  1 + precision.put(edit out[1..], @corner + whole + Int(carries), if carries { 0 } else { units })
 }
 
 // How a run spells its coordinates, which is the same in every format.
