@@ -7,6 +7,8 @@ import ./geometry { Height }
 import ./repeats
 import ./slicing { Position, Segment }
 
+part proofs/merging
+
 // A rounded position, in units east and north of the site's corner.
 pub type Spot = (i128, i128)
 
@@ -19,8 +21,27 @@ pub inline fn spot_of(position: Position, unit: Unit) -> Spot {
   (i128(x) * unit + x_units, i128(y) * unit + y_units)
 }
 
+spec fn is_same_spot(a: Position, b: Position, unit: Int) -> Bool {
+  rounded(a.x, a.scale, unit) == rounded(b.x, b.scale, unit)
+    and rounded(a.y, a.scale, unit) == rounded(b.y, b.scale, unit)
+}
+
+pub spec fn has_length(segment: Segment, unit: Int) -> Bool {
+  opaque
+  not is_same_spot(segment.start, segment.end, unit)
+}
+
+// They round to the same ends, whichever way round they are.
+pub spec fn are_alike(a: Segment, b: Segment, unit: Int) -> Bool {
+  opaque
+  (is_same_spot(a.start, b.start, unit) and is_same_spot(a.end, b.end, unit))
+    or (is_same_spot(a.start, b.end, unit) and is_same_spot(a.end, b.start, unit))
+}
+
 // The same whichever way the segment runs.
 inline fn rounded_ends(segment: Segment, unit: Unit) -> (Spot, Spot) {
+  claim result == ends_of(segment, unit)
+
   (start, end) = (spot_of(segment.start, unit), spot_of(segment.end, unit))
   if start < end { (start, end) } else { (end, start) }
 }
@@ -45,32 +66,124 @@ pub Crowded is Shown {
   }
 }
 
+// Nothing that's drawn has zero length or is drawn twice, and nothing is lost for any other reason.
+pub spec fn are_sound(fates: [Fate], segments: [Segment], unit: Int) -> Bool {
+  lose_only_twins(fates, segments, unit) and every a in 0..fates.size {
+    every b in 0..fates.size {
+      if are_twins(a, b, segments, unit) { not (fates[a].is_drawn and fates[b].is_drawn) }
+    }
+  }
+}
+
+pub spec fn lose_only_twins(fates: [Fate], segments: [Segment], unit: Int) -> Bool {
+  fates.size == segments.size and every index, fate in fates {
+    (fate is :shrunk) == not has_length(segments[index], unit)
+      and (fate is :kept | :shrunk
+        or any other in 0..fates.size { are_twins(index, other, segments, unit) })
+  }
+}
+
+pub spec fn are_twins(a: Int, b: Int, segments: [Segment], unit: Int) -> Bool {
+  a != b
+    and 0 <= a < segments.size
+    and 0 <= b < segments.size
+    and has_length(segments[a], unit)
+    and are_alike(segments[a], segments[b], unit)
+}
+
 // Where there's a choice, it draws the earliest. `stroke_at` gives a segment its direction, which
 // is only needed if another has the same rounded ends.
 pub fn merge(segments: [Segment], unit: Unit, stroke_at: fn(Size) -> Stroke) -> Merger {
+  claim if succeeds { are_sound(result.fates, segments, unit) }
+
   var merger = Merger { fates: [], cancelled: [] }, prints = List<u32>()
-  for segment in segments {
+  for done, segment in segments {
+    invariant merger.fates.size == done and prints.size == done
+    invariant every index, fate in merger.fates {
+      fate == if has_length(segments[index], unit) { Fate.kept } else { Fate.shrunk }
+    }
+
+    invariant every index, print in prints { print == fingerprint(ends_of(segments[index], unit)) }
+
     ends = rounded_ends(segment, unit)
+    proof ends_are_exact(segment, segment, unit)
     merger.fates.push(if ends.0 == ends.1 { :shrunk } else { :kept })
     prints.push(fingerprint(ends))
   }
 
-  shared = repeats.shared_prints(prints)
-  if shared.is_empty() { return merger }
+  bundles = bundles_of(segments, prints, unit)
+  for done, bundle in bundles {
+    invariant lose_only_twins(merger.fates, segments, unit)
+    invariant twins_wait_in(bundles[done..], merger.fates, segments, unit)
 
-  var bundles = Map<(Spot, Spot), List<Size>>()
-  for index, print in prints {
-    if merger.fates[index] is :kept and shared.has(print) {
-      bundles.get_or_insert(rounded_ends(segments[index], unit), []).push(index)
-    }
-  }
-
-  for ends, bundle in bundles {
-    if bundle.size == 1 { continue }
-    merger.settle(bundle.map(index => Strand(index, stroke_at(index), ends.0, unit)))
+    spec before = merger.fates
+    from = spot_of(segments[bundle[0]].start, unit)
+    merger.settle(bundle, bundle.map(index => Strand(stroke_at(index), from, unit)))
+    proof settling_is_sound(bundles[done..], before, merger.fates, segments, unit)
   }
 
   merger
+}
+
+// Groups the segments that have a length, and the same rounded ends as another. Only those that
+// share a fingerprint are compared exactly, and most levels have none.
+fn bundles_of(segments: [Segment], prints: [u32], unit: Unit) -> List<List<Size>> {
+  proved require prints.size == segments.size,
+    every index, print in prints { print == fingerprint(ends_of(segments[index], unit)) }
+  claim every bundle in result { is_bundle(bundle, segments, unit) }
+  claim every a in 0..segments.size {
+    every b in 0..segments.size {
+      if are_twins(a, b, segments, unit) {
+        any bundle in result { bundle.has(a) and bundle.has(b) }
+      }
+    }
+  }
+
+  shared = repeats.shared_prints(prints)
+  proof twins_share_prints(segments, prints, unit)
+  if shared.is_empty() { return [] }
+
+  var groups = Map<(Spot, Spot), List<Size>>()
+  for index, print in prints {
+    invariant every ends, group in groups {
+      ends.0 != ends.1
+        and group.strictly_sorted((a, b) => a < b)
+        and every member in group { member < index and ends == ends_of(segments[member], unit) }
+    }
+
+    invariant every earlier in 0..index {
+      if has_length(segments[earlier], unit) and shared.has(prints[earlier]) {
+        groups.get(ends_of(segments[earlier], unit)) is some(group) and group.has(earlier)
+      }
+    }
+
+    if not shared.has(print) { continue }
+    ends = rounded_ends(segments[index], unit)
+    proof ends_are_exact(segments[index], segments[index], unit)
+    if ends.0 != ends.1 { groups.get_or_insert(ends, []).push(index) }
+  }
+
+  bundles = groups.values().filter(group => group.size > 1)
+  proof all_ends_are_exact(segments, unit)
+  prove every a in 0..segments.size {
+    every b in 0..segments.size {
+      if are_twins(a, b, segments, unit) {
+        groups.get(ends_of(segments[a], unit)) is some(group)
+          and group.has(a)
+          and group.has(b)
+          and group.size > 1
+          and bundles.has(group)
+      }
+    }
+  }
+
+  prove every ends, group in groups {
+    if group.size > 1 { is_bundle(group, segments, unit) }
+  } by {
+    group_is_bundle(group, ends, segments, unit)
+  }
+
+  bundles
 }
 
 inline fn fingerprint(ends: (Spot, Spot)) -> u32 {
@@ -78,13 +191,12 @@ inline fn fingerprint(ends: (Spot, Spot)) -> u32 {
 }
 
 // One of a bundle of segments with the same rounded ends, which are all turned to run one way.
-data Strand { index: Size, segment: Segment, lower_ground: Side }
+data Strand { segment: Segment, lower_ground: Side }
 type Side = left | right | both
 
-fn Strand.new(index: Size, stroke: Stroke, from: Spot, unit: Unit) -> Strand {
+fn Strand.new(stroke: Stroke, from: Spot, unit: Unit) -> Strand {
   is_turned = spot_of(stroke.segment.start, unit) != from
   Strand {
-    index,
     segment: if is_turned { stroke.segment.reversed() } else { stroke.segment },
     lower_ground: if stroke.is_ridge { :both } else if is_turned { :left } else { :right },
   }
@@ -92,20 +204,34 @@ fn Strand.new(index: Size, stroke: Stroke, from: Spot, unit: Unit) -> Strand {
 
 // Taking out strands in opposite pairs leaves as many arriving at each point as leaving it, so no
 // line has to end there.
-fn Merger.settle(edit self, strands: [Strand]) {
-  along = strands.filter(strand => strand.lower_ground is :right)
-  against = strands.filter(strand => strand.lower_ground is :left)
+fn Merger.settle(edit self, bundle: [Size], strands: [Strand]) {
+  claim if succeeds { is_settled(bundle, old @fates, @fates) }
+
+  var along = List<Size>(), against = List<Size>()
+  for k, index in bundle {
+    invariant every member in along + against { bundle.has(member) }
+    invariant @fates.size == old @fates.size and every other, fate in @fates {
+      fate == if bundle[..k].has(other) { Fate.hidden } else { (old @fates)[other] }
+    }
+
+    @fates[index] = :hidden
+    match strands[k].lower_ground {
+      :right => along.push(index)
+      :left => against.push(index)
+      :both => {}
+    }
+  }
+
   (more, fewer) = if along.size < against.size { (against, along) } else { (along, against) }
   spare = more.size - fewer.size
   if spare > 1 { fail Crowded { level: strands[0].segment.level } }
 
-  for strand in strands { @fates[strand.index] = :hidden }
-  for k, strand in fewer { @cancelled.push((strand.index, more[spare + k].index)) }
+  for k, index in fewer { @cancelled.push((index, more[spare + k])) }
 
   if spare == 1 {
-    @fates[more[0].index] = :kept
+    @fates[more[0]] = :kept
   } else if has_lower_ground_on_both_sides(strands) {
-    @fates[strands[0].index] = :ridge
+    @fates[bundle[0]] = :ridge
   }
 }
 

@@ -30,7 +30,7 @@ test "high ground with no width is drawn once, and low ground isn't drawn" {
     == Merger { fates: [:ridge, :hidden], cancelled: [(1, 0)] }
   expect merged([westward(2), eastward(1)]).fates == [:ridge, :hidden]
   expect merged([westward(1), eastward(2)])
-    == Merger { fates: [:hidden, :hidden], cancelled: [(0, 1)] }
+    == Merger { fates: [:hidden, :hidden], cancelled: [(1, 0)] }
 }
 
 test "the outermost of a bundle say whether it's a ridge" {

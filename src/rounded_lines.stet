@@ -3,17 +3,27 @@
 import ./decimals { Unit }
 import ./gathering { Stroke }
 import ./joining { Line }
-import ./merging { spot_of }
+import ./merging { Merger, spot_of }
 import ./slicing { Segment }
 
 // The lines' points are still exact, and are rounded as they're written.
 pub fn lines(exact: [Line], unit: Unit) -> List<Line> {
-  Steps { segments, is_ridge, next } = steps_of(exact)
-  merger = merging.merge(segments, unit, step => Stroke {
-    segment: segments[step],
-    is_ridge: is_ridge[step],
+  steps = steps_of(exact)
+  merger = merging.merge(steps.segments, unit, step => Stroke {
+    segment: steps.segments[step],
+    is_ridge: steps.is_ridge[step],
   })
 
+  drawn_chains(steps, merger).map(chain => line_along(steps.segments, chain, unit))
+}
+
+fn drawn_chains(steps: Steps, merger: Merger) -> List<Chain> {
+  require steps.next.size == merger.fates.size
+
+  // Every step that's drawn is in exactly one chain, exactly once, and the others are in none.
+  claim every step, fate in merger.fates { times_in(result, step) == Int(fate.is_drawn) }
+
+  Steps { is_ridge, next, .. } = steps
   fates = merger.fates
   in_ridge = List.filled_by(
     fates.size,
@@ -34,7 +44,7 @@ pub fn lines(exact: [Line], unit: Unit) -> List<Line> {
 
   var chains = chains_of(along_slope, in_slope, false) + chains_of(along_ridge, in_ridge, true)
   chains.sort_by_int(chain => chain.first)
-  chains.map(chain => line_along(segments, chain, unit))
+  chains
 }
 
 // The lines' steps, numbered in the order that they come, each with the one that follows it.
@@ -61,6 +71,9 @@ fn steps_of(exact: [Line]) -> Steps {
 type Chain { first: Size, drawn: List<Size>, is_ridge: Bool }
 
 fn chains_of(next: [Size?], is_drawn: [Bool], is_ridge: Bool) -> List<Chain> {
+  proved require is_drawn.size == next.size
+  claim every step in 0..next.size { times_in(result, step) == Int(is_drawn[step]) }
+
   var follows_another = List.filled(next.size, false)
   for follower in next {
     if follower is some(step) { follows_another[step] = true }
@@ -70,6 +83,14 @@ fn chains_of(next: [Size?], is_drawn: [Bool], is_ridge: Bool) -> List<Chain> {
   var chains = List<Chain>(), is_used = List.filled(next.size, false)
   for takes_rings in [false, true] {
     for first in 0..next.size {
+      invariant is_used.size == next.size and every step in 0..next.size {
+        times_in(chains, step) == Int(is_drawn[step] and is_used[step])
+      }
+
+      invariant if takes_rings {
+        every done in 0..first { is_used[done] }
+      }
+
       if follows_another[first] and not takes_rings { continue }
       drawn = follow(first, next, is_drawn, edit is_used)
       if not drawn.is_empty() { chains.push(Chain { first, drawn, is_ridge }) }
@@ -79,10 +100,26 @@ fn chains_of(next: [Size?], is_drawn: [Bool], is_ridge: Bool) -> List<Chain> {
   chains
 }
 
+spec fn times_in(chains: [Chain], step: Size) -> Int {
+  chains.sum(chain => chain.drawn.count_of(step))
+}
+
+spec fn are_newly_used(steps: [Size], is_drawn: [Bool], before: [Bool], after: [Bool]) -> Bool {
+  before.size == is_drawn.size and after.size == is_drawn.size and every step in 0..is_drawn.size {
+    (after[step] or not before[step])
+      and steps.count_of(step) == Int(is_drawn[step] and after[step] and not before[step])
+  }
+}
+
 // Marks the steps from `first` on as used, and returns those that are drawn.
 fn follow(first: Size, next: [Size?], is_drawn: [Bool], edit is_used: [Bool]) -> List<Size> {
+  proved require is_drawn.size == next.size, is_used.size == next.size, first < next.size
+  claim is_used[first] and are_newly_used(result, is_drawn, old is_used, is_used)
+
   var drawn = List<Size>(), step = first
   while not is_used[step] {
+    invariant are_newly_used(drawn, is_drawn, old is_used, is_used)
+
     is_used[step] = true
     if is_drawn[step] { drawn.push(step) }
     step = next[step] else break
@@ -102,6 +139,6 @@ fn line_along(segments: [Segment], chain: Chain, unit: Unit) -> Line {
     points,
     is_closed,
     is_ridge: chain.is_ridge,
-    route: proof_only(chain.drawn),
+    route: proof_only(chain.drawn.map(step => 2 * step)),
   }
 }

@@ -4,7 +4,7 @@ import sorted/numbers
 import ./cuts
 import ./decimals { DecimalCount, Unit }
 import ./gathering { Contours, PatchRun, Ridges, Stroke, jobs_of }
-import ./merging
+import ./merging { are_alike, has_length }
 import ./numerals { Notation, coordinate_room }
 import ./repeats { Repeated, are_fingerprints, has_repeat }
 import ./slicing { Position, Segment }
@@ -65,6 +65,18 @@ fn text_of(contours: Contours, runs: [PatchRun], ridges: Ridges, notation: Notat
   text
 }
 
+// After rounding, every row has a length, and no two are the same.
+spec fn stay_apart(segments: [Segment], order: [u64], unit: Int) -> Bool {
+  every row, index in order {
+    index < segments.size
+      and has_length(segments[Int(index)], unit)
+      and every earlier in order[..row] {
+        earlier < segments.size
+          and not are_alike(segments[Int(earlier)], segments[Int(index)], unit)
+      }
+  }
+}
+
 // The part of `order` that's still drawn after rounding.
 fn drawn_rows(
   segments: [Segment],
@@ -72,6 +84,8 @@ fn drawn_rows(
   unit: Unit,
   find_strokes: fn() -> List<Stroke>,
 ) -> List<u64> {
+  claim if succeeds { stay_apart(segments, result, unit) }
+
   // Merging mustn't hide a segment that was found twice.
   repeats.check(segments)
 
@@ -83,6 +97,11 @@ fn drawn_rows(
 
   var drawn = List<u64>()
   for row, index in order {
+    invariant stay_apart(segments, drawn, unit)
+    invariant every item in drawn {
+      any earlier in 0..row { order[earlier] == item and merger.fates[earlier].is_drawn }
+    }
+
     if merger.fates[row].is_drawn { drawn.push(index) }
   }
 
@@ -142,6 +161,10 @@ const page_size = 4096
 simd fn add_rows(edit text: List<u8>, segments: [Segment], order: [u64], notation: Notation) {
   proved require every segment in segments { notation.fractions.suit(segment.scale()) }
   proved require every segment in segments { segment.level == segments[0].level }
+  proved require if notation.fractions.coarse_unit is some(unit) {
+    stay_apart(segments, order, unit)
+  }
+
   claim text == old text + rows(notation, segments, order)
   claim fails == has_repeat(segments, order)
 
