@@ -34,15 +34,15 @@ undirected() {
     | LC_ALL=C sort | cksum
 }
 
-# Joins the survey that `expect` last traced.
+# expect_lines [OPTION...]: joins the survey that was last traced.
 expect_lines() {
-  "$PROGRAM" trace survey.csv --interval 250 --format lines > lines.csv
+  "$PROGRAM" trace survey.csv --interval 250 --format lines "$@" > lines.csv
   steps=$(awk -F, '$2 == line { print $1 "," from "," $3 "," $4 } { line = $2; from = $3 "," $4 }' \
     lines.csv | undirected)
   test "$steps" = "$(tail -n +2 segments.csv | undirected)" \
     || { echo "the lines' steps aren't the segments"; exit 1; }
 
-  "$PROGRAM" trace survey.csv --interval 250 --format dxf | awk '
+  "$PROGRAM" trace survey.csv --interval 250 --format dxf "$@" | awk '
     BEGIN { print "level,line,x,y" }
     NR % 2 { code = $0; next }
     code != 0 { value[code] = $0; next }
@@ -55,7 +55,34 @@ expect_lines() {
     { entity = $0 }' | cmp - lines.csv
 
   # Neither the input's order nor the number of cores changes them.
-  tac survey.csv | $on_one_core "$PROGRAM" trace --interval 250 --format lines | cmp - lines.csv
+  tac survey.csv | $on_one_core "$PROGRAM" trace --interval 250 --format lines "$@" \
+    | cmp - lines.csv
+}
+
+# In whole millimetres, the rows are those that `expect` last found, rounded and in the same order.
+# None has zero length or is there twice, and a row is only missing for one of those reasons.
+expect_rounded() {
+  mv segments.csv exact.csv
+  "$PROGRAM" trace survey.csv --interval 250 --decimals 0 > segments.csv
+  tail -n +2 exact.csv | awk -F, '
+    function whole(text, part) {
+      split(text, part, ".")
+      return sprintf("%.0f", part[1] + (part[2] ~ /^[5-9]/))
+    }
+    function advance() { if ((getline written < "segments.csv") <= 0) written = "" }
+    function end_level(key) {
+      for (key in count) if (count[key] == 1 && !drawn[key]) { print "lost: " key; bad = 1 }
+      split("", count); split("", drawn)
+    }
+    BEGIN { advance(); advance() }
+    $1 != level { end_level(); level = $1 }
+    {
+      a = whole($2) "," whole($3); b = whole($4) "," whole($5)
+      if (a == b) next
+      key = a < b ? a " " b : b " " a
+      if (!count[key]++ && written == $1 "," a "," b) { drawn[key] = 1; advance() }
+    }
+    END { end_level(); if (written != "") print "wrong: " written; exit bad || written != "" }'
 }
 
 on_one_core="taskset -c 0"
@@ -64,6 +91,7 @@ $on_one_core true || { on_one_core=; echo "taskset can't be used, so one core is
 survey 1600 1250 1000 1  # scattered
 expect '2033413655 152991875'
 expect_lines
+expect_rounded
 
 survey 800 600 1 50      # a grid, where points share circles and there are many ridges on a level
 expect '1023401253 13760334'
@@ -72,6 +100,8 @@ expect_lines
 survey 3 100000 1000 50  # a strip, which is nearly all seam
 expect '3471706484 30730992'
 expect_lines
+expect_rounded
+expect_lines --decimals 0
 
 # A pipe's pieces end anywhere.
 test "$(cat survey.csv | "$PROGRAM" trace --interval 250 | cksum)" = "$found"
