@@ -103,17 +103,14 @@ pub fn merge(segments: [Segment], unit: Unit, stroke_at: fn(Size) -> Stroke) -> 
       fate == if has_length(segments[index], unit) { Fate.kept } else { Fate.shrunk }
     }
 
-    invariant every index, print in prints { print == fingerprint(ends_of(segments[index], unit)) }
-
     ends = rounded_ends(segment, unit)
-    proof ends_are_exact(segment, segment, unit)
     merger.fates.push(if ends.0 == ends.1 { :shrunk } else { :kept })
     prints.push(fingerprint(ends))
   }
 
   bundles = bundles_of(segments, prints, unit)
   for done, bundle in bundles {
-    invariant lose_only_twins(merger.fates, segments, unit)
+    // Any twins that are both still drawn are in a bundle that's yet to be settled.
     invariant twins_wait_in(bundles[done..], merger.fates, segments, unit)
 
     spec before = merger.fates

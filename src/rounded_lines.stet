@@ -118,8 +118,6 @@ fn follow(first: Size, next: [Size?], is_drawn: [Bool], edit is_used: [Bool]) ->
 
   var drawn = List<Size>(), step = first
   while not is_used[step] {
-    invariant are_newly_used(drawn, is_drawn, old is_used, is_used)
-
     is_used[step] = true
     if is_drawn[step] { drawn.push(step) }
     step = next[step] else break

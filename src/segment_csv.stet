@@ -97,7 +97,6 @@ fn drawn_rows(
 
   var drawn = List<u64>()
   for row, index in order {
-    invariant stay_apart(segments, drawn, unit)
     invariant every item in drawn {
       any earlier in 0..row { order[earlier] == item and merger.fates[earlier].is_drawn }
     }

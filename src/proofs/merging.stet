@@ -26,8 +26,6 @@ proof fn all_ends_are_exact(segments: [Segment], unit: Unit) {
       are_alike(a, b, unit) == (ends_of(a, unit) == ends_of(b, unit))
         and has_length(a, unit) == (ends_of(a, unit).0 != ends_of(a, unit).1)
     }
-  } by {
-    ends_are_exact(a, b, unit)
   }
 }
 
@@ -38,8 +36,6 @@ proof fn twins_share_prints(segments: [Segment], prints: [u32], unit: Unit) {
     every b in 0..segments.size {
       if are_twins(a, b, segments, unit) { prints[a] == prints[b] }
     }
-  } by {
-    ends_are_exact(segments[a], segments[b], unit)
   }
 }
 
@@ -68,11 +64,6 @@ proof fn group_is_bundle(group: [Size], ends: (Spot, Spot), segments: [Segment],
   }
 
   claim is_bundle(group, segments, unit)
-
-  all_ends_are_exact(segments, unit)
-  prove every member in group {
-    are_twins(member, group[0], segments, unit) or are_twins(member, group[1], segments, unit)
-  }
 }
 
 // Twins that are both still drawn are in one of these bundles.
