@@ -67,7 +67,8 @@ Rounding, when `--decimals` takes digits away:
   ground on both sides, and otherwise it draws nothing, like a valley floor.
 - If two or more are left over, no lines could keep rules 3, 8 and 9. The run stops with exit code 1
   before that level is written, and asks for more decimals.
-- Of the segments that could be the one that's drawn, it's the first in that format's order.
+- In `segments`, the row that's drawn for them is the first that runs the way of the one left over, or
+  for a ridge the first of all. The other formats choose likewise, in the order of the exact lines.
 - A line that's parted or joined goes where its first step was among the exact lines, and starts
   there. The ridges that follow one another along an exact line make one line.
 - An open line whose ends round to one point is closed.

@@ -43,8 +43,8 @@ with `--rounds 1`.
 
 `--format` is `segments` (the default), `lines` or `dxf`. The last two write the same segments,
 joined into lines that have the lower ground on their right, so they go anticlockwise round a hill.
-Lines may touch at a saddle, and never cross. A ridge that's exactly on a level is a line of its
-own. NOTES.md has the exact rules, and the order of the lines.
+Exact lines may touch at a saddle, and never cross. A ridge that's exactly on a level is a line of
+its own. NOTES.md has the exact rules, and the order of the lines.
 
     tmp/contours trace tmp/pyramid.txt --interval 500 --format lines
 
@@ -76,6 +76,34 @@ name its unit, so import it as millimetres.
 
 Either format takes about 0.3 s for 2,000,000 points on hills. Each level is joined on one core, so
 with 4,000,000 segments on a single level it takes about 2 s and 600 MB.
+
+## Fewer decimals
+
+By default, x and y have enough decimals to keep all places apart. `--decimals N`, from 0 to 17,
+rounds them to N decimals of a millimetre, in any format. They're rounded once, from the exact
+position, and a half goes east or north. It never adds digits, so if the run would use N or fewer
+anyway, nothing changes.
+
+    printf '0 0 499\n3102 0 530\n0 24999 524\n' | tmp/contours trace -i 500 --decimals 1
+
+That writes 100.0645… as 100.1, and 999.96 as 1000:
+
+    level,x1,y1,x2,y2
+    500,100.1,0,0,1000
+
+Joining and order still come from the exact positions. But no segment may have zero length or be
+written twice, so what's too small to show is left out, in the same way in every format:
+
+- A segment whose ends round to one point isn't written, and nor is a line that does.
+- A strip of high ground that rounds to no width is drawn once, as a ridge. A strip of low ground
+  isn't drawn. Lines close up around the strip, which can part one in two, or join two into one.
+- Rarely, where three contours of a level pass within one step of the rounding, that isn't enough.
+  The run then stops before that level with exit code 1, and asks for more decimals.
+
+Rounded lines that were that close may touch or cross. NOTES.md has the exact rules.
+
+On 2,000,000 points, the option adds 10 to 20% to the time, or up to 30% at an interval that gives
+18,000,000 segments. If nearly every segment rounds onto another, it can double it.
 
 ## Timing
 
@@ -124,12 +152,23 @@ Finding the segments (src/agreement.stet puts the first two together):
 Writing them:
 
 - A row's text is its segment's level, and each end's coordinates rounded to the nearest unit of the
-  precision, whether the digits are worked out or copied from a table. src/spelling.stet says how a
-  number is written. That each segment which was found gets a row is only tested.
-- The precision is fine enough for every segment that's written, so two coordinates on one axis that
-  differ are written differently. That it's the least such precision is only tested.
+  precision, with a half going up, whether the digits are worked out or copied from a table.
+  src/spelling.stet says how a number is written. That each segment which is to be drawn gets a row
+  is only tested.
+- If `--decimals N` is too few for the steepest cut edge, the precision is N decimals. Otherwise
+  it's fine enough for every segment that's written, so two coordinates on one axis that differ are
+  written differently. That it's the least such precision is only tested.
 
-Joining them:
+When `--decimals` takes digits away:
+
+- No row of `segments` has zero length, and no two of a level have the same ends, either way round.
+- In any format, a segment is only chosen to be left out if it rounds to no length, or to the same
+  ends as another. Of those with the same ends at most one is chosen to be drawn. Whether one is,
+  and which, is only tested.
+- Each segment that's chosen is put in exactly one line, exactly once, and no other is. That each
+  begins where the one before it ended, after rounding, is only tested.
+
+Joining them, before any rounding:
 
 - When a segment is given its direction, its triangle's corners that are below the level are on its
   right, and the others aren't.
@@ -159,7 +198,7 @@ with. The plain sweep is proved to give plain naive slicing's segments too.
 - The two methods agree. The comparison is proved to pass just when both found the same segments,
   equally often. That a difference gives exit code 1, with nothing written, is tested.
 - A triangle that's sliced has an area.
-- The precision is fine enough for each point of a line.
+- The precision is fine enough for each point of a line, unless `--decimals` takes digits away.
 
 ## What's only tested
 
@@ -177,6 +216,9 @@ with. The plain sweep is proved to give plain naive slicing's segments too.
 - That a line which isn't a ridge is closed, or has both ends on the site's edge.
 - Handing each level's segments to the join, and the text of the `lines` and `dxf` formats. On up to
   2,000,000 points, both are checked to have just the segments that `segments` writes.
+- With `--decimals`, that the three formats draw the same segments, and that a line which isn't a
+  ridge keeps its direction, and is closed or ends where exact lines do. The rows of `segments` are
+  compared with the plain version's on small, crowded surveys.
 - That the output doesn't depend on the input's order or the number of cores.
 - That each method is given its own time.
 
