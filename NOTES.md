@@ -67,8 +67,8 @@ Rounding, when `--decimals` takes digits away:
   ground on both sides, and otherwise it draws nothing, like a valley floor.
 - If two or more are left over, no lines could keep rules 3, 8 and 9. The run stops with exit code 1
   before that level is written, and asks for more decimals.
-- In `segments`, the row that's drawn for them is the first that runs the way of the one left over, or
-  for a ridge the first of all. The other formats choose likewise, in the order of the exact lines.
+- In `segments`, it's the first of their rows that stays. In the other formats it's the first among
+  the exact lines, of those that run the way of any that's left over.
 - A line that's parted or joined goes where its first step was among the exact lines, and starts
   there. The ridges that follow one another along an exact line make one line.
 - An open line whose ends round to one point is closed.

@@ -91,9 +91,14 @@ pub spec fn are_twins(a: Int, b: Int, segments: [Segment], unit: Int) -> Bool {
     and are_alike(segments[a], segments[b], unit)
 }
 
-// Where there's a choice, it draws the earliest. `stroke_at` gives a segment its direction, which
-// is only needed if another has the same rounded ends.
-pub fn merge(segments: [Segment], unit: Unit, stroke_at: fn(Size) -> Stroke) -> Merger {
+// Of twins it draws the earliest, or if they're to be joined, the earliest that runs the right way.
+// `stroke_at` gives a segment its direction, which is only needed if it has a twin.
+pub fn merge(
+  segments: [Segment],
+  unit: Unit,
+  are_joined: Bool,
+  stroke_at: fn(Size) -> Stroke,
+) -> Merger {
   claim if succeeds { are_sound(result.fates, segments, unit) }
 
   var merger = Merger { fates: [], cancelled: [] }, prints = List<u32>()
@@ -115,7 +120,7 @@ pub fn merge(segments: [Segment], unit: Unit, stroke_at: fn(Size) -> Stroke) -> 
 
     spec before = merger.fates
     from = spot_of(segments[bundle[0]].start, unit)
-    merger.settle(bundle, bundle.map(index => Strand(stroke_at(index), from, unit)))
+    merger.settle(bundle, bundle.map(index => Strand(stroke_at(index), from, unit)), are_joined)
     proof settling_is_sound(bundles[done..], before, merger.fates, segments, unit)
   }
 
@@ -201,7 +206,7 @@ fn Strand.new(stroke: Stroke, from: Spot, unit: Unit) -> Strand {
 
 // Taking out strands in opposite pairs leaves as many arriving at each point as leaving it, so no
 // line has to end there.
-fn Merger.settle(edit self, bundle: [Size], strands: [Strand]) {
+fn Merger.settle(edit self, bundle: [Size], strands: [Strand], are_joined: Bool) {
   claim if succeeds { is_settled(bundle, old @fates, @fates) }
 
   var along = List<Size>(), against = List<Size>()
@@ -226,7 +231,7 @@ fn Merger.settle(edit self, bundle: [Size], strands: [Strand]) {
   for k, index in fewer { @cancelled.push((index, more[spare + k])) }
 
   if spare == 1 {
-    @fates[more[0]] = :kept
+    @fates[if are_joined { more[0] } else { bundle[0] }] = :kept
   } else if has_lower_ground_on_both_sides(strands) {
     @fates[bundle[0]] = :ridge
   }

@@ -11,8 +11,8 @@ fn eastward(y: Int) -> Stroke { stroke((0, y), (50, y)) }
 fn westward(y: Int) -> Stroke { stroke((50, y), (0, y)) }
 fn ridge(y: Int) -> Stroke { stroke((0, y), (50, y), true) }
 
-fn merged(strokes: [Stroke], unit: Unit = 1) -> Merger {
-  merge(strokes.map(each => each.segment), unit, index => strokes[index])
+fn merged(strokes: [Stroke], unit: Unit = 1, are_joined: Bool = true) -> Merger {
+  merge(strokes.map(each => each.segment), unit, are_joined, index => strokes[index])
 }
 
 test "a segment whose ends round to one point isn't drawn" {
@@ -45,6 +45,12 @@ test "a segment that's left over is drawn, and two are refused" {
     == Merger { fates: [:hidden, :kept, :hidden], cancelled: [(0, 2)] }
   expect merged([ridge(1), westward(2)]) == Merger { fates: [:hidden, :kept], cancelled: [] }
   expect merged([eastward(1), eastward(3)]) fails Crowded { level: 7 }
+}
+
+test "among loose segments the earliest twin is drawn, whichever way it runs" {
+  expect merged([westward(2), eastward(1), eastward(3)], are_joined: false).fates
+    == [:kept, :hidden, :hidden]
+  expect merged([ridge(1), westward(2)], are_joined: false).fates == [:kept, :hidden]
 }
 
 test "strands are told apart exactly, however long and close they are" {

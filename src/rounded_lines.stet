@@ -9,7 +9,7 @@ import ./slicing { Segment }
 // The lines' points are still exact, and are rounded as they're written.
 pub fn lines(exact: [Line], unit: Unit) -> List<Line> {
   steps = steps_of(exact)
-  merger = merging.merge(steps.segments, unit, step => Stroke {
+  merger = merging.merge(steps.segments, unit, are_joined: true, step => Stroke {
     segment: steps.segments[step],
     is_ridge: steps.is_ridge[step],
   })

@@ -90,7 +90,7 @@ fn drawn_rows(
   repeats.check(segments)
 
   var strokes = List<Stroke>()
-  merger = merging.merge(order.map(index => segments[Int(index)]), unit, row => {
+  merger = merging.merge(order.map(index => segments[Int(index)]), unit, are_joined: false, row => {
     if strokes.is_empty() { strokes = find_strokes() }
     strokes[Int(order[row])]
   })
