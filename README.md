@@ -130,8 +130,9 @@ fast. It loses when there are few levels and most triangles cross one, since it 
 
 ## What's proved
 
-All of this is about the code that runs. It starts from whatever triangles are in the patches, and
-ends at the text of one level's rows of segments, or at one level's lines before they're written.
+All of this is about the code that runs. The proofs about contours take the triangles as given, in
+their patches of up to 8,192. For `segments`, they reach the text of one level's rows. For `lines`
+and `dxf`, they stop before the text, so what those two formats write is only tested.
 
 Finding the segments (src/agreement.stet puts the first two together):
 
@@ -151,22 +152,23 @@ Finding the segments (src/agreement.stet puts the first two together):
 
 Writing them:
 
-- A row's text is its segment's level, and each end's coordinates rounded to the nearest unit of the
-  precision, with a half going up, whether the digits are worked out or copied from a table.
-  src/spelling.stet says how a number is written. That each segment which is to be drawn gets a row
-  is only tested.
-- If `--decimals N` is too few for the steepest cut edge, the precision is N decimals. Otherwise
-  it's fine enough for every segment that's written, so two coordinates on one axis that differ are
-  written differently. That it's the least such precision is only tested.
+- A row of `segments` has its segment's level, and each end's coordinates rounded once to the run's
+  number of decimals, with a half going up. src/spelling.stet says how a number is written. That
+  each segment which is to be drawn gets a row is only tested.
+- Unless `--decimals` takes digits away, there are enough decimals that two different x's, or two
+  different y's, are never written the same. That there are no more than the steepest cut edge calls
+  for, and that `--decimals N` gives at most N, is only tested.
 
-When `--decimals` takes digits away:
+When `--decimals` takes digits away, these hold for each level that's written. Nothing is proved
+about when the run stops and asks for more decimals.
 
 - No row of `segments` has zero length, and no two of a level have the same ends, either way round.
-- In any format, a segment is only chosen to be left out if it rounds to no length, or to the same
-  ends as another. Of those with the same ends at most one is chosen to be drawn. Whether one is,
-  and which, is only tested.
-- Each segment that's chosen is put in exactly one line, exactly once, and no other is. That each
-  begins where the one before it ended, after rounding, is only tested.
+  For the steps of `lines` and `dxf`, that's only tested.
+- A segment is only chosen to be left out if it rounds to no length, or to the same ends as another.
+  Of those with the same ends, at most one is chosen to be drawn. Whether one is, and which, is only
+  tested.
+- Each segment that's chosen to be drawn is assigned to exactly one line, once, and no other is.
+  That the line's points then follow those segments, end to end, is only tested.
 
 Joining them, before any rounding:
 
@@ -179,10 +181,10 @@ Joining them, before any rounding:
 
 Reading the survey:
 
-- No index or arithmetic in src/survey.stet or src/survey_lines.stet can go out of range on any
-  input, apart from plain counts and eight panics that say what they assume. The tightest is that a
-  batch of lines has fewer than 65,536 readings, which is tested. The sort that they call, in
-  src/ordering.stet, isn't covered.
+- No input can make an index or a sum go out of range in src/survey.stet or src/survey_lines.stet.
+  That leaves out simple counters, the sort in src/ordering.stet, and nine assumptions that are
+  checked as it runs. The tightest of those, that a batch of lines has fewer than 65,536 points, is
+  tested.
 - Parsing a line takes no memory beyond the line itself, however long it is.
 
 A run that succeeds has lost nothing that it wrote to standard error.
@@ -192,9 +194,9 @@ with. The plain sweep is proved to give plain naive slicing's segments too.
 
 ## What's checked on every run
 
-- No segment is written twice. That rests on the triangulation, so each level's segments are checked
-  before they're written, in every format. The check is proved to fail just when two of them have
-  the same ends, either way round. That it never fails on a real survey is only tested.
+- No exact segment is written twice. That rests on the triangulation, so each level's segments are
+  checked before they're rounded, in every format. The check is proved to fail just when two of them
+  have the same ends, either way round. That it never fails on a real survey is only tested.
 - The two methods agree. The comparison is proved to pass just when both found the same segments,
   equally often. That a difference gives exit code 1, with nothing written, is tested.
 - A triangle that's sliced has an area.
@@ -214,8 +216,9 @@ with. The plain sweep is proved to give plain naive slicing's segments too.
 - Which segments join, where a line starts, which way a ridge runs, and the order of the lines.
   They're compared with the plain version's on small surveys with many saddles and ridges.
 - That a line which isn't a ridge is closed, or has both ends on the site's edge.
-- Handing each level's segments to the join, and the text of the `lines` and `dxf` formats. On up to
-  2,000,000 points, both are checked to have just the segments that `segments` writes.
+- Handing each level's segments to the join, each line's level, and the text of the `lines` and
+  `dxf` formats. On up to 2,000,000 points, both are checked to have just the segments that
+  `segments` writes.
 - With `--decimals`, that the three formats draw the same segments, and that a line which isn't a
   ridge keeps its direction, and is closed or ends where exact lines do. The rows of `segments` are
   compared with the plain version's on small, crowded surveys.
