@@ -20,7 +20,7 @@ twice at level 99000, so use more --decimals". `--decimals 1` does the same, in 
 So the owner can't have this plan at either precision that they asked for.
 
 Seven points are enough, and don't depend on awk's rounding. Six are from one straight side of such
-a grid. They have one contour, 156 mm long, which zigzags within 2 mm of its end:
+a grid. They have one contour, 159 mm long, which zigzags within 2 mm of its end:
 
     printf '%s\n' '2188 0 100490' '1459 173 100656' '729 347 100832' '486 405 100871' \
       '243 463 100936' '0 521 100999' '1000 -3000 100700' | tmp/main trace -i 500 --decimals 0
