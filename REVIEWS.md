@@ -69,3 +69,71 @@ README.md or NOTES.md gives the rule behind each of these. All exit with 0, and 
   took 2.4 s.
 - Odd values of `--decimals` and the other options, a byte order mark, CR LF and CR endings, two
   files joined, an empty file, a folder, closed streams, a full disk, and its own output as input.
+
+## 2027-01-07, at 362519b (timing, large triangulations and the reader)
+
+The code is as it was for the review above, so that review's bug is still open.
+
+### Bug, minor: `bench` runs fewer rounds than `--rounds` asks for
+
+Input:
+
+    tmp/main bench --points 1000000 --interval 10 --rounds 1000
+
+Right answer: each time is the median of 1,000 rounds, or else the run says that it isn't. README.md
+says "A time is the median of `--rounds` rounds", and the help says "how many times to time each
+method". At the reported 62 ms and 21 ms a call, that would take over 80 s.
+
+What it did: it printed its report and exited with 0 in 1.1 s, which is about as long as it takes
+with `--rounds 6` or `--rounds 1000000`. A scratch copy that prints the counts had 6 rounds of naive
+slicing and 11 of the sweep. With `--interval 100 --rounds 100`, it had 27 and 34. So someone who
+asks for more rounds to settle a close result doesn't get them, and isn't told. The default of 5
+isn't affected.
+
+### For the owner to decide
+
+README.md or NOTES.md gives the rule behind each of these. None gives a warning.
+
+1. **On a small survey, `trace` often says that the sweep won when it's the slower.** README.md says
+   that `bench` is "steadier", but the error in `trace` leans one way, so running it again doesn't
+   put it right. These calls take well under a millisecond, and the segments aren't affected. Should
+   `trace` warm up too, or say when its times are too short to compare?
+
+       awk -v n=30 'BEGIN { for (i = 0; i < n; i++) for (j = 0; j < n; j++) printf "%d %d %.0f\n",
+         5000 * i, 5000 * j, 100000 + 8000 * sin(i / 8) * cos(j / 11) }' > tmp/hill.txt
+       tmp/main trace tmp/hill.txt -i 1000 > /dev/null
+
+   Each cell has the median speedup of 100 runs on four cores, and how many said that the sweep won.
+   A second 100 gave much the same, but for the default at n=30, where 33 said so.
+
+   | Survey | `--rounds 1` | 5, the default | `--rounds 101` |
+   |-|-|-|-|
+   | n=30, 900 points | 2.16x, 99 | 1.75x, 60 | 0.55x, 0 |
+   | n=100, 10,000 points | 1.42x, 91 | 0.57x, 2 | 0.42x, 0 |
+   | n=300, 90,000 points | 0.69x, 0 | 0.51x, 0 | 0.40x, 0 |
+
+2. **Contours are drawn over ground that wasn't surveyed,** since the surface fills the convex hull.
+   Keep only the L-shaped part of that hill, with `awk '$1 <= 20000 || $2 <= 20000'`. Then 162 of
+   its 468 segments are in the empty corner, and nothing tells them from the rest.
+3. **A "no data" height is taken as ground.** Add `2500 2500 -9999000` (-9999 m) to that hill, and
+   its 21 lines become 10,120. Among 2,000,000 points at `-i 250`, one such height takes the run from
+   0.3 s to 3.5 s, and one of 100 km takes it to 35 s, as README.md says.
+
+### Tried, with nothing else found
+
+- 480 surveys of up to 270,000 points, many at or just past a block's size, in 16 shapes: grids,
+  crosses, frames, rings, exact circles, spirals, transects, clusters 1,000 km apart, and a line with
+  three stray points. A checker of my own confirmed that a scratch copy's triangles were Delaunay and
+  covered the hull, and worked out their exact contours. `segments` and `lines` had just those, digit
+  for digit, and every step ran the right way.
+- The same check on 6,400 small surveys, in a scratch copy with blocks of 4 to 200 points. It refused
+  42, whose points were all on one line.
+- Those shapes at up to 2,000,000 points, as `segments` and `dxf`. The slowest took 10 s, for
+  46,000,000 segments. Also 20,000,000 levels, and `bench` on 20,000,000 points.
+- 1,500 files and pipes with mixed separators and endings, padded and signed numbers, repeats, and
+  comments longer than a batch. Each gave what its tidy version gave. About half had one bad line,
+  and each of those was refused with the right line number.
+- 150,000 crowded or sliver-shaped surveys with `--decimals 0`. `segments` and `lines` always drew
+  the same segments. A run that stops wrote the same text on one, two and four cores.
+- Slow and non-blocking pipes, signals, a limit on the output's size, a link, a name that isn't
+  UTF-8, and a file emptied while it's being read, which is refused.
