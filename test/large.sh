@@ -1,7 +1,7 @@
 #!/bin/sh
 # Runs the built program, $PROGRAM, on surveys that are large enough for every core, for many blocks,
 # and for seams that a u16 can't number. The checksums are of what the plain program wrote, before
-# it was tuned. The surveys are made by whole-number arithmetic, so that every awk makes the same.
+# it was tuned. Their surveys are made by whole-number arithmetic, so every awk makes the same.
 set -eu
 
 # survey COLUMNS ROWS SCATTER STEP: points a metre apart, each moved by up to SCATTER mm, in a
@@ -105,3 +105,16 @@ expect_lines --decimals 0
 
 # A pipe's pieces end anywhere.
 test "$(cat survey.csv | "$PROGRAM" trace --interval 250 | cksum)" = "$found"
+
+# A hill on a grid that's turned 30 degrees, whose straight sides are lined with slivers.
+awk 'BEGIN {
+  a = atan2(0, -1) / 6
+  for (i = 0; i < 100; i++) for (j = 0; j < 100; j++) {
+    x = 1000 * (i * cos(a) - j * sin(a)); y = 1000 * (i * sin(a) + j * cos(a))
+    printf "%.0f %.0f %.0f\n", x, y, 100000 + 8000 * sin(i / 40) * cos(j / 55)
+  }
+}' > survey.csv
+for count in 0 1; do
+  "$PROGRAM" trace survey.csv --interval 250 --decimals $count > segments.csv
+  expect_lines --decimals $count
+done
