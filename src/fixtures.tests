@@ -65,10 +65,30 @@ pub fn any_points(count: Size, width: Int, depth: Int, relief: Int, seed: Int) -
   places.map(((x, y)) => Point { x, y, z: Height(rng.below(relief) - 1) })
 }
 
-// Points so close or so steep that rounding brings many ends together, and an interval for them.
+// A grid at any angle, in whole millimetres. Its sides are almost straight, so slivers line them.
+fn turned_grid(columns: Size, rows: Size, spacing: Int, relief: Int, seed: Int) -> List<Point> {
+  var rng = random.new(seed)
+  (east, north) = (10 * spacing + rng.below(100 * spacing), rng.below(100 * spacing))
+  List.filled_by(columns * rows, index => {
+    (column, row) = (index % columns, index / columns)
+    Point {
+      x: Offset((column * east + (rows - row) * north) / 100),
+      y: Offset((column * north + row * east) / 100),
+      z: Height(rng.below(relief) - 1),
+    }
+  })
+}
+
+// Points so close, so steep or so nearly in line that rounding brings many segments together, and
+// an interval for them.
 pub fn crowded_survey(seed: Int) -> (List<Point>, Interval) {
-  (width, depth) = sim.one_of([(4, 4), (8, 8), (20, 20), (60, 3), (3, 1000), (1000, 1000)])
   (relief, interval) = sim.one_of([(4, 1), (7, 2), (30, 10), (1000, 300), (max_height, 30_000_000)])
+  if Sim.below(4) == 0 {
+    (columns, rows) = (3 + Sim.below(12), 1 + Sim.below(3))
+    return (turned_grid(columns, rows, sim.one_of([10, 30, 300]), relief, seed), interval)
+  }
+
+  (width, depth) = sim.one_of([(4, 4), (8, 8), (20, 20), (60, 3), (3, 1000), (1000, 1000)])
   (any_points(Sim.below(50), width, depth, relief, seed), interval)
 }
 

@@ -3,7 +3,6 @@ import sim
 import ./fixtures { any_points }
 import ./geometry { Point, max_height, max_offset }
 import ./levels { Levels }
-import ./merging { Crowded }
 import ./mesh { Mesh }
 import ./naive
 import ./patch
@@ -76,16 +75,13 @@ test "both layouts have the segments that are written loose" (seed: u32) {
   expect_same_segments(fixtures.contours(ground, relief / 4), origin)
 }
 
-test "with few decimals, both layouts still have the segments that are written loose" (seed: u32) {
+test "with few decimals, any survey is drawn, and with the same segments in every format" (
+  seed: u32,
+) {
   (points, interval) = fixtures.crowded_survey(seed)
   contours = fixtures.contours(Mesh(points) catch _ { return }, interval)
-  (origin, count) = (Origin { x: -3, y: 99_998 }, DecimalCount(sim.one_of([0, 0, 1, 2])))
-  _ = text_of(contours, origin, :csv, count) catch Crowded(crowded) {
-    expect segments_of(contours, origin, count) fails Crowded { level: crowded.level }
-    return
-  }
-
-  expect_same_segments(contours, origin, count)
+  count = DecimalCount(sim.one_of([0, 0, 1, 2, Sim.below(18)]))
+  expect_same_segments(contours, Origin { x: -3, y: 99_998 }, count)
 }
 
 test "enough lines for several jobs" {

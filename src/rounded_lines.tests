@@ -1,6 +1,8 @@
 import sim
 import ./fixtures
-import ./merging { Crowded, Spot }
+import ./geometry { Offset, Point }
+import ./levels { Interval }
+import ./merging { Spot }
 import ./mesh { Mesh }
 import ./slicing { Position }
 
@@ -91,7 +93,7 @@ test "any survey's rounded lines keep the rules" (seed: u32) {
   (ridges, unit) = (contours.ridges(), Unit(sim.one_of([1, 1, 10])))
   for level in contours.runs_by_level().chunks_by(item => item.run.level) {
     exact = joining.lines(contours.strokes(level, ridges))
-    rounded = lines(exact, unit) catch Crowded(_) { continue }
+    rounded = lines(exact, unit)
 
     // No step has zero length, and none is there twice.
     moves = rounded.flat_map(each => moves_of(each, unit))
@@ -121,5 +123,70 @@ test "any survey's rounded lines keep the rules" (seed: u32) {
       .filter(spots => spots.size > 1)
     expect rounded.map(each => spots_of(each, unit)).filter(spots => untouched.has(spots))
       == untouched
+  }
+}
+
+// Each level's rounded lines.
+fn rounded_levels(take ground: Mesh, interval: Interval, unit: Unit) -> List<List<Line>> {
+  contours = fixtures.contours(ground, interval)
+  (runs, ridges) = (contours.runs_by_level(), contours.ridges())
+  runs
+    .chunks_by(item => item.run.level)
+    .map(level => lines(joining.lines(contours.strokes(level, ridges)), unit))
+}
+
+// 1 if the spot is to the left of the move, -1 if it's to the right, and 0 if it's in line.
+fn side(move: (Spot, Spot), spot: Spot) -> i128 {
+  (from, to) = move
+  ((to.0 - from.0) * (spot.1 - from.1) - (to.1 - from.1) * (spot.0 - from.0)).sign()
+}
+
+fn parts_ends(move: (Spot, Spot), other: (Spot, Spot)) -> Bool {
+  side(move, other.0) * side(move, other.1) < 0
+}
+
+fn is_inside(move: (Spot, Spot), spot: Spot) -> Bool {
+  side(move, spot) == 0 and min(move.0, move.1) < spot < max(move.0, move.1)
+}
+
+test "two rounded steps of a level only meet at an end of both" (seed: u32) {
+  (points, interval) = fixtures.crowded_survey(seed)
+  unit = Unit(sim.one_of([1, 1, 10]))
+  for level in rounded_levels(Mesh(points) catch _ { return }, interval, unit) {
+    moves = level.flat_map(each => moves_of(each, unit))
+    for a in moves {
+      expect not moves.any(b => is_inside(a, b.0) or is_inside(a, b.1))
+      expect not moves.any(b => parts_ends(a, b) and parts_ends(b, a))
+    }
+  }
+}
+
+// How many times the moves go anticlockwise round a spot that's on none of them.
+fn times_round(moves: [(Spot, Spot)], spot: Spot) -> Int {
+  moves.count(move => move.0.1 <= spot.1 < move.1.1 and side(move, spot) > 0)
+    - moves.count(move => move.1.1 <= spot.1 < move.0.1 and side(move, spot) < 0)
+}
+
+test "on an island, every rounded line but a ridge goes anticlockwise round high ground" (
+  seed: u32,
+) {
+  (inland, interval) = fixtures.crowded_survey(seed)
+  var points = inland.map(point => Point { x: point.x + 1, y: point.y + 1, z: point.z })
+  (east, north) = (points.map(at => at.x).max() else 0, points.map(at => at.y).max() else 0)
+  for (x, y) in [(0, 0), (east + 1, 0), (0, north + 1), (east + 1, north + 1)] {
+    points.push(Point { x: Offset(x), y: Offset(y), z: -1 })
+  }
+
+  // Magnified this much, no line passes between a step's middle and the spots beside it.
+  zoom: i128 = 1 << 40
+  for level in rounded_levels(Mesh(points), interval, 1) {
+    moves = level.filter(each => not each.is_ridge).flat_map(each => moves_of(each, 1))
+    magnified = moves.map(((a, b)) => ((a.0 * zoom, a.1 * zoom), (b.0 * zoom, b.1 * zoom)))
+    for (a, b) in moves {
+      (x, y) = ((a.0 + b.0) * zoom / 2, (a.1 + b.1) * zoom / 2)
+      left = (x - (b.1 - a.1), y + (b.0 - a.0))
+      right = (x + (b.1 - a.1), y - (b.0 - a.0))
+      expect (times_round(magnified, left), times_round(magnified, right)) == (1, 0)
+    }
   }
 }

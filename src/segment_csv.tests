@@ -135,7 +135,8 @@ test "with few decimals, any survey's rows are the plain version's" (seed: u32) 
   (points, interval) = fixtures.crowded_survey(seed)
   ground = Mesh(points) catch _ { return }
   (triangles, levels) = (fixtures.triangles(ground.patches, ground.points), ground.levels(interval))
-  corners = [0, -3, 99_998, 5_400_000_000, Int.min_value(), Int.max_value() - 1000]
+  width = ground.points.map(point => max(point.x, point.y)).max() else 0
+  corners = [0, -3, 99_998, 5_400_000_000, Int.min_value(), Int.max_value() - width]
   origin = Origin { x: sim.one_of(corners), y: sim.one_of(corners) }
   count = DecimalCount(sim.one_of([0, 0, 0, 1, 2, 11, 17]))
   unit = min(10.pow(count), plain.unit_for(plain_naive.contours(triangles, levels)))
