@@ -6,20 +6,9 @@ import ./gathering { Stroke }
 import ./geometry { Height }
 import ./repeats
 import ./slicing { Position, Segment }
+import ./spots { Spot, spot_of }
 
 part proofs/merging
-
-// A rounded position, in units east and north of the site's corner.
-pub type Spot = (i128, i128)
-
-pub inline fn spot_of(position: Position, unit: Unit) -> Spot {
-  claim result.0 == rounded(position.x, position.scale, unit)
-    and result.1 == rounded(position.y, position.scale, unit)
-
-  (x, x_units) = decimals.split(position.x, position.scale, unit)
-  (y, y_units) = decimals.split(position.y, position.scale, unit)
-  (i128(x) * unit + x_units, i128(y) * unit + y_units)
-}
 
 spec fn is_same_spot(a: Position, b: Position, unit: Int) -> Bool {
   rounded(a.x, a.scale, unit) == rounded(b.x, b.scale, unit)

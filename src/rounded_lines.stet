@@ -3,8 +3,9 @@
 import ./decimals { Unit }
 import ./gathering { Stroke }
 import ./joining { Line }
-import ./merging { Merger, spot_of }
+import ./merging { Merger }
 import ./slicing { Segment }
+import ./spots { spot_of }
 
 // The lines' points are still exact, and are rounded as they're written.
 pub fn lines(exact: [Line], unit: Unit) -> List<Line> {

@@ -2,9 +2,9 @@ import sim
 import ./fixtures
 import ./geometry { Offset, Point }
 import ./levels { Interval }
-import ./merging { Spot }
 import ./mesh { Mesh }
 import ./slicing { Position }
+import ./spots { Spot }
 
 // A line through these points, which are in tenths of a millimetre.
 fn line(points: [(Int, Int)], is_ridge: Bool = false) -> Line {
