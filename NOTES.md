@@ -1,17 +1,14 @@
 # Notes
 
 ## Open questions about the spec
-`--decimals` can round a segment to no length, or two segments to the same ends, which rule 3
-forbids. Its ticket doesn't say what happens then. Rules 3, 8 and 9 are kept, by leaving such
-segments out, as "Rounding" below says. Is that what the owner wants? The other way is to give just
-those points more decimals than were asked for.
+None.
 
 ## Rules that must always hold
 1. The sweep and naive slicing give the same segments. If they ever differ, the run fails.
 2. A vertex exactly on a level counts as just above it.
 3. No segment has zero length, and none is written twice, even after rounding.
-4. A triangle gives at most one segment for each level, and it lies where the triangle is at that
-   height.
+4. A triangle gives at most one exact segment for each level, and it lies where the triangle is at
+   that height.
 5. At each level, the sweep's active set is exactly the triangles whose height range spans it. Each
    patch of triangles is sorted and swept by itself, and has its own part of that set.
 6. The triangles use every surveyed point, and cover the site with no gap and no overlap.
@@ -22,7 +19,9 @@ those points more decimals than were asked for.
    the site's edge.
 10. No output depends on the input's order or the number of cores.
 11. Every point that's written is a point of its level's exact contour, rounded once.
-12. With the same survey and the same `--decimals`, all three formats draw the same segments.
+12. A survey that can be traced without `--decimals` can be traced with any N, and all three formats
+    draw the same segments. No coordinate has more than N decimals.
+13. When `--decimals` takes digits away, two segments of one level meet only at an end of both.
 
 ## Other rules
 - Since a vertex on a level is above it, a plateau on a level is outlined, and a valley floor or a
@@ -58,15 +57,18 @@ Joining, for the `lines` and `dxf` formats, where east is +x and north is +y:
 
 Rounding, when `--decimals` takes digits away:
 - Segments are joined and put in order by their exact positions, and rounded afterwards.
+- If any point of an exact segment rounds to the same place as an end of any exact segment of its
+  level, even one that's left out, it's drawn through that place. It passes such places in the order
+  that it meets them.
+- The pieces take the segment's place, in order along it, among the rows or in its line. They keep
+  its direction, and a ridge's pieces are ridges. In the rules below, each piece is a segment.
 - A segment whose ends round to one point is left out, and its line carries on. A line that rounds
   to one point is left out too, and gets no number.
 - Where segments of a level round to the same two ends, those that run opposite ways cancel in
   pairs, ridges aside. A line that reaches one of a pair carries on from the end of the other, so a
   neck with no width can part a line in two, or join two into one.
-- If one is left over, it's drawn. If none is, the strip is drawn once as a ridge if it has lower
-  ground on both sides, and otherwise it draws nothing, like a valley floor.
-- If two or more are left over, no lines could keep rules 3, 8 and 9. The run stops with exit code 1
-  before that level is written, and asks for more decimals.
+- At most one is left over, and it's drawn. If none is, the strip is drawn once as a ridge if it has
+  lower ground on both sides. Otherwise it draws nothing, like a valley floor, however long it is.
 - In `segments`, it's the first of their rows that stays. In the other formats it's the first among
   the exact lines, of those that run the way of any that's left over.
 - A line that's parted or joined goes where its first step was among the exact lines, and starts

@@ -7,7 +7,6 @@ import ./decimals { DecimalCount }
 import ./gathering { Contours }
 import ./levels { Interval, Levels }
 import ./line_output
-import ./merging
 import ./mesh { Mesh }
 import ./patch { Patch }
 import ./race { Rounds }
@@ -134,12 +133,7 @@ fn main() -> u8 {
 fn run_command_line(sweep_patches: fn([Patch], Levels) -> List<Cuts>) -> u8 {
   command = cli.read<Command>("contours") catch e { return cli.report(e) }
   run(command, sweep_patches) catch e {
-    exit_code: u8 = if e is race.Disagreement(_) | repeats.Repeated(_) | merging.Crowded(_) {
-      1
-    } else {
-      2
-    }
-
+    exit_code: u8 = if e is race.Disagreement(_) | repeats.Repeated(_) { 1 } else { 2 }
     return io.report(exit_code, "contours: {e}")
   }
 

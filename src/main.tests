@@ -433,16 +433,14 @@ test "a wall that rounds to no width is drawn once, and such a ditch isn't drawn
   })
 }
 
-test "a level that can't be rounded by the rules stops the run, in any format" with scenarios {
+test "two segments that round alike and run the same way are drawn, in any format" with scenarios {
   with_tool(() => {
-    // Two segments run the same way between the same rounded ends, and none runs back.
+    // A third passes between them, and is cut at their ends.
     input = "2 2 25\n3 3 15\n7 6 14\n4 4 27\n4 5 5\n"
-    options = "-i 20 --format {each(Format.all).name}"
-    stopped = run_command("trace {options} --decimals 0", input: input)
-    expect (stopped.exit_code, stopped.stderr)
-      == (1, "contours: rounding would write a segment twice at level 20, so use more --decimals\n")
-    expect not stopped.stdout.lines().any(line => line == "POLYLINE" or line.starts_with("20,"))
-    expect output_of("{options} --decimals 1", input).size > stopped.stdout.size
+    expect output_of("-i 20 --decimals 0", input) == "level,x1,y1,x2,y2\n20,4,4,3,3\n20,4,4,6,5\n"
+    expect output_of("-i 20 --decimals 0 --format lines", input)
+      == "level,line,x,y\n20,1,4,4\n20,1,6,5\n20,2,4,4\n20,2,3,3\n"
+    expect output_of("-i 20 --decimals 0 --format dxf", input).contains("POLYLINE")
   })
 }
 

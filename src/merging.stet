@@ -1,10 +1,9 @@
 // Chooses which of a level's segments to draw when rounding brings their ends together, so that
-// none has zero length and none is drawn twice.
-import big { Integer }
+// none has zero length and none is drawn twice. The segments here are the pieces from snapping.
 import ./decimals { Unit, rounded }
 import ./gathering { Stroke }
-import ./geometry { Height }
 import ./repeats
+import ./sides { side_of }
 import ./slicing { Position, Segment }
 import ./spots { Spot, spot_of }
 
@@ -47,14 +46,6 @@ pub data Merger {
   cancelled: List<(Size, Size)>,  // pairs that run opposite ways between the same rounded ends
 }
 
-pub data Crowded { level: Height }
-
-pub Crowded is Shown {
-  fn text(self) -> LogLine {
-    "rounding would write a segment twice at level {@level}, so use more --decimals"
-  }
-}
-
 // Nothing that's drawn has zero length or is drawn twice, and nothing is lost for any other reason.
 pub spec fn are_sound(fates: [Fate], segments: [Segment], unit: Int) -> Bool {
   lose_only_twins(fates, segments, unit) and every a in 0..fates.size {
@@ -81,14 +72,14 @@ pub spec fn are_twins(a: Int, b: Int, segments: [Segment], unit: Int) -> Bool {
 }
 
 // Of twins it draws the earliest, or if they're to be joined, the earliest that runs the right way.
-// `stroke_at` gives a segment its direction, which is only needed if it has a twin.
+// `stroke_at` gives the exact stroke that a piece was cut from, which is only needed for a twin.
 pub fn merge(
   segments: [Segment],
   unit: Unit,
   are_joined: Bool,
   stroke_at: fn(Size) -> Stroke,
 ) -> Merger {
-  claim if succeeds { are_sound(result.fates, segments, unit) }
+  claim are_sound(result.fates, segments, unit)
 
   var merger = Merger { fates: [], cancelled: [] }, prints = List<u32>()
   for done, segment in segments {
@@ -108,8 +99,8 @@ pub fn merge(
     invariant twins_wait_in(bundles[done..], merger.fates, segments, unit)
 
     spec before = merger.fates
-    from = spot_of(segments[bundle[0]].start, unit)
-    merger.settle(bundle, bundle.map(index => Strand(stroke_at(index), from, unit)), are_joined)
+    way = way_of(segments[bundle[0]], unit)
+    merger.settle(bundle, bundle.map(index => Strand(stroke_at(index), way, unit)), are_joined)
     proof settling_is_sound(bundles[done..], before, merger.fates, segments, unit)
   }
 
@@ -181,12 +172,21 @@ inline fn fingerprint(ends: (Spot, Spot)) -> u32 {
   repeats.mixed(u64.wrap(ends.0.0 + ends.1.0), u64.wrap(ends.0.1 + ends.1.1))
 }
 
-// One of a bundle of segments with the same rounded ends, which are all turned to run one way.
+// The exact segment behind one of a bundle of twins. A bundle's are all turned to run one way.
 data Strand { segment: Segment, lower_ground: Side }
 type Side = left | right | both
 
-fn Strand.new(stroke: Stroke, from: Spot, unit: Unit) -> Strand {
-  is_turned = spot_of(stroke.segment.start, unit) != from
+// Whether a rounded segment runs east or west, and north or south, as 1, -1 or 0 for each.
+type Way = (Int, Int)
+
+fn way_of(segment: Segment, unit: Unit) -> Way {
+  (start, end) = (spot_of(segment.start, unit), spot_of(segment.end, unit))
+  (Int((end.0 - start.0).sign()), Int((end.1 - start.1).sign()))
+}
+
+fn Strand.new(stroke: Stroke, way: Way, unit: Unit) -> Strand {
+  own = way_of(stroke.segment, unit)
+  is_turned = own.0 * way.0 + own.1 * way.1 < 0
   Strand {
     segment: if is_turned { stroke.segment.reversed() } else { stroke.segment },
     lower_ground: if stroke.is_ridge { :both } else if is_turned { :left } else { :right },
@@ -196,7 +196,7 @@ fn Strand.new(stroke: Stroke, from: Spot, unit: Unit) -> Strand {
 // Taking out strands in opposite pairs leaves as many arriving at each point as leaving it, so no
 // line has to end there.
 fn Merger.settle(edit self, bundle: [Size], strands: [Strand], are_joined: Bool) {
-  claim if succeeds { is_settled(bundle, old @fates, @fates) }
+  claim is_settled(bundle, old @fates, @fates)
 
   var along = List<Size>(), against = List<Size>()
   for k, index in bundle {
@@ -215,7 +215,9 @@ fn Merger.settle(edit self, bundle: [Size], strands: [Strand], are_joined: Bool)
 
   (more, fewer) = if along.size < against.size { (against, along) } else { (along, against) }
   spare = more.size - fewer.size
-  if spare > 1 { fail Crowded { level: strands[0].segment.level } }
+  if spare > 1 {
+    panic("high and low ground take turns between a bundle's strands")
+  }
 
   for k, index in fewer { @cancelled.push((index, more[spare + k])) }
 
@@ -236,17 +238,15 @@ fn has_lower_ground_on_both_sides(strands: [Strand]) -> Bool {
   leftmost.lower_ground is not :right and rightmost.lower_ground is not :left
 }
 
-// Strands don't cross, so two are opposite sides of a quadrilateral, and the turn between its
-// diagonals says which way round it goes.
+// Strands don't cross, so at least one of two is wholly on one side of the other's line.
 fn is_left_of(a: Segment, b: Segment) -> Bool {
-  (first, second) = (offset(b.start, a.end), offset(b.end, a.start))
-  first.0.mul(second.1).compare(first.1.mul(second.0)) > 0
+  if side_of_line(b, a) is some(side) { return side > 0 }
+  (side_of_line(a, b) else panic("strands don't cross")) < 0
 }
 
-// It's stretched by both scales.
-fn offset(from: Position, to: Position) -> (Integer, Integer) {
-  (
-    Integer.from_i128(i128(to.x) * from.scale - i128(from.x) * to.scale),
-    Integer.from_i128(i128(to.y) * from.scale - i128(from.y) * to.scale),
-  )
+// Positive if the other segment is to the left, and none if it has an end on each side.
+fn side_of_line(line: Segment, other: Segment) -> Int? {
+  start = side_of(line, other.start.x, other.start.y, other.start.scale)
+  end = side_of(line, other.end.x, other.end.y, other.end.scale)
+  if start * end < 0 { none } else { start + end }
 }

@@ -40,17 +40,26 @@ test "the outermost of a bundle say whether it's a ridge" {
   expect merged([ridge(1), ridge(2)]) == Merger { fates: [:ridge, :hidden], cancelled: [] }
 }
 
-test "a segment that's left over is drawn, and two are refused" {
+test "a segment that's left over is drawn" {
   expect merged([westward(2), eastward(1), eastward(3)])
     == Merger { fates: [:hidden, :kept, :hidden], cancelled: [(0, 2)] }
   expect merged([ridge(1), westward(2)]) == Merger { fates: [:hidden, :kept], cancelled: [] }
-  expect merged([eastward(1), eastward(3)]) fails Crowded { level: 7 }
 }
 
 test "among loose segments the earliest twin is drawn, whichever way it runs" {
   expect merged([westward(2), eastward(1), eastward(3)], are_joined: false).fates
     == [:kept, :hidden, :hidden]
   expect merged([ridge(1), westward(2)], are_joined: false).fates == [:kept, :hidden]
+}
+
+test "twins that are parts of longer strokes are placed by where they run side by side" {
+  // The first stroke starts further west and south, and passes north of the second.
+  strokes = [stroke((900, 30), (0, 0)), stroke((600, 16), (700, 17))]
+  twins = [strokes[1].segment.reversed(), strokes[1].segment]
+  expect merge(twins, 1, true, index => strokes[index]).fates == [:ridge, :hidden]
+
+  ditch = strokes.map(each => Stroke { ..each, segment: each.segment.reversed() })
+  expect merge(twins, 1, true, index => ditch[index]).fates == [:hidden, :hidden]
 }
 
 test "strands are told apart exactly, however long and close they are" {

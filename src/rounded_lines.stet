@@ -1,17 +1,25 @@
-// Takes the segments that rounding leaves undrawn out of one level's exact lines, and closes the
-// gaps.
+// Cuts one level's exact lines into pieces, takes out those that rounding leaves undrawn, and
+// closes the gaps.
 import ./decimals { Unit }
 import ./gathering { Stroke }
 import ./joining { Line }
 import ./merging { Merger }
 import ./slicing { Segment }
+import ./snapping { Pieces }
 import ./spots { spot_of }
 
 // The lines' points are still exact, and are rounded as they're written.
 pub fn lines(exact: [Line], unit: Unit) -> List<Line> {
-  steps = steps_of(exact)
+  whole = steps_of(exact)
+  Pieces { segments, sources } = take snapping.pieces(whole.segments, unit)
+  steps = Steps {
+    segments,
+    is_ridge: sources.map(source => whole.is_ridge[source]),
+    next: next_pieces(sources, whole.next),
+  }
+
   merger = merging.merge(steps.segments, unit, are_joined: true, step => Stroke {
-    segment: steps.segments[step],
+    segment: whole.segments[sources[step]],
     is_ridge: steps.is_ridge[step],
   })
 
@@ -66,6 +74,18 @@ fn steps_of(exact: [Line]) -> Steps {
   }
 
   steps
+}
+
+// The piece that follows each piece, given the step that follows each whole step.
+fn next_pieces(sources: [Size], next: [Size?]) -> List<Size?> {
+  var firsts = List<Size>.filled(next.size, 0)
+  for piece, source in reverse sources { firsts[source] = piece }
+
+  List.filled_by(sources.size, piece => if sources.get(piece + 1) == sources[piece] {
+    piece + 1
+  } else {
+    next[sources[piece]].map(step => firsts[step])
+  })
 }
 
 // The steps that are drawn, of those that follow on from `first`.

@@ -3,6 +3,7 @@ import ./fixtures
 import ./geometry { Offset, Point }
 import ./levels { Interval }
 import ./mesh { Mesh }
+import ./plain/snapping as plain
 import ./slicing { Position }
 import ./spots { Spot }
 
@@ -69,6 +70,12 @@ test "a line that zigzags between two points passes once" {
     == ["0,0 3,3 6,3 9,6"]
 }
 
+test "a line's pieces keep its direction, and a ridge's pieces are ridges" {
+  exact = [line([(90, 3), (0, 0)], true), line([(60, 50), (60, 4)]), line([(30, 4), (30, 50)])]
+  expect drawn(exact) == ["9,0 6,0 3,0 0,0", "6,5 6,0", "3,0 3,5"]
+  expect lines(exact, 1).map(each => each.is_ridge) == [true, false, false]
+}
+
 test "a ridge stops where it's rounded onto another line" {
   expect drawn([
     line([(0, 0), (30, 28), (60, 28), (90, 0)], true),
@@ -87,13 +94,18 @@ fn moves_of(each: Line, unit: Unit) -> List<(Spot, Spot)> {
   List.filled_by(spots.size - 1, k => (spots[k], spots[k + 1]))
 }
 
+// The pieces that the plain version cuts an exact line into.
+fn pieces_of(each: Line, places: [Spot], unit: Unit) -> List<(Spot, Spot)> {
+  steps_of([each]).segments.flat_map(segment => plain.pieces(segment, places, unit))
+}
+
 test "any survey's rounded lines keep the rules" (seed: u32) {
   (points, interval) = fixtures.crowded_survey(seed)
   contours = fixtures.contours(Mesh(points) catch _ { return }, interval)
   (ridges, unit) = (contours.ridges(), Unit(sim.one_of([1, 1, 10])))
   for level in contours.runs_by_level().chunks_by(item => item.run.level) {
     exact = joining.lines(contours.strokes(level, ridges))
-    rounded = lines(exact, unit)
+    (rounded, places) = (lines(exact, unit), plain.places(contours.segments(level), unit))
 
     // No step has zero length, and none is there twice.
     moves = rounded.flat_map(each => moves_of(each, unit))
@@ -102,7 +114,7 @@ test "any survey's rounded lines keep the rules" (seed: u32) {
 
     // Unless it's a ridge, a line runs as exact ones do, and can only end where they end.
     slopes = exact.filter(each => not each.is_ridge)
-    downhill_right = Set.of(slopes.flat_map(each => moves_of(each, unit)))
+    downhill_right = Set.of(slopes.flat_map(each => pieces_of(each, places, unit)))
     open = slopes.filter(each => not each.is_closed).map(each => spots_of(each, unit))
     for each in rounded.filter(each => not each.is_ridge) {
       spots = spots_of(each, unit)
@@ -112,17 +124,13 @@ test "any survey's rounded lines keep the rules" (seed: u32) {
           and open.any(other => other.last() == spots.last()))
     }
 
-    // The lines that share no step with any are as they were, and in the same order.
-    all = exact.flat_map(each => moves_of(each, unit))
-    untouched = exact
-      .filter(
-        each => moves_of(each, unit)
-          .all(((a, b)) => a == b or all.count(move => move == (a, b) or move == (b, a)) == 1)
-      )
-      .map(each => spots_of(each, unit).chunks_by(spot => spot).map(same => same[0]))
-      .filter(spots => spots.size > 1)
-    expect rounded.map(each => spots_of(each, unit)).filter(spots => untouched.has(spots))
-      == untouched
+    // The lines that share no piece with any are just their pieces, and in the same order.
+    cut = exact.map(each => pieces_of(each, places, unit)).filter(own => not own.is_empty())
+    all = cut.flatten()
+    untouched = cut.filter(
+      own => own.all(((a, b)) => all.count(move => move == (a, b) or move == (b, a)) == 1)
+    )
+    expect rounded.map(each => moves_of(each, unit)).filter(own => untouched.has(own)) == untouched
   }
 }
 

@@ -8,6 +8,7 @@ import ./merging { are_alike, has_length }
 import ./numerals { Notation, coordinate_room }
 import ./repeats { Repeated, are_fingerprints, has_repeat }
 import ./slicing { Position, Segment }
+import ./snapping
 import ./survey { Origin }
 
 // Passes the text to `add` in order, while other cores work on what follows. Returns `output`.
@@ -54,12 +55,13 @@ fn text_of(contours: Contours, runs: [PatchRun], ridges: Ridges, notation: Notat
   var text = List<u8>()
   for level in runs.chunks_by(item => item.run.level) {
     segments = contours.segments(level)
-    var order = order_of(segments)
+    order = order_of(segments)
     if notation.fractions.coarse_unit is some(unit) {
-      order = drawn_rows(segments, order, unit, () => contours.strokes(level, ridges))
+      (pieces, drawn) = drawn_rows(segments, order, unit, () => contours.strokes(level, ridges))
+      add_rows(edit text, pieces, drawn, notation)
+    } else {
+      add_rows(edit text, segments, order, notation)
     }
-
-    add_rows(edit text, segments, order, notation)
   }
 
   text
@@ -77,34 +79,33 @@ spec fn stay_apart(segments: [Segment], order: [u64], unit: Int) -> Bool {
   }
 }
 
-// The part of `order` that's still drawn after rounding.
+// The segments' pieces in order, and the indexes of those that are drawn after rounding.
 fn drawn_rows(
   segments: [Segment],
   order: [u64],
   unit: Unit,
   find_strokes: fn() -> List<Stroke>,
-) -> List<u64> {
-  claim if succeeds { stay_apart(segments, result, unit) }
+) -> (List<Segment>, List<u64>) {
+  claim if succeeds { stay_apart(result.0, result.1, unit) }
 
   // Merging mustn't hide a segment that was found twice.
   repeats.check(segments)
 
+  pieces = snapping.pieces(order.map(index => segments[Int(index)]), unit)
   var strokes = List<Stroke>()
-  merger = merging.merge(order.map(index => segments[Int(index)]), unit, are_joined: false, row => {
+  merger = merging.merge(pieces.segments, unit, are_joined: false, piece => {
     if strokes.is_empty() { strokes = find_strokes() }
-    strokes[Int(order[row])]
+    strokes[Int(order[pieces.sources[piece]])]
   })
 
   var drawn = List<u64>()
-  for row, index in order {
-    invariant every item in drawn {
-      any earlier in 0..row { order[earlier] == item and merger.fates[earlier].is_drawn }
-    }
+  for piece, fate in merger.fates {
+    invariant every item in drawn { item < piece and merger.fates[Int(item)].is_drawn }
 
-    if merger.fates[row].is_drawn { drawn.push(index) }
+    if fate.is_drawn { drawn.push(u64(piece)) }
   }
 
-  drawn
+  (take pieces.segments, drawn)
 }
 
 // The indexes that put one level's segments in order.

@@ -3,7 +3,6 @@ import sim
 import ./fixtures
 import ./geometry { Height, Offset, Point, max_height, max_offset, turn }
 import ./levels { Levels }
-import ./merging { Crowded }
 import ./mesh { Mesh }
 import ./naive
 import ./patch
@@ -139,18 +138,15 @@ test "with few decimals, any survey's rows are the plain version's" (seed: u32) 
   corners = [0, -3, 99_998, 5_400_000_000, Int.min_value(), Int.max_value() - width]
   origin = Origin { x: sim.one_of(corners), y: sim.one_of(corners) }
   count = DecimalCount(sim.one_of([0, 0, 0, 1, 2, 11, 17]))
-  unit = min(10.pow(count), plain.unit_for(plain_naive.contours(triangles, levels)))
+  (exact, unit) = (plain_naive.contours(triangles, levels).sorted(), 10.pow(count))
 
-  var segments = List<Segment>(), expected = List<u8>()
-  for level in levels.heights {
-    drawn = plain_merging.drawn(triangles, level, unit) else {
-      expect csv(triangles, levels, origin, count) fails Crowded { level }
-      return
-    }
-
-    segments.extend(drawn)
+  var expected = List<u8>()
+  if unit < plain.unit_for(exact) {
+    rows = levels.heights.flat_map(level => plain_merging.drawn(triangles, level, unit))
+    plain.write_rounded(rows, origin, unit, text => expected.extend(text))
+  } else {
+    plain.write(exact, origin, text => expected.extend(text))
   }
 
-  plain.write_rounded(segments, origin, unit, text => expected.extend(text))
   expect csv(triangles, levels, origin, count) == expected.into_text_lossy()
 }

@@ -35,9 +35,10 @@ fn expect_plain_pieces(segments: [Segment], unit: Unit) {
   places = plain.places(segments, unit)
   var expected = List<(Size, Spot, Spot)>()
   for source, segment in segments {
-    path = plain.path(segment, places, unit)
-    if path is [only] { expected.push((source, only, only)) }
-    for k in 1..path.size { expected.push((source, path[k - 1], path[k])) }
+    steps = plain.pieces(segment, places, unit)
+    only = spot_of(segment.start, unit)
+    if steps.is_empty() { expected.push((source, only, only)) }
+    for (from, to) in steps { expected.push((source, from, to)) }
   }
 
   expect rounded_pieces(segments, unit) == expected

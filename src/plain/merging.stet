@@ -1,36 +1,36 @@
 // The rules for which segments are drawn after rounding, read directly, which the tests compare the
 // program with. It's far too slow for a real survey.
 import ../geometry { Height }
-import ../slicing { Position, Segment, Triangle }
+import ../slicing { Segment, Triangle }
 import ./joining { Step, cross, offset, step_of }
-import ./segment_csv { rounded }
+import ./segment_csv { Row, Spot }
+import ./snapping
 
-// One level's rows, in order, or none if the run has to stop there.
-pub fn drawn(triangles: [Triangle], level: Height, unit: Int) -> List<Segment>? {
-  // A ridge is here twice, once in each direction, so it cancels itself.
-  steps = triangles.filter_map(triangle => step_of(triangle, level))
+// One level's rows, in order.
+pub fn drawn(triangles: [Triangle], level: Height, unit: Int) -> List<Row> {
+  segments = triangles.filter_map(triangle => triangle.slice(level)).sorted()
+  places = snapping.places(segments, unit)
 
-  var rows = List<Segment>(), seen = Set<(Spot, Spot)>()
-  for segment in triangles.filter_map(triangle => triangle.slice(level)).sorted() {
-    (a, b) = (spot(segment.start, unit), spot(segment.end, unit))
-    if a == b or not seen.add((min(a, b), max(a, b))) { continue }
+  // The exact steps that have each piece. A ridge is here in both directions, so it cancels itself.
+  var steps = Map<(Spot, Spot), List<Step>>()
+  for step in triangles.filter_map(triangle => step_of(triangle, level)) {
+    for piece in snapping.pieces(Segment { level, start: step.from, end: step.to }, places, unit) {
+      steps.get_or_insert(piece, []).push(step)
+    }
+  }
 
-    there = steps.filter(step => spot(step.from, unit) == a and spot(step.to, unit) == b)
-    back = steps.filter(step => spot(step.from, unit) == b and spot(step.to, unit) == a)
-    if (there.size - back.size).abs() > 1 { return none }
+  var rows = List<Row>(), seen = Set<(Spot, Spot)>()
+  for (a, b) in segments.flat_map(segment => snapping.pieces(segment, places, unit)) {
+    if not seen.add((min(a, b), max(a, b))) { continue }
+
+    (there, back) = (copy (steps.get((a, b)) else []), copy (steps.get((b, a)) else []))
     if there.size != back.size
         or (faces_out(there, there + back) and faces_out(back, there + back)) {
-      rows.push(segment)
+      rows.push(Row { level, start: a, end: b })
     }
   }
 
   rows
-}
-
-type Spot = (i128, i128)
-
-fn spot(position: Position, unit: Int) -> Spot {
-  (rounded(position.x, position.scale, unit), rounded(position.y, position.scale, unit))
 }
 
 // Whether one of the steps has none of the bundle on its right, where the lower ground is.

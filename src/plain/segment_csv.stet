@@ -1,21 +1,34 @@
 // The plain way to write segments as CSV, which the tests compare the fast one with.
+import ../geometry { Height }
 import ../slicing { Position, Segment }
 import ../survey { Origin }
 
+// A rounded position, in units east and north of the site's corner.
+pub type Spot = (i128, i128)
+
+pub data Row { level: Height, start: Spot, end: Spot }
+
 pub fn write<E>(segments: [Segment], origin: Origin, add: fn([u8]) fails E) {
-  write_rounded(segments, origin, unit_for(segments), add)
+  unit = unit_for(segments)
+  rows = segments.map(each => Row {
+    level: each.level,
+    start: spot(each.start, unit),
+    end: spot(each.end, unit),
+  })
+
+  write_rounded(rows, origin, unit, add)
 }
 
-pub fn write_rounded<E>(segments: [Segment], origin: Origin, unit: Int, add: fn([u8]) fails E) {
-  var row = List<u8>()
+pub fn write_rounded<E>(rows: [Row], origin: Origin, unit: Int, add: fn([u8]) fails E) {
+  var text = List<u8>()
   add("level,x1,y1,x2,y2\n")
-  for segment in segments {
-    row.clear()
-    row.extend_number(segment.level, 10)
-    add_position(edit row, segment.start, origin, unit)
-    add_position(edit row, segment.end, origin, unit)
-    row.push('\n')
-    add(row)
+  for row in rows {
+    text.clear()
+    text.extend_number(row.level, 10)
+    add_spot(edit text, row.start, origin, unit)
+    add_spot(edit text, row.end, origin, unit)
+    text.push('\n')
+    add(text)
   }
 }
 
@@ -43,10 +56,14 @@ pub fn rounded(numerator: Int, scale: Int, unit: Int) -> i128 {
   (2 * i128(numerator) * unit + scale).floor_div(2 * i128(scale))
 }
 
-fn add_position(edit row: List<u8>, position: Position, origin: Origin, unit: Int) {
-  for (corner, numerator) in [(origin.x, position.x), (origin.y, position.y)] {
+pub fn spot(position: Position, unit: Int) -> Spot {
+  (rounded(position.x, position.scale, unit), rounded(position.y, position.scale, unit))
+}
+
+fn add_spot(edit row: List<u8>, at: Spot, origin: Origin, unit: Int) {
+  for (corner, units) in [(origin.x, at.0), (origin.y, at.1)] {
     row.push(',')
-    add_decimal(edit row, i128(corner) * unit + rounded(numerator, position.scale, unit), unit)
+    add_decimal(edit row, i128(corner) * unit + units, unit)
   }
 }
 

@@ -1,28 +1,22 @@
 // The rule for which places a rounded segment is drawn through, read directly, which the tests
 // compare the program with. It's far too slow for a real survey.
 import big { Integer }
-import ../slicing { Position, Segment }
-import ./segment_csv { rounded }
-
-pub type Spot = (i128, i128)
-
-pub fn spot(position: Position, unit: Int) -> Spot {
-  (rounded(position.x, position.scale, unit), rounded(position.y, position.scale, unit))
-}
+import ../slicing { Segment }
+import ./segment_csv { Spot, spot }
 
 // The places that the level's ends round to.
 pub fn places(segments: [Segment], unit: Int) -> List<Spot> {
   Set.of(segments.flat_map(each => [spot(each.start, unit), spot(each.end, unit)])).keys()
 }
 
-// The places that the segment is drawn through, in the order that it meets them.
-pub fn path(segment: Segment, places: [Spot], unit: Int) -> List<Spot> {
+// The steps between the places that the segment passes through, in the order that it meets them.
+pub fn pieces(segment: Segment, places: [Spot], unit: Int) -> List<(Spot, Spot)> {
   (a, b) = (spot(segment.start, unit), spot(segment.end, unit))
   var met = places
     .filter(at => min(a.0, b.0) <= at.0 <= max(a.0, b.0) and min(a.1, b.1) <= at.1 <= max(a.1, b.1))
     .filter_map(at => point_at(segment, at, unit).map(share => (share, at)))
   met.sort_with((first, second) => first.0.is_below(second.0))
-  met.map(each => each.1)
+  List.filled_by(met.size - 1, k => (met[k].1, met[k + 1].1))
 }
 
 // How far along a segment a point is, from 0 at its start to 1 at its end. `whole` is positive.
