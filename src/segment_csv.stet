@@ -1,5 +1,6 @@
 // Writes segments as CSV, in the surveyor's own coordinates.
 import cores
+import parallel
 import sorted/numbers
 import ./cuts
 import ./decimals { DecimalCount, Unit }
@@ -89,9 +90,11 @@ fn drawn_rows(
   claim if succeeds { stay_apart(result.0, result.1, unit) }
 
   // Merging mustn't hide a segment that was found twice.
-  repeats.check(segments)
+  (_, pieces) = parallel.both_complete(
+    () => repeats.check(segments),
+    () => snapping.pieces(order.map(index => segments[Int(index)]), unit),
+  )
 
-  pieces = snapping.pieces(order.map(index => segments[Int(index)]), unit)
   var strokes = List<Stroke>()
   merger = merging.merge(pieces.segments, unit, are_joined: false, piece => {
     if strokes.is_empty() { strokes = find_strokes() }

@@ -3,6 +3,8 @@ import ./fixtures
 import ./geometry { max_height, max_offset }
 import ./mesh { Mesh }
 import ./plain/snapping as plain
+import ./slicing { Position }
+import ./spots { Spot, spot_of }
 
 // A segment between two points, which are given in tenths of a millimetre.
 fn between(from: (Int, Int), to: (Int, Int)) -> Segment {
@@ -42,6 +44,11 @@ fn expect_plain_pieces(segments: [Segment], unit: Unit) {
   }
 
   expect rounded_pieces(segments, unit) == expected
+
+  // The search finds the same when it's shared between cores, as it is on a large level.
+  (alone, shared) = (bends.find(segments, unit), bends.find(segments, unit, many: 0))
+  expect alone.map(bend => (bend.source, bend.distance))
+    == shared.map(bend => (bend.source, bend.distance))
 }
 
 test "any survey's pieces are the plain version's" (seed: u32) {
@@ -68,4 +75,35 @@ test "so are the pieces of long and short segments, at any number of decimals" (
   })
 
   expect_plain_pieces(segments, Unit(10.pow(Sim.below(17))))
+}
+
+test "and of many segments that leave one place, or pass through it" (count: u8) {
+  (unit, middle) = (Unit(10.pow(Sim.below(17))), 1000 * max_height)
+  segments = List.filled_by(count / 4, _ => {
+    reach = sim.one_of([1, 1000, max_height])
+    (east, north) = (reach * (Sim.below(9) - 4), reach * (Sim.below(9) - 4))
+    back = Sim.below(2)
+    Segment {
+      level: 0,
+      start: Position { x: middle - back * east, y: middle - back * north, scale: max_height },
+      end: Position { x: middle + east, y: middle + north, scale: max_height },
+    }
+  })
+
+  expect_plain_pieces(segments, unit)
+}
+
+// The ends are along a few rays, and those on a ray are less than 10^-12 mm apart.
+test "and of segments whose ends only differ in their last decimals" (count: u8) {
+  ends = List.filled_by(2 + count / 4, _ => {
+    Position { x: 1 + Sim.below(2), y: 1 + Sim.below(2), scale: max_height - 50 * Sim.below(20) }
+  })
+
+  segments = List.filled_by(count / 4, _ => Segment {
+    level: 0,
+    start: sim.one_of(ends),
+    end: sim.one_of(ends),
+  })
+
+  expect_plain_pieces(segments, Unit(10.pow(13 + Sim.below(4))))
 }

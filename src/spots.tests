@@ -10,9 +10,7 @@ fn between(from: (Int, Int), to: (Int, Int)) -> Segment {
 
 // The spots from (0, 0) to (2, 2) that it passes through, in whole millimetres.
 fn passed(segment: Segment) -> List<Spot> {
-  List
-    .filled_by(9, k => (i128(k / 3), i128(k % 3)))
-    .filter(at => passes_through(segment, at, at, 1))
+  List.filled_by(9, k => (i128(k / 3), i128(k % 3))).filter(at => passes_through(segment, at, 1))
 }
 
 test "a point that's halfway between spots goes to the one that's east and north" {
@@ -26,18 +24,12 @@ fn any_position(width: Int, scales: [Int]) -> Position {
   Position { x: Sim.below(width * scale), y: Sim.below(width * scale), scale }
 }
 
-test "a segment passes through a rectangle just if a point of it rounds to one of its spots" (
-  is_wide: Bool,
-  is_tall: Bool,
-) {
+test "a segment passes through a spot just if a point of it rounds there" (_seed: u16) {
   scales = [1, 2, 2, 4, 6, 1000]
   segment = Segment { level: 0, start: any_position(5, scales), end: any_position(5, scales) }
   for k in 0..36 {
-    (west, south) = (i128(k / 6), i128(k % 6))
-    (east, north) = (west + Int(is_wide), south + Int(is_tall))
-    inside: List<Spot> = [(west, south), (west, north), (east, south), (east, north)]
-    expect passes_through(segment, (west, south), (east, north), 1)
-      == inside.any(at => plain.point_at(segment, at, 1) is not none)
+    at = (i128(k / 6), i128(k % 6))
+    expect passes_through(segment, at, 1) == (plain.point_at(segment, at, 1) is not none)
   }
 }
 
@@ -47,6 +39,6 @@ test "the spots beside a long segment are told apart, at any number of decimals"
   (segment, a, b) = (Segment { level: 0, start, end }, spot_of(start, unit), spot_of(end, unit))
   for k in 0..9 {
     at = ((a.0 + b.0) / 2 + k / 3 - 1, (a.1 + b.1) / 2 + k % 3 - 1)
-    expect passes_through(segment, at, at, unit) == (plain.point_at(segment, at, unit) is not none)
+    expect passes_through(segment, at, unit) == (plain.point_at(segment, at, unit) is not none)
   }
 }
