@@ -1,29 +1,15 @@
 #!/bin/sh
 # Runs the built program, $PROGRAM, on surveys that are large enough for every core, for many blocks,
 # and for seams that a u16 can't number. The checksums are of what the plain program wrote, before
-# it was tuned. Their surveys are made by whole-number arithmetic, so every awk makes the same.
+# it was tuned, or with --decimals, of what slow/rounded.sh has checked. Their surveys are made by
+# whole-number arithmetic, so every awk makes the same.
 set -eu
 
-# survey COLUMNS ROWS SCATTER STEP: points a metre apart, each moved by up to SCATTER mm, in a
-# shuffled order. Heights are multiples of STEP.
-survey() {
-  awk -v columns="$1" -v rows="$2" -v scatter="$3" -v step="$4" '
-    function below(limit) { seed = (seed * 16807) % 2147483647; return seed % limit }
-    function wave(at, length_) { at %= 2 * length_; return at < length_ ? at : 2 * length_ - at }
-    BEGIN {
-      seed = 1
-      for (n = 0; n < columns * rows; n++) {
-        place = (n * 7919) % (columns * rows)
-        column = place % columns; row = int(place / columns)
-        x = 1000 * column + below(scatter); y = 1000 * row + below(scatter)
-        z = 70 * wave(column, 300) + 50 * wave(row + column, 400) + below(50)
-        printf "%.0f,%.0f,%d\n", 5e8 + x, 54e8 + y, z - z % step
-      }
-    }' > survey.csv
-}
+. "$(dirname "$0")/shared/survey.sh"
 
+# expect CHECKSUM [OPTIONS]
 expect() {
-  "$PROGRAM" trace survey.csv --interval 250 > segments.csv
+  "$PROGRAM" trace survey.csv --interval 250 ${2-} > segments.csv
   found=$(cksum < segments.csv)
   test "$found" = "$1" || { echo "expected the checksum $1, and not $found"; exit 1; }
 }
@@ -59,39 +45,14 @@ expect_lines() {
     | cmp - lines.csv
 }
 
-# In whole millimetres, the rows are those that `expect` last found, rounded and in the same order.
-# None has zero length or is there twice, and a row is only missing for one of those reasons.
-expect_rounded() {
-  mv segments.csv exact.csv
-  "$PROGRAM" trace survey.csv --interval 250 --decimals 0 > segments.csv
-  tail -n +2 exact.csv | awk -F, '
-    function whole(text, part) {
-      split(text, part, ".")
-      return sprintf("%.0f", part[1] + (part[2] ~ /^[5-9]/))
-    }
-    function advance() { if ((getline written < "segments.csv") <= 0) written = "" }
-    function end_level(key) {
-      for (key in count) if (count[key] == 1 && !drawn[key]) { print "lost: " key; bad = 1 }
-      split("", count); split("", drawn)
-    }
-    BEGIN { advance(); advance() }
-    $1 != level { end_level(); level = $1 }
-    {
-      a = whole($2) "," whole($3); b = whole($4) "," whole($5)
-      if (a == b) next
-      key = a < b ? a " " b : b " " a
-      if (!count[key]++ && written == $1 "," a "," b) { drawn[key] = 1; advance() }
-    }
-    END { end_level(); if (written != "") print "wrong: " written; exit bad || written != "" }'
-}
-
 on_one_core="taskset -c 0"
 $on_one_core true || { on_one_core=; echo "taskset can't be used, so one core isn't tried"; }
 
 survey 1600 1250 1000 1  # scattered
 expect '2033413655 152991875'
 expect_lines
-expect_rounded
+expect '1788222439 84621090' '--decimals 0'
+expect_lines --decimals 0
 
 survey 800 600 1 50      # a grid, where points share circles and there are many ridges on a level
 expect '1023401253 13760334'
@@ -100,11 +61,12 @@ expect_lines
 survey 3 100000 1000 50  # a strip, which is nearly all seam
 expect '3471706484 30730992'
 expect_lines
-expect_rounded
-expect_lines --decimals 0
 
 # A pipe's pieces end anywhere.
 test "$(cat survey.csv | "$PROGRAM" trace --interval 250 | cksum)" = "$found"
+
+expect '3428736722 20836001' '--decimals 0'
+expect_lines --decimals 0
 
 # A hill on a grid that's turned 30 degrees, whose straight sides are lined with slivers.
 awk 'BEGIN {

@@ -23,6 +23,10 @@ awk 'BEGIN { print 0, 0, 250; for (x = 0; x < 1999999; x++) print x, 9000000, 1 
   > survey.txt
 expect_lines 999999 3
 
+# In whole millimetres, all but the outermost segments are cut in two at a neighbour's end.
+timeout 30 "$PROGRAM" trace survey.txt --interval $interval --decimals 0 > segments.csv
+test "$(tail -n +2 segments.csv | wc -l)" -eq 3999994
+
 # Two walls that round to no width, so that each of their segments has a twin.
 awk 'BEGIN { for (x = 0; x < 400000; x++) for (y = 0; y < 5; y++) print x, y, 1 + y % 2 * 250 }' \
   > survey.txt
