@@ -1,0 +1,21 @@
+#!/bin/sh
+# Times the built program, $PROGRAM, on a hill of 900 points, where a call of either method takes a
+# few microseconds, and so less than it takes to get a fresh process up to speed.
+set -eu
+
+awk 'BEGIN {
+  for (i = 0; i < 30; i++) for (j = 0; j < 30; j++)
+    printf "%d %d %.0f\n", 5000 * i, 5000 * j, 100000 + 8000 * sin(i / 8) * cos(j / 11)
+}' > hill.txt
+
+for _ in $(seq 101); do
+  for rounds in 1 5 101; do
+    "$PROGRAM" trace hill.txt --interval 1000 --rounds $rounds 2>&1 > /dev/null \
+      | awk 'END { print $NF + 0 }' >> speedups.$rounds
+  done
+done
+
+# The median speedup names the same winner, however many rounds there are.
+for rounds in 1 5 101; do sort -n speedups.$rounds | sed -n 51p; done > medians
+echo "median speedups at 1, 5 and 101 rounds:" $(cat medians)
+awk '$1 > 1 { sweep++ } 0 < $1 && $1 < 1 { naive++ } END { exit sweep != 3 && naive != 3 }' medians
