@@ -1,3 +1,4 @@
+import sim
 import tasks
 import ./geometry { Height, Point }
 import ./sweep
@@ -42,9 +43,12 @@ test "lists match just when they have the same segments" (
   expect by_level(sliced).matches(by_level(sliced.reversed()))
 }
 
+fn slope() -> Mesh {
+  Mesh([Point { x: 0, y: 0, z: 0 }, Point { x: 9, y: 0, z: 0 }, Point { x: 0, y: 9, z: 30 }])
+}
+
 test "a race counts what it worked on" {
-  mesh = Mesh([Point { x: 0, y: 0, z: 0 }, Point { x: 9, y: 0, z: 0 }, Point { x: 0, y: 9, z: 30 }])
-  (found, score) = run(mesh, 10, each(1, 3), sweep.contours)
+  (found, score) = run(slope(), 10, each(1, 3), sweep.contours)
   expect found == [cuts_of([(10, 0), (20, 0)])]
   expect (score.points, score.triangles, score.levels, score.segments) == (3, 1, 3, 2)
 }
@@ -55,12 +59,26 @@ fn slow_sweep(patches: [Patch], levels: Levels) -> List<Cuts> {
 }
 
 test "each method is given its own time" {
-  mesh = Mesh([Point { x: 0, y: 0, z: 0 }, Point { x: 9, y: 0, z: 0 }, Point { x: 0, y: 9, z: 30 }])
-  rounds = each(1, 3)
+  (mesh, rounds) = (slope(), each(1, 3))
   for score in [run(mesh, 10, rounds, slow_sweep).1, benchmark(mesh, 10, rounds, slow_sweep)] {
     // The clock is simulated, so only the sleep takes any time to speak of.
     expect ((score.naive_ns / 1e6).round(), (score.sweep_ns / 1e6).round()) == (0.0, 1000.0)
   }
+}
+
+type ColdCalls = Int where 0 <= it <= 8
+
+// A fresh process has yet to touch its code and its memory, or to wake its other threads.
+test "a short time doesn't depend on how slowly the run began, or on the rounds" (cold: ColdCalls) {
+  sim.set_max_delay(0ms)
+  var calls = 0
+  (_, score) = run(slope(), 10, each(1, 2, 5, 101), (patches, levels) => {
+    calls += 1
+    _ = tasks.sleep(if calls <= cold { 9ms } else { 1ms })
+    sweep.contours(patches, levels)
+  })
+
+  expect (score.sweep_ns / 1e6).round() == 1.0
 }
 
 test "the report gives naive slicing's time over the sweep's" {
