@@ -24,6 +24,7 @@ None.
 13. When `--decimals` takes digits away, two segments of one level meet only at an end of both.
 
 ## Other rules
+- Neither method should gain or lose by its place in a run, so `trace` warms both up, untimed.
 - Since a vertex on a level is above it, a plateau on a level is outlined, and a valley floor or a
   pit on a level draws nothing. A peak on a level draws nothing either, and a ridge is drawn once.
 - A wild height gets no warning, and both methods always run. `bench` times only the tuned ones.

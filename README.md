@@ -111,8 +111,13 @@ On 2,000,000 points, the option adds 10 to 20% to the time, or up to 30% at an i
     tmp/contours bench --points 1000000 --interval 5000 --interval 1000 --interval 100
 
 `bench` races the two on made-up hills, for each point count at each interval. A time is the median
-of `--rounds` rounds (5 by default, in `trace` too). A round of `trace` is one call of each method,
-while `bench` warms up first and repeats a short call, so its figures are steadier.
+of `--rounds` rounds (5 by default, in `trace` too). Both commands warm the methods up first, so
+that neither pays for going first. A round of `trace` is one call of each method, while `bench`
+repeats a short call, so its figures are steadier.
+
+**A time under 1 ms is too short to trust** from one run of `trace`. Its speedup can be out by half,
+and under 0.1 ms by a factor of three, which may name the wrong winner. Use `--rounds 101` there, or
+take the median of several runs. Longer times vary too, so a speedup from 0.8x to 1.2x is a tie.
 
 Both methods work on patches of up to 8,192 triangles, on every core, and name each segment by its
 level and its triangle. The sweep's time includes its sort. Neither's includes the triangulation, or
@@ -223,7 +228,8 @@ with. The plain sweep is proved to give plain naive slicing's segments too.
   ridge keeps its direction, and is closed or ends where exact lines do. The rows of `segments` are
   compared with the plain version's on small, crowded surveys.
 - That the output doesn't depend on the input's order or the number of cores.
-- That each method is given its own time.
+- That each method is given its own time, and that a slow start isn't counted in it. On 900 points,
+  the median of 101 runs is checked to name the same winner at 1, 5 and 101 rounds.
 
 Nothing checks that `naive.contours` doesn't skip a whole patch that no level cuts, since that would
 change only its time.

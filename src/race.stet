@@ -42,25 +42,54 @@ pub fn run(
   claim if succeeds { are_exact(result.0, mesh.patches, mesh.levels(interval)) }
 
   levels = mesh.levels(interval)
-  var naive_ns = List<F64>(), sweep_ns = List<F64>()
-  found = agreed(
-    timed(edit naive_ns, () => naive.contours(mesh.patches, levels)),
-    timed(edit sweep_ns, () => sweep_patches(mesh.patches, levels)),
-  )
+  warm_up(mesh, levels, sweep_patches)
+  Turns { sliced, swept, naive_ns, sweep_ns } =
+    take take_turns(mesh.patches, levels, rounds, sweep_patches)
 
-  // Using the later rounds' results keeps the compiler from leaving out their work.
-  for _ in 1..rounds {
-    naive_count = cuts.count(timed(edit naive_ns, () => naive.contours(mesh.patches, levels)))
-    sweep_count = cuts.count(timed(edit sweep_ns, () => sweep_patches(mesh.patches, levels)))
-    if naive_count != sweep_count { fail Disagreement { naive_count, sweep_count } }
-  }
-
+  found = agreed(sliced, swept)
   naive_case = timing.Case { name: "naive", samples_ns: naive_ns }
   sweep_case = timing.Case { name: "sweep", samples_ns: sweep_ns }
   (found, score_of(mesh, levels, found, naive_case, sweep_case))
 }
 
-// Like `run`, but warms up first and makes many calls in a round, which is slower and steadier.
+// A process's first few calls touch new code and memory, and wake its other threads, which would
+// count against whichever method went first. That matters most on a small survey. A large one gets
+// one round at a few levels, so that it takes next to no longer.
+fn warm_up(mesh: Mesh, levels: Levels, sweep_patches: fn([Patch], Levels) -> List<Cuts>) {
+  coarse = mesh.levels(levels.interval * (1 + levels.heights.size / 32))
+  _ = take_turns(mesh.patches, coarse, if mesh.patches.size <= 8 { 10 } else { 1 }, sweep_patches)
+}
+
+// What each method found in the last round, and how long it took in each.
+data Turns { sliced: List<Cuts>, swept: List<Cuts>, naive_ns: List<F64>, sweep_ns: List<F64> }
+
+// Each call comes straight after the other method's, and can reuse the memory of its own last one.
+fn take_turns(
+  patches: [Patch],
+  levels: Levels,
+  rounds: Rounds,
+  sweep_patches: fn([Patch], Levels) -> List<Cuts>,
+) -> Turns {
+  claim if succeeds { are_exact(result.sliced, patches, levels) }
+
+  var turns = Turns { sliced: [], swept: [], naive_ns: [], sweep_ns: [] }
+  for done in 0..rounds {
+    invariant done == 0 or are_exact(turns.sliced, patches, levels)
+
+    turns.sliced.clear()
+    turns.sliced = timed(edit turns.naive_ns, () => naive.contours(patches, levels))
+    turns.swept.clear()
+    turns.swept = timed(edit turns.sweep_ns, () => sweep_patches(patches, levels))
+
+    // Using every round's results keeps the compiler from leaving out their work.
+    (naive_count, sweep_count) = (cuts.count(turns.sliced), cuts.count(turns.swept))
+    if naive_count != sweep_count { fail Disagreement { naive_count, sweep_count } }
+  }
+
+  turns
+}
+
+// Like `run`, but makes many calls in a round, which is slower and steadier.
 pub fn benchmark(
   mesh: Mesh,
   interval: Interval,

@@ -43,8 +43,8 @@ test "lists match just when they have the same segments" (
   expect by_level(sliced).matches(by_level(sliced.reversed()))
 }
 
-fn slope() -> Mesh {
-  Mesh([Point { x: 0, y: 0, z: 0 }, Point { x: 9, y: 0, z: 0 }, Point { x: 0, y: 9, z: 30 }])
+fn slope(top: Height = 30) -> Mesh {
+  Mesh([Point { x: 0, y: 0, z: 0 }, Point { x: 9, y: 0, z: 0 }, Point { x: 0, y: 9, z: top }])
 }
 
 test "a race counts what it worked on" {
@@ -79,6 +79,16 @@ test "a short time doesn't depend on how slowly the run began, or on the rounds"
   })
 
   expect (score.sweep_ns / 1e6).round() == 1.0
+}
+
+test "warming up adds little to a run that has many levels" {
+  var swept_levels = 0
+  _ = run(slope(30_000), 1, 1, (patches, levels) => {
+    swept_levels += levels.heights.size
+    sweep.contours(patches, levels)
+  })
+
+  expect 30_000 <= swept_levels <= 30_400
 }
 
 test "the report gives naive slicing's time over the sweep's" {
