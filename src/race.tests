@@ -66,6 +66,16 @@ test "each method is given its own time" {
   }
 }
 
+test "a benchmark makes all its rounds, however long they take" {
+  var calls = 0
+  _ = benchmark(slope(), 10, 1000, (patches, levels) => {
+    calls += 1
+    slow_sweep(patches, levels)
+  })
+
+  expect calls >= 1000
+}
+
 type ColdCalls = Int where 0 <= it <= 8
 
 // A fresh process has yet to touch its code and its memory, or to wake its other threads.
