@@ -47,9 +47,7 @@ pub fn run(
     take take_turns(mesh.patches, levels, rounds, sweep_patches)
 
   found = agreed(sliced, swept)
-  naive_case = timing.Case { name: "naive", samples_ns: naive_ns }
-  sweep_case = timing.Case { name: "sweep", samples_ns: sweep_ns }
-  (found, score_of(mesh, levels, found, naive_case, sweep_case))
+  (found, score_of(mesh, levels, found, rounds, naive_ns, sweep_ns))
 }
 
 // A process's first few calls touch new code and memory, and wake its other threads, which would
@@ -71,10 +69,14 @@ fn take_turns(
   sweep_patches: fn([Patch], Levels) -> List<Cuts>,
 ) -> Turns {
   claim if succeeds { are_exact(result.sliced, patches, levels) }
+  claim if succeeds {
+    result.naive_ns.size == rounds and result.sweep_ns.size == rounds
+  }
 
   var turns = Turns { sliced: [], swept: [], naive_ns: [], sweep_ns: [] }
   for done in 0..rounds {
     invariant done == 0 or are_exact(turns.sliced, patches, levels)
+    invariant turns.naive_ns.size == done and turns.sweep_ns.size == done
 
     turns.sliced.clear()
     turns.sliced = timed(edit turns.naive_ns, () => naive.contours(patches, levels))
@@ -106,7 +108,7 @@ pub fn benchmark(
   })
 
   [naive_case, sweep_case] = report.cases else panic("two cases were timed")
-  score_of(mesh, levels, found, naive_case, sweep_case)
+  score_of(mesh, levels, found, rounds, naive_case.samples_ns, sweep_case.samples_ns)
 }
 
 fn timed(edit times_ns: List<F64>, extract: fn() -> List<Cuts>) -> List<Cuts> {
@@ -120,17 +122,21 @@ fn score_of(
   mesh: Mesh,
   levels: Levels,
   found: [Cuts],
-  naive_case: timing.Case,
-  sweep_case: timing.Case,
+  rounds: Rounds,
+  naive_ns: [F64],
+  sweep_ns: [F64],
 ) -> Score {
+  // Each time in a report is the median of as many rounds as were asked for.
+  proved require naive_ns.size == rounds, sweep_ns.size == rounds
+
   Score {
     points: mesh.point_count,
     triangles: mesh.triangle_count(),
     interval: levels.interval,
     levels: levels.heights.size,
     segments: cuts.count(found),
-    naive_ns: naive_case.median(),
-    sweep_ns: sweep_case.median(),
+    naive_ns: timing.Case { name: "naive", samples_ns: naive_ns }.median(),
+    sweep_ns: timing.Case { name: "sweep", samples_ns: sweep_ns }.median(),
   }
 }
 
