@@ -22,6 +22,7 @@ None.
 12. A survey that can be traced without `--decimals` can be traced with any N, and all three formats
     draw the same segments. No coordinate has more than N decimals.
 13. When `--decimals` takes digits away, two segments of one level meet only at an end of both.
+14. Each time in a report is the median of exactly `--rounds` rounds, however long they take.
 
 ## Other rules
 - Neither method should gain or lose by its place in a run, so `trace` warms both up, untimed.

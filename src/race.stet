@@ -102,13 +102,28 @@ pub fn benchmark(
   found = agreed(naive.contours(mesh.patches, levels), sweep_patches(mesh.patches, levels))
 
   inputs = timing.inputs([levels])
-  report = timing.run(timing.Options { time_per_case: 100ms, rounds }, (edit bench) => {
-    bench.time("naive", inputs, input => naive.contours(mesh.patches, input))
-    bench.time("sweep", inputs, input => sweep_patches(mesh.patches, input))
-  })
+  var naive_ns = List<F64>(), sweep_ns = List<F64>()
+  while naive_ns.size < rounds {
+    invariant naive_ns.size == sweep_ns.size <= rounds
 
-  [naive_case, sweep_case] = report.cases else panic("two cases were timed")
-  score_of(mesh, levels, found, rounds, naive_case.samples_ns, sweep_case.samples_ns)
+    // timing.run cuts a slow case short after six rounds, so it's never asked for more.
+    batch = min(rounds - naive_ns.size, 6)
+    options = timing.Options { time_per_case: 100ms * batch / rounds, rounds: batch }
+    report = timing.run(options, (edit bench) => {
+      bench.time("naive", inputs, input => naive.contours(mesh.patches, input))
+      bench.time("sweep", inputs, input => sweep_patches(mesh.patches, input))
+    })
+
+    [naive_case, sweep_case] = report.cases else panic("two cases were timed")
+    if not (naive_case.samples_ns.size == sweep_case.samples_ns.size <= batch) {
+      panic("both cases were timed in the same rounds")
+    }
+
+    naive_ns.extend(naive_case.samples_ns)
+    sweep_ns.extend(sweep_case.samples_ns)
+  }
+
+  score_of(mesh, levels, found, rounds, naive_ns, sweep_ns)
 }
 
 fn timed(edit times_ns: List<F64>, extract: fn() -> List<Cuts>) -> List<Cuts> {

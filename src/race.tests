@@ -118,3 +118,9 @@ test "the report gives naive slicing's time over the sweep's" {
     " 1,000      1,980       250      80    12,345     5.000     0.000        -",
   ]
 }
+
+test "the median of an even number of rounds is halfway between the middle two" {
+  mesh = slope()
+  score = score_of(mesh, mesh.levels(10), [], 4, [9.0, 1.0, 4.0, 2.0], [5.0, 5.0, 7.0, 100.0])
+  expect (score.naive_ns, score.sweep_ns) == (3.0, 6.0)
+}
