@@ -87,7 +87,11 @@ fn drawn_rows(
   unit: Unit,
   find_strokes: fn() -> List<Stroke>,
 ) -> (List<Segment>, List<u64>) {
+  proved require every segment in segments { segment.level == segments[0].level }
   claim if succeeds { stay_apart(result.0, result.1, unit) }
+  claim if succeeds {
+    every piece in result.0 { piece.level == segments[0].level }
+  }
 
   // Merging mustn't hide a segment that was found twice.
   (_, pieces) = parallel.both_complete(

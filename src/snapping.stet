@@ -12,13 +12,19 @@ pub data Pieces {
 
 // Each segment's pieces take its place, in order along it, and keep its direction.
 pub fn pieces(segments: [Segment], unit: Unit) -> Pieces {
+  claim keep_levels(result, segments)
+
   found = bends.find(segments, unit)
   var cut = Pieces { segments: [], sources: [] }, next: Size = 0
   cut.segments.reserve(segments.size + found.size)
   cut.sources.reserve(segments.size + found.size)
   for source, Segment { level, start, end } in segments {
+    invariant keep_levels(cut, segments)
+
     var from = start
     while found.get(next) is some(bend) and bend.source == source {
+      invariant keep_levels(cut, segments)
+
       cut.add(Segment { level, start: from, end: bend.at }, source)
       from = bend.at
       next += 1
@@ -28,6 +34,12 @@ pub fn pieces(segments: [Segment], unit: Unit) -> Pieces {
   }
 
   cut
+}
+
+spec fn keep_levels(cut: Pieces, segments: [Segment]) -> Bool {
+  cut.sources.size == cut.segments.size and every k, piece in cut.segments {
+    cut.sources[k] < segments.size and piece.level == segments[cut.sources[k]].level
+  }
 }
 
 fn Pieces.add(edit self, piece: Segment, source: Size) {
