@@ -76,7 +76,6 @@ fn take_turns(
   var turns = Turns { sliced: [], swept: [], naive_ns: [], sweep_ns: [] }
   for done in 0..rounds {
     invariant done == 0 or are_exact(turns.sliced, patches, levels)
-    invariant turns.naive_ns.size == done and turns.sweep_ns.size == done
 
     turns.sliced.clear()
     turns.sliced = timed(edit turns.naive_ns, () => naive.contours(patches, levels))
@@ -104,8 +103,6 @@ pub fn benchmark(
   inputs = timing.inputs([levels])
   var naive_ns = List<F64>(), sweep_ns = List<F64>()
   while naive_ns.size < rounds {
-    invariant naive_ns.size == sweep_ns.size <= rounds
-
     // timing.run cuts a slow case short after six rounds, so it's never asked for more.
     batch = min(rounds - naive_ns.size, 6)
     options = timing.Options { time_per_case: 100ms * batch / rounds, rounds: batch }

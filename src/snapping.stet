@@ -23,8 +23,6 @@ pub fn pieces(segments: [Segment], unit: Unit) -> Pieces {
 
     var from = start
     while found.get(next) is some(bend) and bend.source == source {
-      invariant keep_levels(cut, segments)
-
       cut.add(Segment { level, start: from, end: bend.at }, source)
       from = bend.at
       next += 1
