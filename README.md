@@ -91,19 +91,23 @@ That writes 100.0645… as 100.1, and 999.96 as 1000:
     level,x1,y1,x2,y2
     500,100.1,0,0,1000
 
-Joining and order still come from the exact positions. But no segment may have zero length or be
-written twice, so what's too small to show is left out, in the same way in every format:
+Joining and order still come from the exact positions, and every format draws the same segments. Any
+survey that can be traced without the option can be traced with it.
 
-- A segment whose ends round to one point isn't written, and nor is a line that does.
+- If any point of a segment rounds to the same place as an end of any segment of its level, the
+  segment is drawn through that place, in pieces. This is known as snap rounding.
+- A piece whose ends round to one point isn't written, and nor is a line that does.
 - A strip of high ground that rounds to no width is drawn once, as a ridge. A strip of low ground
-  isn't drawn. Lines close up around the strip, which can part one in two, or join two into one.
-- Rarely, where three contours of a level pass within one step of the rounding, that isn't enough.
-  The run then stops before that level with exit code 1, and asks for more decimals.
+  isn't drawn, however long it is. Lines close up around the strip, which can part one in two, or
+  join two into one.
 
-Rounded lines that were that close may touch or cross. NOTES.md has the exact rules.
+So two segments of one level meet only at an end of both. **Contours of different levels may still
+touch or cross.** NOTES.md has the exact rules.
 
-On 2,000,000 points, the option adds 10 to 20% to the time, or up to 30% at an interval that gives
-18,000,000 segments. If nearly every segment rounds onto another, it can double it.
+On 2,000,000 points of hills, a run takes about 1.5 times as long with the option, or about twice as
+long at an interval that gives 18,000,000 segments. With millions of segments on a single level, it
+takes about twice the time and up to twice the memory. If rounding also cuts nearly all of those in
+two, as where a million lines leave one saddle, `segments` takes three or four times as long.
 
 ## Timing
 
@@ -164,16 +168,17 @@ Writing them:
   different y's, are never written the same. That there are no more than the steepest cut edge calls
   for, and that `--decimals N` gives at most N, is only tested.
 
-When `--decimals` takes digits away, these hold for each level that's written. Nothing is proved
-about when the run stops and asks for more decimals.
+When `--decimals` takes digits away, segments are first cut into pieces, and each row or step is a
+piece. A piece is proved to keep its segment's level, but where the cuts go is only tested. These
+hold for each level that's written:
 
 - No row of `segments` has zero length, and no two of a level have the same ends, either way round.
   For the steps of `lines` and `dxf`, that's only tested.
-- A segment is only chosen to be left out if it rounds to no length, or to the same ends as another.
+- A piece is only chosen to be left out if it rounds to no length, or to the same ends as another.
   Of those with the same ends, at most one is chosen to be drawn. Whether one is, and which, is only
   tested.
-- Each segment that's chosen to be drawn is assigned to exactly one line, once, and no other is.
-  That the line's points then follow those segments, end to end, is only tested.
+- Each piece that's chosen to be drawn is assigned to exactly one line, once, and no other is.
+  That the line's points then follow those pieces, end to end, is only tested.
 
 Joining them, before any rounding:
 
@@ -192,6 +197,9 @@ Reading the survey:
   tested.
 - Parsing a line takes no memory beyond the line itself, however long it is.
 
+Each time in a report is worked out from exactly as many rounds as `--rounds` asks for. That it's
+their median is only tested.
+
 A run that succeeds has lost nothing that it wrote to standard error.
 
 src/plain/ has a plain version of each part, which the program doesn't run and the tests compare it
@@ -205,6 +213,8 @@ with. The plain sweep is proved to give plain naive slicing's segments too.
 - The two methods agree. The comparison is proved to pass just when both found the same segments,
   equally often. That a difference gives exit code 1, with nothing written, is tested.
 - A triangle that's sliced has an area.
+- Where pieces round to the same two ends, at most one is left after opposite pairs cancel. That
+  this never stops a run, so that no survey is refused for its decimals, is only tested.
 - The precision is fine enough for each point of a line, unless `--decimals` takes digits away.
 
 ## What's only tested
@@ -224,9 +234,10 @@ with. The plain sweep is proved to give plain naive slicing's segments too.
 - Handing each level's segments to the join, each line's level, and the text of the `lines` and
   `dxf` formats. On up to 2,000,000 points, both are checked to have just the segments that
   `segments` writes.
-- With `--decimals`, that the three formats draw the same segments, and that a line which isn't a
-  ridge keeps its direction, and is closed or ends where exact lines do. The rows of `segments` are
-  compared with the plain version's on small, crowded surveys.
+- With `--decimals`, that the three formats draw the same segments, that two segments of a level
+  meet only at an end of both, and that a line which isn't a ridge keeps its direction, and is
+  closed or ends where exact lines do. The pieces and the rows of `segments` are compared with the
+  plain version's on small, crowded surveys. slow/rounded.sh checks them on 2,000,000 points.
 - That the output doesn't depend on the input's order or the number of cores.
 - That each method is given its own time, and that a slow start isn't counted in it. On 900 points,
   the median of 101 runs is checked to name the same winner at 1, 5 and 101 rounds.
