@@ -6,9 +6,11 @@ None.
 ## Rules that must always hold
 1. The sweep and naive slicing give the same segments. If they ever differ, the run fails.
 2. A vertex exactly on a level counts as just above it.
-3. No segment has zero length, and none is written twice, even after rounding.
+3. No segment has zero length, none is written twice, and all three formats draw the same ones. That
+   holds with any `--decimals N`, which never gets a survey refused or writes more than N decimals.
+   When it takes digits away, two segments of one level meet only at an end of both.
 4. A triangle gives at most one exact segment for each level, and it lies where the triangle is at
-   that height.
+   that height. Every point that's written is a point of such a segment, rounded once.
 5. At each level, the sweep's active set is exactly the triangles whose height range spans it. Each
    patch of triangles is sorted and swept by itself, and has its own part of that set.
 6. The triangles use every surveyed point, and cover the site with no gap and no overlap.
@@ -18,27 +20,20 @@ None.
 9. Every line has lower ground on its right. Unless it's a ridge, it's closed or has both ends on
    the site's edge.
 10. No output depends on the input's order or the number of cores.
-11. Every point that's written is a point of its level's exact contour, rounded once.
-12. A survey that can be traced without `--decimals` can be traced with any N, and all three formats
-    draw the same segments. No coordinate has more than N decimals.
-13. When `--decimals` takes digits away, two segments of one level meet only at an end of both.
-14. Each time in a report is the median of exactly `--rounds` rounds, however long they take.
+11. Each time in a report is the median of exactly `--rounds` rounds, however long they take.
 
 ## Other rules
-- Neither method should gain or lose by its place in a run, so `trace` warms both up, untimed.
 - Since a vertex on a level is above it, a plateau on a level is outlined, and a valley floor or a
   pit on a level draws nothing. A peak on a level draws nothing either, and a ridge is drawn once.
-- A wild height gets no warning, and both methods always run. `bench` times only the tuned ones.
 - The surface fills the points' convex hull. Fewer than three points, or points all on one line, are
   refused.
 - A point that's repeated counts once. Two heights for one place are refused, naming both lines.
 - Blank lines and `#` comments are skipped, and so is an `x,y,z` heading that's before the first
   point. Any other line that isn't three whole numbers is refused.
 - In the `segments` format, a segment's direction means nothing.
-- Coordinates are rounded to the nearest 10^-n mm, with trailing zeros dropped, and a half goes east
-  or north. n is the least for which 10^n is at least the square of the greatest rise along a cut
-  edge, so steeper surveys get more decimals, up to 17. If `--decimals` is less than that, it's n.
-  Every format spells them the same way.
+- A run uses the least number of decimals, n, for which 10^n is at least the square of the greatest
+  rise along a cut edge, so steeper surveys get more, up to 17. Every format spells a coordinate the
+  same way, with no trailing zeros.
 - If the two methods differ, no segments and no report are written.
 - If a level would have the same segment twice, the run stops before that level is written. Lower
   levels may have been written by then.
@@ -57,22 +52,17 @@ Joining, for the `lines` and `dxf` formats, where east is +x and north is +y:
   way whose list of points comes first, comparing point by point, by x and then y, as numbers.
 - Lines go from the lowest level up, and within a level by that same comparison.
 
-Rounding, when `--decimals` takes digits away:
-- Segments are joined and put in order by their exact positions, and rounded afterwards.
-- If any point of an exact segment rounds to the same place as an end of any exact segment of its
-  level, even one that's left out, it's drawn through that place. It passes such places in the order
-  that it meets them.
-- The pieces take the segment's place, in order along it, among the rows or in its line. They keep
-  its direction, and a ridge's pieces are ridges. In the rules below, each piece is a segment.
-- A segment whose ends round to one point is left out, and its line carries on. A line that rounds
-  to one point is left out too, and gets no number.
-- Where segments of a level round to the same two ends, those that run opposite ways cancel in
-  pairs, ridges aside. A line that reaches one of a pair carries on from the end of the other, so a
-  neck with no width can part a line in two, or join two into one.
-- At most one is left over, and it's drawn. If none is, the strip is drawn once as a ridge if it has
-  lower ground on both sides. Otherwise it draws nothing, like a valley floor, however long it is.
-- In `segments`, it's the first of their rows that stays. In the other formats it's the first among
-  the exact lines, of those that run the way of any that's left over.
+Rounding, beyond what README.md says under "Fewer decimals":
+- A segment is cut at the ends of the level's exact segments, even of one that's left out. Its
+  pieces take its place, in order along it, among the rows or in its line. They keep its direction,
+  and a ridge's pieces are ridges.
+- A line carries on past a piece that has no length. A line that's left out gets no number, and an
+  open line whose ends round to one point is closed.
+- Where pieces round to the same two ends, those that run opposite ways cancel in pairs, ridges
+  aside. A line that reaches one of a pair carries on from the end of the other.
+- At most one of those pieces is left over, and it's drawn. If none is, they're a strip with no
+  width, which counts as high ground only if it has lower ground on both sides.
+- When such pieces are drawn once, `segments` keeps the first of their rows. The other formats keep
+  the first among the exact lines, of those that run the way of any that's left over.
 - A line that's parted or joined goes where its first step was among the exact lines, and starts
   there. The ridges that follow one another along an exact line make one line.
-- An open line whose ends round to one point is closed.
