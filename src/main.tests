@@ -1,5 +1,5 @@
 // These tests run the real main on a simulated machine.
-import server/scenarios { CommandResult, run_command }
+import server/scenarios { CommandResult, run_command, write_file }
 
 // A pyramid whose base and peak are both exactly on a level.
 const pyramid = "0 0 0\n4000 0 0\n4000 4000 0\n0 4000 0\n2000 2000 1000\n"
@@ -48,6 +48,59 @@ test "a survey that can't be used is refused, with nothing written" with scenari
       expect run_command("trace -i 1", input: input)
         == refusal("a surface needs three points that aren't on one line")
     }
+  })
+}
+
+test "a spreadsheet's file is read, with its heading, comments and line ends" with scenarios {
+  with_tool(() => {
+    write_file(
+      "site.csv",
+      "\u{feff}# north field\r\nX,Y,Z\r\n0,0,100\r\n\r\n3000, 0, 700  # a peg\r\n0\t2000\t900",
+    )
+    expect output_of("site.csv --interval 400 --format lines", "") == """
+      level,line,x,y
+      400,1,0,750
+      400,1,1500,0
+      800,2,0,1750
+      800,2,1500,1000
+
+      """
+  })
+}
+
+test "a point that's repeated counts once" with scenarios {
+  with_tool(() => {
+    input = "0 0 0\n2000 0 0\n0 2000 1000\n0 2000 1000\n2000 0 0\n0 0 0\n"
+    expect output_of("-i 500 --rounds 1", input) == "level,x1,y1,x2,y2\n500,0,1000,1000,1000\n"
+  })
+}
+
+test "a second height for a place is refused, naming both lines of the file" with scenarios {
+  with_tool(() => {
+    expect run_command("trace -i 500", input: "# pegs\n0 0 0\n2000 0 0\n0 2000 1000\n2000 0 1\n")
+      == refusal("line 5: line 3 gives this place a different height")
+  })
+}
+
+test "points on one line are refused before any DXF is written" with scenarios {
+  with_tool(() => {
+    input = "0 0 0\n1000 500 700\n2000 1000 1400\n3000 1500 0\n"
+    expect run_command("trace -i 500 --format dxf", input: input)
+      == refusal("a surface needs three points that aren't on one line")
+  })
+}
+
+test "a height with a fraction is refused" with scenarios {
+  with_tool(() => {
+    expect run_command("trace -i 500", input: "0 0 0\n2000 0 0\n0 2000 1000.5\n")
+      == refusal("line 3: expected x, y and z in whole millimetres")
+  })
+}
+
+test "a valley floor on a level draws nothing" with scenarios {
+  with_tool(() => {
+    input = "0 0 500\n2000 0 500\n1000 3000 900\n1000 -3000 900\n"
+    expect output_of("-i 500", input) == "level,x1,y1,x2,y2\n"
   })
 }
 
@@ -196,6 +249,20 @@ test "a ridge is a line of its own" with scenarios {
   })
 }
 
+test "a plateau on a level is outlined" with scenarios {
+  with_tool(() => {
+    input = "0 0 100\n9000 0 100\n4000 9000 100\n3000 2000 500\n5500 2000 500\n4000 5000 500\n"
+    expect output_of("-i 500 --format lines", input) == """
+      level,line,x,y
+      500,1,3000,2000
+      500,1,5500,2000
+      500,1,4000,5000
+      500,1,3000,2000
+
+      """
+  })
+}
+
 test "with no contours, the lines format has only its heading" with scenarios {
   with_tool(() => {
     expect output_of("-i 500 --format lines", no_contours) == "level,line,x,y\n"
@@ -260,6 +327,31 @@ test "the index layer has the multiples, zero and negative ones too" with scenar
         output_of("-i 10 --format dxf --index {index}", ramp).split_text("POLYLINE\n8\n").list()
       expect polylines[1..].map(rest => rest.lines()[0]).join(" ") == expected
     }
+  })
+}
+
+test "index contours at and below zero have their layer on every vertex" with scenarios {
+  with_tool(() => {
+    input = "0 0 -1100\n1200 0 100\n0 2400 100\n"
+    expected = """
+      0 SECTION 2 ENTITIES
+      0 POLYLINE 8 INDEX 66 1 10 0 20 0 30 -1000 70 0
+      0 VERTEX 8 INDEX 10 0 20 200 30 -1000
+      0 VERTEX 8 INDEX 10 100 20 0 30 -1000
+      0 SEQEND
+      0 POLYLINE 8 CONTOUR 66 1 10 0 20 0 30 -500 70 0
+      0 VERTEX 8 CONTOUR 10 0 20 1200 30 -500
+      0 VERTEX 8 CONTOUR 10 600 20 0 30 -500
+      0 SEQEND
+      0 POLYLINE 8 INDEX 66 1 10 0 20 0 30 0 70 0
+      0 VERTEX 8 INDEX 10 0 20 2200 30 0
+      0 VERTEX 8 INDEX 10 1100 20 0 30 0
+      0 SEQEND
+      0 ENDSEC
+      0 EOF
+      """
+
+    expect output_of("-i 500 --format dxf --index 1000", input) == items(expected)
   })
 }
 
