@@ -1,15 +1,16 @@
 // Writes contour lines as CSV or DXF, in the surveyor's own coordinates.
 import cores
 import ./cuts
-import ./decimals { DecimalCount, Unit }
+import ./decimals { DecimalCount }
 import ./gathering { Contours, PatchRun, Ridges, jobs_of }
 import ./geometry { Height }
 import ./joining { Line }
 import ./levels { Interval }
-import ./numerals { Notation, Ruler, coordinate_room }
+import ./numerals { Notation, fields_room }
 import ./repeats
 import ./rounded_lines
-import ./slicing { Position, Rise }
+import ./rounding { Rounding }
+import ./slicing { Position }
 import ./survey { Origin }
 
 // In DXF, the lines at the multiples of `index` go on a layer of their own.
@@ -25,8 +26,8 @@ pub fn write<S: Owned, E: Copy>(
   take output: S,
   add: concurrent fn(edit S, [u8]) fails E,
 ) -> S {
-  speller = Speller(contours, origin, max_decimals)
-  coarse_unit = speller.notation.fractions.coarse_unit
+  rounding = Rounding(contours.greatest_scale, max_decimals)
+  notation = Notation(origin, rounding, cuts.count(contours.found))
   (runs, ridges) = (contours.runs_by_level(), contours.ridges())
   add(edit output, layout.opening())
 
@@ -35,14 +36,14 @@ pub fn write<S: Owned, E: Copy>(
     jobs_of(runs),
     :in_order,
     Written { output, line_count: 0 },
-    job => lines_of(contours, runs[job.start..job.end], ridges, coarse_unit),
+    job => lines_of(contours, runs[job.start..job.end], ridges, rounding),
     (edit so_far, take lines) => {
       var text = List<u8>()
       for line in lines {
         so_far.line_count += 1
         match layout {
-          :csv => speller.add_rows(edit text, line, so_far.line_count)
-          :dxf(index) => speller.add_polyline(edit text, line, layer(line.level, index))
+          :csv => add_rows(edit text, line, so_far.line_count, notation)
+          :dxf(index) => add_polyline(edit text, line, layer(line.level, index), notation)
         }
       }
 
@@ -74,36 +75,27 @@ fn lines_of(
   contours: Contours,
   runs: [PatchRun],
   ridges: Ridges,
-  coarse_unit: Unit?,
+  rounding: Rounding,
 ) -> List<Line> {
   runs.chunks_by(item => item.run.level).flat_map(level => {
     strokes = contours.strokes(level, ridges)
     repeats.check(strokes.map(stroke => stroke.segment))
     exact = joining.lines(strokes)
-    if coarse_unit is some(unit) { rounded_lines.lines(exact, unit) } else { exact }
+    if rounding.is_coarse { rounded_lines.lines(exact, rounding.unit) } else { exact }
   })
 }
 
-type Speller { notation: Notation, greatest_scale: Rise }
-  claim @notation.fractions.suit(@greatest_scale)
-
-fn Speller.new(contours: Contours, origin: Origin, max_decimals: DecimalCount?) -> Speller {
-  greatest_scale = contours.greatest_scale
-  notation = Notation(origin, greatest_scale, cuts.count(contours.found), max_decimals)
-  Speller { notation, greatest_scale }
-}
-
-fn Speller.add_rows(self, edit text: List<u8>, line: Line, number: Int) {
+fn add_rows(edit text: List<u8>, line: Line, number: Int, notation: Notation) {
   label = "{line.level},{number}"
-  for point in line.points { @add_row(edit text, label, point) }
-  if line.is_closed { @add_row(edit text, label, line.points[0]) }
+  for point in line.points { add_row(edit text, label, point, notation) }
+  if line.is_closed { add_row(edit text, label, line.points[0], notation) }
 }
 
-fn Speller.add_row(self, edit text: List<u8>, label: Str, point: Position) {
-  require point.scale <= @greatest_scale
+fn add_row(edit text: List<u8>, label: Str, point: Position, notation: Notation) {
+  require point.scale <= notation.rounding.greatest_scale
 
-  var fields = [u8(0); 2 * coordinate_room]
-  size = @notation.put_position(edit fields, 0, point)
+  var fields = [u8(0); fields_room]
+  size = notation.put_fields(edit fields, 0, point)
   text.extend(label)
   text.extend(fields[..size])
   text.push('\n')
@@ -113,34 +105,28 @@ fn layer(level: Height, index: Interval?) -> Text {
   if index is some(step) and level % step == 0 { "INDEX" } else { "CONTOUR" }
 }
 
-fn Speller.add_polyline(self, edit text: List<u8>, line: Line, layer_name: Str) {
+fn add_polyline(edit text: List<u8>, line: Line, layer_name: Str, notation: Notation) {
   text.extend("0\nPOLYLINE\n8\n{layer_name}\n66\n1\n")
   text.extend("10\n0\n20\n0\n30\n{line.level}\n70\n{Int(line.is_closed)}\n")
 
   (vertex, height) = ("0\nVERTEX\n8\n{layer_name}\n", "30\n{line.level}\n")
   for point in line.points {
     text.extend(vertex)
-    @add_coordinate(edit text, "10\n", @notation.east, point.x, point.scale)
-    @add_coordinate(edit text, "20\n", @notation.north, point.y, point.scale)
+    add_x_and_y(edit text, point, notation)
     text.extend(height)
   }
 
   text.extend("0\nSEQEND\n")
 }
 
-fn Speller.add_coordinate(
-  self,
-  edit text: List<u8>,
-  code: Str,
-  ruler: Ruler,
-  numerator: Int,
-  scale: Rise,
-) {
-  require scale <= @greatest_scale
+fn add_x_and_y(edit text: List<u8>, point: Position, notation: Notation) {
+  require point.scale <= notation.rounding.greatest_scale
 
-  var field = [u8(0); coordinate_room]
-  size = ruler.put(edit field, numerator, scale, @notation.fractions)
-  text.extend(code)
-  text.extend(field[1..size])  // without its comma
+  var x = [u8(0); decimals.room], y = [u8(0); decimals.room]
+  (x_size, y_size) = (notation.put_x(edit x, point), notation.put_y(edit y, point))
+  text.extend("10\n")
+  text.extend(x[..x_size])
+  text.extend("\n20\n")
+  text.extend(y[..y_size])
   text.push('\n')
 }

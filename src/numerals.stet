@@ -1,7 +1,8 @@
 // Writes coordinates by copying their text from tables, which is several times faster than working
 // out their digits. A coordinate that the tables don't cover is left to decimals.
 import parallel
-import ./decimals { DecimalCount, Precision, Unit, is_fine_enough, room, rounded }
+import ./decimals { Precision, is_fine_enough, room, rounded }
+import ./rounding { Rounding }
 import ./slicing { Position, Rise }
 import ./spelling { point_and_fraction, spelled }
 import ./survey { Origin }
@@ -23,60 +24,34 @@ fn snippet(text: [u8]) -> Snippet {
   bytes
 }
 
-// The text of each rest / scale from its decimal point on, for each scale up to `greatest_scale`.
-pub type Fractions {
+// The text of each rest / scale from its decimal point on, for the scales from 1 to `scale_count`.
+type Fractions {
   precision: Precision,
-  pub readonly coarse_unit: Unit?,  // the unit, if the user asked for one that isn't fine enough
-  greatest_scale: Size,
+  scale_count: Size,
+  may_carry: Bool,  // whether one of them might round up to 1, which is slow to test for
   texts: List<Snippet>,
 }
-  claim if @coarse_unit is some(unit) { unit == @precision.unit }
-  claim has_rows(@texts, @greatest_scale, @precision.unit)
-
-pub spec fn Fractions.unit(self) -> Int { @precision.unit }
-
-// Rounding keeps apart any two coordinates whose scales are no greater than this.
-pub spec fn Fractions.are_fine_enough(self, scale: Rise) -> Bool {
-  every lesser in 1..scale + 1 { is_fine_enough(@precision.unit, lesser) }
-}
-
-// Only the user's choice lets a coordinate be written too coarsely for its scale.
-pub spec fn Fractions.suit(self, scale: Rise) -> Bool {
-  @coarse_unit is not none or @are_fine_enough(scale)
-}
+  claim has_rows(@texts, @scale_count, @precision.unit)
+  claim @may_carry or every scale in 1..@scale_count + 1 { is_fine_enough(@precision.unit, scale) }
 
 // A table's size is held to a part of the number of segments, so that it's worth its making.
-pub fn Fractions.new(
-  greatest_scale: Rise,
-  segment_count: Size,
-  max_decimals: DecimalCount?,
-) -> Fractions {
-  claim if max_decimals is some(count) and not is_fine_enough(10.pow(count), greatest_scale) {
-    result.coarse_unit is some(unit) and unit == 10.pow(count)
-  } else {
-    result.coarse_unit is none and result.are_fine_enough(greatest_scale)
-  }
+fn Fractions.new(rounding: Rounding, segment_count: Size) -> Fractions {
+  claim result.precision.unit == rounding.unit
 
-  coarse_unit = coarse_unit_for(greatest_scale, max_decimals)
-  precision = Precision(coarse_unit else decimals.unit_for(greatest_scale))
-  covered = if precision.unit <= 10.pow(14) {
-    min(greatest_scale, min((segment_count / 4).isqrt(), 512))
+  precision = Precision(rounding.unit)
+  scale_count = if precision.unit <= 10.pow(14) {
+    min(rounding.greatest_scale, min((segment_count / 4).isqrt(), 512))
   } else {
     0
   }
 
-  var texts = List.filled(first_of(covered + 1), snippet(""))
-  bounds = List.filled_by(covered + 1, index => first_of(index + 1))
+  var texts = List.filled(first_of(scale_count + 1), snippet(""))
+  bounds = List.filled_by(scale_count + 1, index => first_of(index + 1))
   parallel.parts(edit texts, bounds, (index, edit row) => {
     fill_row(edit row, Rise(index + 1), precision)
   })
 
-  Fractions { precision, coarse_unit, greatest_scale: covered, texts }
-}
-
-fn coarse_unit_for(greatest_scale: Rise, max_decimals: DecimalCount?) -> Unit? {
-  unit = decimals.unit_with(try max_decimals)
-  if unit < greatest_scale * greatest_scale { unit } else { none }
+  Fractions { precision, scale_count, may_carry: precision.unit < scale_count * scale_count, texts }
 }
 
 fn fill_row(edit row: [Snippet], scale: Rise, precision: Precision) {
@@ -99,18 +74,18 @@ fn fill_row(edit row: [Snippet], scale: Rise, precision: Precision) {
 inline fn first_of(scale: Int) -> Int { scale * (scale - 1) / 2 }
 
 // Writes the coordinates along one axis, which are measured from `corner`.
-pub type Ruler {
-  pub readonly corner: Int,
+type Ruler {
+  corner: Int,
   phase: u32,            // how far the corner is past a multiple of 10,000
-  leads: List<Snippet>,  // a comma and all but the last four digits, for each 10,000 from there
+  leads: List<Snippet>,  // all but the last four digits, for each 10,000 from there
 }
   claim @phase == @corner.floor_mod(10_000) and (@leads.is_empty() or @corner >= 10_000)
-  claim every step, lead in @leads { text_in(lead) == "," + decimal(@corner / 10_000 + step) }
+  claim every step, lead in @leads { text_in(lead) == decimal(@corner / 10_000 + step) }
 
-// A comma, and corner + numerator / scale to the nearest unit.
+// The text of corner + numerator / scale to the nearest unit.
 pub spec fn field(corner: Int, numerator: Int, scale: Rise, unit: Int) -> [u8] {
   opaque
-  "," + spelled(corner * unit + rounded(numerator, scale, unit), unit)
+  spelled(corner * unit + rounded(numerator, scale, unit), unit)
 }
 
 // Two coordinates that differ are written differently.
@@ -120,12 +95,12 @@ pub proof fn fields_keep_apart(
   a_scale: Rise,
   b: Int,
   b_scale: Rise,
-  fractions: Fractions,
+  rounding: Rounding,
 ) {
-  require fractions.are_fine_enough(a_scale), fractions.are_fine_enough(b_scale)
+  require rounding.keeps_apart(a_scale), rounding.keeps_apart(b_scale)
   require a * b_scale != b * a_scale
 
-  spec unit = fractions.unit()
+  spec unit = rounding.unit
   claim field(corner, a, a_scale, unit) != field(corner, b, b_scale, unit)
 
   if a * b_scale < b * a_scale {
@@ -141,46 +116,45 @@ pub proof fn fields_keep_apart(
   }
 }
 
-pub fn Ruler.new(corner: Int, segment_count: Size) -> Ruler {
+fn Ruler.new(corner: Int, segment_count: Size) -> Ruler {
   claim result.corner == corner
 
   is_covered = 10_000 <= corner < 10.pow(17)
   count = if is_covered { min(segment_count / 16, 4096) } else { 0 }
-  leads = List.filled_by(count, step => snippet(",{corner / 10_000 + step}"))
+  leads = List.filled_by(count, step => snippet("{corner / 10_000 + step}"))
   Ruler { corner, phase: u32(corner.floor_mod(10_000)), leads }
 }
 
-// Writing a coordinate may overwrite this many bytes, which is more than it keeps.
-pub const coordinate_room = 1 + room
-
 // Returns the size of what it writes.
-pub inline fn Ruler.put(
+inline fn Ruler.put(
   self,
   edit out: [u8],
   numerator: Int,
   scale: Rise,
   fractions: Fractions,
 ) -> Size {
-  require out.size == coordinate_room, numerator >= 0
-  proved require fractions.suit(scale)
-  claim result <= coordinate_room
-    and out[..result] == field(@corner, numerator, scale, fractions.unit())
+  require out.size == room, numerator >= 0
+  claim result <= room
+    and out[..result] == field(@corner, numerator, scale, fractions.precision.unit)
 
   (whole, rest) = (u64(numerator) / u64(scale), u64(numerator) % u64(scale))
   var marks = u32(whole + @phase)
-  if fractions.coarse_unit is some(unit) { marks += u32(decimals.carries(Int(rest), scale, unit)) }
-  if scale > fractions.greatest_scale or marks / 10_000 >= @leads.size {
+  if fractions.may_carry {
+    marks += u32(decimals.carries(Int(rest), scale, fractions.precision.unit))
+  }
+
+  if scale > fractions.scale_count or marks / 10_000 >= @leads.size {
     return @put_digits(edit out, numerator, scale, fractions.precision)
   }
 
   (lead, fraction) = (@leads[marks / 10_000], fractions.texts[first_of(scale) + Int(rest)])
-  proof field_in_parts(@corner, numerator, scale, fractions.unit(), fraction)
+  proof field_in_parts(@corner, numerator, scale, fractions.precision.unit, fraction)
   join(edit out, lead, marks % 10_000, fraction)
 }
 
 inline fn join(edit out: [u8], lead: Snippet, last_digits: Int, fraction: Snippet) -> Size {
-  require out.size == coordinate_room, 0 <= last_digits < 10_000
-  claim result <= coordinate_room
+  require out.size == room, 0 <= last_digits < 10_000
+  claim result <= room
   claim out[..result] == text_in(lead) + decimals.last_four(last_digits) + text_in(fraction)
 
   lead_size = Int(lead[15] & 15)
@@ -198,47 +172,75 @@ simd fn Ruler.put_digits(
   scale: Rise,
   precision: Precision,
 ) -> Size {
-  require out.size == coordinate_room, numerator >= 0
-  claim result <= coordinate_room
-    and out[..result] == field(@corner, numerator, scale, precision.unit)
+  require out.size == room, numerator >= 0
+  claim result <= room and out[..result] == field(@corner, numerator, scale, precision.unit)
 
   (whole, units) = decimals.split(numerator, scale, precision.unit)
   carries = units == precision.unit
-  out[0] = ','
-  1 + precision.put(edit out[1..], @corner + whole + Int(carries), if carries { 0 } else { units })
+  precision.put(edit out, @corner + whole + Int(carries), if carries { 0 } else { units })
 }
 
 // How a run spells its coordinates, which is the same in every format.
-pub data Notation { east: Ruler, north: Ruler, fractions: Fractions }
+pub type Notation {
+  pub readonly rounding: Rounding,
+  east: Ruler,
+  north: Ruler,
+  fractions: Fractions,
+}
+  claim @fractions.precision.unit == @rounding.unit
 
-pub fn Notation.new(
-  origin: Origin,
-  greatest_scale: Rise,
-  segment_count: Size,
-  max_decimals: DecimalCount?,
-) -> Notation {
-  claim result.fractions.suit(greatest_scale)
-  claim if max_decimals is none { result.fractions.are_fine_enough(greatest_scale) }
+pub fn Notation.new(origin: Origin, rounding: Rounding, segment_count: Size) -> Notation {
+  claim result.rounding == rounding
 
   Notation {
+    rounding,
     east: Ruler(origin.x, segment_count),
     north: Ruler(origin.y, segment_count),
-    fractions: Fractions(greatest_scale, segment_count, max_decimals),
+    fractions: Fractions(rounding, segment_count),
   }
 }
 
-pub spec fn Notation.fields(self, position: Position) -> [u8] {
-  field(@east.corner, position.x, position.scale, @fractions.unit())
-    + field(@north.corner, position.y, position.scale, @fractions.unit())
+pub spec fn Notation.x_field(self, position: Position) -> [u8] {
+  field(@east.corner, position.x, position.scale, @rounding.unit)
 }
 
+pub spec fn Notation.y_field(self, position: Position) -> [u8] {
+  field(@north.corner, position.y, position.scale, @rounding.unit)
+}
+
+// A position in CSV, where it comes after other fields.
+pub spec fn Notation.fields(self, position: Position) -> [u8] {
+  "," + @x_field(position) + "," + @y_field(position)
+}
+
+// This and `put_y` return the size of what they write.
+pub inline fn Notation.put_x(self, edit out: [u8], position: Position) -> Size {
+  require out.size == room
+  proved require @rounding.suits(position.scale)
+  claim result <= room and out[..result] == @x_field(position)
+
+  @east.put(edit out, position.x, position.scale, @fractions)
+}
+
+pub inline fn Notation.put_y(self, edit out: [u8], position: Position) -> Size {
+  require out.size == room
+  proved require @rounding.suits(position.scale)
+  claim result <= room and out[..result] == @y_field(position)
+
+  @north.put(edit out, position.y, position.scale, @fractions)
+}
+
+// Writing a position's fields may overwrite this many bytes, which is more than it keeps.
+pub const fields_room = 2 * (1 + room)
+
 // Returns where its text ends.
-pub inline fn Notation.put_position(self, edit out: [u8], at: Size, position: Position) -> Size {
-  proved require @fractions.suit(position.scale)
-  claim at <= result <= min(out.size, at + 2 * coordinate_room)
+pub inline fn Notation.put_fields(self, edit out: [u8], at: Size, position: Position) -> Size {
+  proved require @rounding.suits(position.scale)
+  claim at <= result <= min(out.size, at + fields_room)
     and out[..result] == (old out)[..at] + @fields(position)
 
-  Position { x, y, scale } = position
-  middle = at + @east.put(edit out[at..at + coordinate_room], x, scale, @fractions)
-  middle + @north.put(edit out[middle..middle + coordinate_room], y, scale, @fractions)
+  out[at] = ','
+  middle = at + 1 + @put_x(edit out[at + 1..at + 1 + room], position)
+  out[middle] = ','
+  middle + 1 + @put_y(edit out[middle + 1..middle + 1 + room], position)
 }

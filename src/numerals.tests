@@ -1,14 +1,15 @@
 import random
 import sim
+import ./decimals { DecimalCount }
 
 test "the tables give the text that working out the digits does" (seed: u32) {
   greatest_scale = Rise(sim.one_of([1, 3, 40, 30_000, 10_000_000, 10_000_001, 200_000_000]))
   corner = sim.one_of([-1, 9999, 10_000, 99_990, 5_400_000_123, 10.pow(17) - 1, 10.pow(17)])
   max_decimals = sim.one_of<DecimalCount?>([none, 0, 1, 5])
-  (ruler, fractions) = (Ruler(corner, 100), Fractions(greatest_scale, 1600, max_decimals))
+  (ruler, fractions) = (Ruler(corner, 100), Fractions(Rounding(greatest_scale, max_decimals), 1600))
 
   // These reach a little past the end of both tables.
-  var rng = random.new(seed), copied = [u8(0); coordinate_room], worked = [u8(0); coordinate_room]
+  var rng = random.new(seed), copied = [u8(0); room], worked = [u8(0); room]
   for _ in 0..100 {
     scale = Rise(1 + rng.below(min(greatest_scale, 22)))
     numerator = rng.below(70_000 * scale)
@@ -20,10 +21,10 @@ test "the tables give the text that working out the digits does" (seed: u32) {
 
 // The text of corner + numerator / scale, in a run whose greatest scale is 100.
 fn text_of(corner: Int, numerator: Int, scale: Rise, max_decimals: DecimalCount?) -> Text {
-  var out = [u8(0); coordinate_room]
-  fractions = Fractions(100, 40_000, max_decimals)
+  var out = [u8(0); room]
+  fractions = Fractions(Rounding(100, max_decimals), 40_000)
   size = Ruler(corner, 40_000).put(edit out, numerator, scale, fractions)
-  out[1..size].utf8_lossy()
+  out[..size].utf8_lossy()
 }
 
 test "a half goes up, and zero has no sign" {

@@ -6,8 +6,9 @@ import ./cuts
 import ./decimals { DecimalCount, Unit }
 import ./gathering { Contours, PatchRun, Ridges, Stroke, jobs_of }
 import ./merging { are_alike, has_length }
-import ./numerals { Notation, coordinate_room }
+import ./numerals { Notation, fields_room }
 import ./repeats { Repeated, are_fingerprints, has_repeat }
+import ./rounding { Rounding }
 import ./slicing { Position, Segment }
 import ./snapping
 import ./survey { Origin }
@@ -21,8 +22,9 @@ pub fn write<S: Owned, E: Copy>(
   take output: S,
   add: concurrent fn(edit S, [u8]) fails E,
 ) -> S {
-  notation = Notation(origin, contours.greatest_scale, cuts.count(contours.found), max_decimals)
-  ridges = if notation.fractions.coarse_unit is none { Ridges() } else { contours.ridges() }
+  rounding = Rounding(contours.greatest_scale, max_decimals)
+  notation = Notation(origin, rounding, cuts.count(contours.found))
+  ridges = if rounding.is_coarse { contours.ridges() } else { Ridges() }
   runs = contours.runs_by_level()
   add(edit output, "level,x1,y1,x2,y2\n")
   cores.fold(
@@ -51,13 +53,14 @@ spec fn row(notation: Notation, segment: Segment) -> [u8] {
 }
 
 fn text_of(contours: Contours, runs: [PatchRun], ridges: Ridges, notation: Notation) -> List<u8> {
-  proved require notation.fractions.suit(contours.greatest_scale)
+  proved require notation.rounding.suits(contours.greatest_scale)
 
   var text = List<u8>()
   for level in runs.chunks_by(item => item.run.level) {
     segments = contours.segments(level)
     order = order_of(segments)
-    if notation.fractions.coarse_unit is some(unit) {
+    if notation.rounding.is_coarse {
+      unit = notation.rounding.unit
       (pieces, drawn) = drawn_rows(segments, order, unit, () => contours.strokes(level, ridges))
       add_rows(edit text, pieces, drawn, notation)
     } else {
@@ -166,10 +169,10 @@ const page_size = 4096
 // Adds a row for each of one level's segments. If two are the same it fails, and the text mustn't
 // be written.
 simd fn add_rows(edit text: List<u8>, segments: [Segment], order: [u64], notation: Notation) {
-  proved require every segment in segments { notation.fractions.suit(segment.scale()) }
+  proved require every segment in segments { notation.rounding.suits(segment.scale()) }
   proved require every segment in segments { segment.level == segments[0].level }
-  proved require if notation.fractions.coarse_unit is some(unit) {
-    stay_apart(segments, order, unit)
+  proved require if notation.rounding.is_coarse {
+    stay_apart(segments, order, notation.rounding.unit)
   }
 
   claim text == old text + rows(notation, segments, order)
@@ -204,7 +207,7 @@ simd fn add_rows(edit text: List<u8>, segments: [Segment], order: [u64], notatio
 }
 
 // Writing a row may overwrite this many bytes, which is more than it keeps.
-const row_room = 16 + 4 * coordinate_room + 1
+const row_room = 16 + 2 * fields_room + 1
 
 inline fn put_row(
   notation: Notation,
@@ -215,13 +218,13 @@ inline fn put_row(
 ) -> Size {
   require out.size == row_room, level_size <= 16
   proved require level[..level_size] == signed_decimal(segment.level),
-    notation.fractions.suit(segment.scale())
+    notation.rounding.suits(segment.scale())
   claim result <= row_room and out[..result] == row(notation, segment)
 
   out[..16].copy_from(level)
   var size = level_size
-  size = notation.put_position(edit out, size, segment.start)
-  size = notation.put_position(edit out, size, segment.end)
+  size = notation.put_fields(edit out, size, segment.start)
+  size = notation.put_fields(edit out, size, segment.end)
   out[size] = '\n'
   size + 1
 }

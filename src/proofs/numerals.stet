@@ -15,8 +15,8 @@ spec fn is_row(row: [Snippet], scale: Int, unit: Int) -> Bool {
   row.size == scale and every rest, text in row { is_fraction(text, rest, scale, unit) }
 }
 
-spec fn has_rows(texts: [Snippet], greatest_scale: Int, unit: Int) -> Bool {
-  every scale in 1..greatest_scale + 1 {
+spec fn has_rows(texts: [Snippet], scale_count: Int, unit: Int) -> Bool {
+  every scale in 1..scale_count + 1 {
     first = scale * (scale - 1) / 2
     0 <= first <= texts.size - scale and is_row(texts[first..first + scale], scale, unit)
   }
@@ -30,7 +30,7 @@ proof fn field_in_parts(corner: Int, numerator: Int, scale: Rise, unit: Int, fra
   require is_fraction(fraction, numerator % scale, scale, unit)
 
   claim field(corner, numerator, scale, unit)
-    == "," + decimal(whole / 10_000) + decimals.last_four(whole % 10_000) + text_in(fraction)
+    == decimal(whole / 10_000) + decimals.last_four(whole % 10_000) + text_in(fraction)
 
   units = units_left(numerator % scale, scale, unit)
   decimals.spelled_in_parts(corner * unit + rounded(numerator, scale, unit), unit, whole, units)
