@@ -34,11 +34,20 @@ inline fn rounded_ends(segment: Segment, unit: Unit) -> (Spot, Spot) {
   if start < end { (start, end) } else { (end, start) }
 }
 
-pub table Fate | is_drawn: Bool {
-  kept         | true
-  ridge        | true   // It stands for a strip of high ground that's rounded to no width.
-  shrunk       | false  // Its ends round to one point.
-  hidden       | false  // Another has the same rounded ends.
+// Whether a segment gets a row in the `segments` format, and whether it's a step in a line. The two
+// only differ among twins, since the earliest one's row is kept, but a line needs one that runs its
+// way.
+pub table Fate | is_row: Bool | is_step: Bool {
+  kept         | true         | true
+  ridge        | true         | true  // It stands for high ground that's rounded to no width.
+  row_only     | true         | false
+  step_only    | false        | true
+  shrunk       | false        | false  // Its ends round to one point.
+  hidden       | false        | false  // Another has the same rounded ends.
+}
+
+spec fn are_drawn_together(a: Fate, b: Fate) -> Bool {
+  (a.is_row and b.is_row) or (a.is_step and b.is_step)
 }
 
 pub data Merger {
@@ -50,7 +59,7 @@ pub data Merger {
 pub spec fn are_sound(fates: [Fate], segments: [Segment], unit: Int) -> Bool {
   lose_only_twins(fates, segments, unit) and every a in 0..fates.size {
     every b in 0..fates.size {
-      if are_twins(a, b, segments, unit) { not (fates[a].is_drawn and fates[b].is_drawn) }
+      if are_twins(a, b, segments, unit) { not are_drawn_together(fates[a], fates[b]) }
     }
   }
 }
@@ -71,14 +80,8 @@ pub spec fn are_twins(a: Int, b: Int, segments: [Segment], unit: Int) -> Bool {
     and are_alike(segments[a], segments[b], unit)
 }
 
-// Of twins it draws the earliest, or if they're to be joined, the earliest that runs the right way.
 // `stroke_at` gives the exact stroke that a piece was cut from, which is only needed for a twin.
-pub fn merge(
-  segments: [Segment],
-  unit: Unit,
-  are_joined: Bool,
-  stroke_at: fn(Size) -> Stroke,
-) -> Merger {
+pub fn merge(segments: [Segment], unit: Unit, stroke_at: fn(Size) -> Stroke) -> Merger {
   claim are_sound(result.fates, segments, unit)
 
   var merger = Merger { fates: [], cancelled: [] }, prints = List<u32>()
@@ -100,7 +103,7 @@ pub fn merge(
 
     spec before = merger.fates
     way = way_of(segments[bundle[0]], unit)
-    merger.settle(bundle, bundle.map(index => Strand(stroke_at(index), way, unit)), are_joined)
+    merger.settle(bundle, bundle.map(index => Strand(stroke_at(index), way, unit)))
     proof settling_is_sound(bundles[done..], before, merger.fates, segments, unit)
   }
 
@@ -195,7 +198,7 @@ fn Strand.new(stroke: Stroke, way: Way, unit: Unit) -> Strand {
 
 // Taking out strands in opposite pairs leaves as many arriving at each point as leaving it, so no
 // line has to end there.
-fn Merger.settle(edit self, bundle: [Size], strands: [Strand], are_joined: Bool) {
+fn Merger.settle(edit self, bundle: [Size], strands: [Strand]) {
   claim is_settled(bundle, old @fates, @fates)
 
   var along = List<Size>(), against = List<Size>()
@@ -221,8 +224,10 @@ fn Merger.settle(edit self, bundle: [Size], strands: [Strand], are_joined: Bool)
 
   for k, index in fewer { @cancelled.push((index, more[spare + k])) }
 
-  if spare == 1 {
-    @fates[if are_joined { more[0] } else { bundle[0] }] = :kept
+  if spare == 1 and more[0] == bundle[0] {
+    @fates[bundle[0]] = :kept
+  } else if spare == 1 {
+    (@fates[bundle[0]], @fates[more[0]]) = (:row_only, :step_only)
   } else if has_lower_ground_on_both_sides(strands) {
     @fates[bundle[0]] = :ridge
   }

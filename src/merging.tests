@@ -11,8 +11,8 @@ fn eastward(y: Int) -> Stroke { stroke((0, y), (50, y)) }
 fn westward(y: Int) -> Stroke { stroke((50, y), (0, y)) }
 fn ridge(y: Int) -> Stroke { stroke((0, y), (50, y), true) }
 
-fn merged(strokes: [Stroke], unit: Unit = 1, are_joined: Bool = true) -> Merger {
-  merge(strokes.map(each => each.segment), unit, are_joined, index => strokes[index])
+fn merged(strokes: [Stroke], unit: Unit = 1) -> Merger {
+  merge(strokes.map(each => each.segment), unit, index => strokes[index])
 }
 
 test "a segment whose ends round to one point isn't drawn" {
@@ -40,26 +40,27 @@ test "the outermost of a bundle say whether it's a ridge" {
   expect merged([ridge(1), ridge(2)]) == Merger { fates: [:ridge, :hidden], cancelled: [] }
 }
 
-test "a segment that's left over is drawn" {
+test "a line takes the twin that's left over" {
   expect merged([westward(2), eastward(1), eastward(3)])
-    == Merger { fates: [:hidden, :kept, :hidden], cancelled: [(0, 2)] }
-  expect merged([ridge(1), westward(2)]) == Merger { fates: [:hidden, :kept], cancelled: [] }
+    == Merger { fates: [:row_only, :step_only, :hidden], cancelled: [(0, 2)] }
+  expect merged([ridge(1), westward(2)]) == Merger { fates: [:row_only, :step_only], cancelled: [] }
 }
 
-test "among loose segments the earliest twin is drawn, whichever way it runs" {
-  expect merged([westward(2), eastward(1), eastward(3)], are_joined: false).fates
-    == [:kept, :hidden, :hidden]
-  expect merged([ridge(1), westward(2)], are_joined: false).fates == [:kept, :hidden]
+test "the earliest twin has the row, whichever way it runs" {
+  expect merged([westward(2), eastward(1), eastward(3)]).fates.map(fate => fate.is_row)
+    == [true, false, false]
+  expect merged([ridge(1), westward(2)]).fates.map(fate => fate.is_row) == [true, false]
+  expect merged([eastward(1), westward(2), eastward(3)]).fates == [:kept, :hidden, :hidden]
 }
 
 test "twins that are parts of longer strokes are placed by where they run side by side" {
   // The first stroke starts further west and south, and passes north of the second.
   strokes = [stroke((900, 30), (0, 0)), stroke((600, 16), (700, 17))]
   twins = [strokes[1].segment.reversed(), strokes[1].segment]
-  expect merge(twins, 1, true, index => strokes[index]).fates == [:ridge, :hidden]
+  expect merge(twins, 1, index => strokes[index]).fates == [:ridge, :hidden]
 
   ditch = strokes.map(each => Stroke { ..each, segment: each.segment.reversed() })
-  expect merge(twins, 1, true, index => ditch[index]).fates == [:hidden, :hidden]
+  expect merge(twins, 1, index => ditch[index]).fates == [:hidden, :hidden]
 }
 
 test "strands are told apart exactly, however long and close they are" {

@@ -18,7 +18,7 @@ pub fn lines(exact: [Line], unit: Unit) -> List<Line> {
     next: next_pieces(sources, whole.next),
   }
 
-  merger = merging.merge(steps.segments, unit, are_joined: true, step => Stroke {
+  merger = merging.merge(steps.segments, unit, step => Stroke {
     segment: whole.segments[sources[step]],
     is_ridge: steps.is_ridge[step],
   })
@@ -30,15 +30,15 @@ fn drawn_chains(steps: Steps, merger: Merger) -> List<Chain> {
   require steps.next.size == merger.fates.size
 
   // Every step that's drawn is in exactly one chain, exactly once, and the others are in none.
-  claim every step, fate in merger.fates { times_in(result, step) == Int(fate.is_drawn) }
+  claim every step, fate in merger.fates { times_in(result, step) == Int(fate.is_step) }
 
   Steps { is_ridge, next, .. } = steps
   fates = merger.fates
   in_ridge = List.filled_by(
     fates.size,
-    step => fates[step] is :ridge or (fates[step] is :kept and is_ridge[step]),
+    step => fates[step].is_step and (is_ridge[step] or fates[step] is :ridge),
   )
-  in_slope = List.filled_by(fates.size, step => fates[step] is :kept and not is_ridge[step])
+  in_slope = List.filled_by(fates.size, step => fates[step].is_step and not in_ridge[step])
 
   // A ridge may end anywhere, so it stops at a step that isn't its to draw.
   along_ridge = List.filled_by(fates.size, step => if in_ridge[step] or fates[step] is :shrunk {

@@ -103,16 +103,16 @@ fn drawn_rows(
   )
 
   var strokes = List<Stroke>()
-  merger = merging.merge(pieces.segments, unit, are_joined: false, piece => {
+  merger = merging.merge(pieces.segments, unit, piece => {
     if strokes.is_empty() { strokes = find_strokes() }
     strokes[Int(order[pieces.sources[piece]])]
   })
 
   var drawn = List<u64>()
   for piece, fate in merger.fates {
-    invariant every item in drawn { item < piece and merger.fates[Int(item)].is_drawn }
+    invariant every item in drawn { item < piece and merger.fates[Int(item)].is_row }
 
-    if fate.is_drawn { drawn.push(u64(piece)) }
+    if fate.is_row { drawn.push(u64(piece)) }
   }
 
   (take pieces.segments, drawn)

@@ -75,19 +75,19 @@ spec fn twins_wait_in(
 ) -> Bool {
   every a in 0..fates.size {
     every b in 0..fates.size {
-      if are_twins(a, b, segments, unit) and fates[a].is_drawn and fates[b].is_drawn {
+      if are_twins(a, b, segments, unit) and are_drawn_together(fates[a], fates[b]) {
         any bundle in bundles { bundle.has(a) and bundle.has(b) }
       }
     }
   }
 }
 
-// At most one of the bundle is drawn, and nothing outside it has changed.
+// At most one of the bundle is drawn in each format, and nothing outside it has changed.
 spec fn is_settled(bundle: [Size], before: [Fate], after: [Fate]) -> Bool {
   after.size == before.size and every a, fate in after {
     if bundle.has(a) {
       fate is not :shrunk and every b in 0..after.size {
-        if bundle.has(b) and b != a { not (fate.is_drawn and after[b].is_drawn) }
+        if bundle.has(b) and b != a { not are_drawn_together(fate, after[b]) }
       }
     } else {
       fate == before[a]
