@@ -1,9 +1,9 @@
 // Gathers each level's segments from the patches, in jobs for the cores to share out.
 import parallel
 import ./cuts { Cuts, Run }
-import ./geometry { Point }
+import ./geometry { Height, Point }
 import ./patch { Patch, Triangles, all_describe }
-import ./slicing { Rise, Segment }
+import ./slicing { Rise, Segment, Side, Triangle }
 
 // The segments that were found in each of a mesh's patches.
 pub type Contours {
@@ -136,7 +136,10 @@ pub data Stroke { segment: Segment, is_ridge: Bool }
 // Both triangles beside an edge list its ends in the same order.
 pub type Ridges { edges: Set<(Point, Point)> }
 
-pub fn Ridges.new() -> Ridges { Ridges { edges: Set() } }
+// Whether the triangle's segment at this level is a ridge.
+inline fn Ridges.has(self, triangle: Triangle, level: Height) -> Bool {
+  level == triangle.high.z and @edges.has((triangle.middle, triangle.high))
+}
 
 // A triangle only leaves its level top edge undrawn if the one across it slopes down too.
 pub fn Contours.ridges(self) -> Ridges {
@@ -164,10 +167,25 @@ pub fn Contours.strokes(self, runs: [PatchRun], ridges: Ridges) -> List<Stroke> 
       triangle = @patches[item.patch].at(index, @points)
       strokes.push(Stroke {
         segment: triangle.directed_slice(level) else panic("the level cuts this triangle"),
-        is_ridge: level == triangle.high.z and ridges.edges.has((triangle.middle, triangle.high)),
+        is_ridge: ridges.has(triangle, level),
       })
     }
   }
 
   strokes
+}
+
+// Where the lower ground is, for each of the segments that `segments` gives.
+pub fn Contours.lower_grounds(self, runs: [PatchRun], ridges: Ridges) -> List<Side> {
+  var sides = List<Side>()
+  sides.reserve(runs.sum(item => item.run.end - item.run.start))
+  for item in runs {
+    (triangles, level) = (@patches[item.patch], item.run.level)
+    for index in @triangles_of(item) {
+      triangle = triangles.at(index, @points)
+      sides.push(if ridges.has(triangle, level) { :both } else { triangle.lower_ground() })
+    }
+  }
+
+  sides
 }

@@ -1,5 +1,5 @@
 import ./fixtures { grid }
-import ./geometry { Height }
+import ./mesh { Mesh }
 
 // The strokes at the multiples of 10, on a grid of these heights. A ridge may run either way.
 fn strokes_on(rows: [List<Height>]) -> List<Text> {
@@ -35,4 +35,17 @@ test "nor is it one along the site's edge" {
 test "a level that passes below a ridge runs round it" {
   expect strokes_on([[5, 5], [15, 15], [5, 5]])
     == ["0,6 to 6,6", "12,18 to 6,18", "6,18 to 0,18", "6,6 to 12,6"]
+}
+
+test "each loose segment has the lower ground where its stroke does" (seed: u32) {
+  (points, interval) = fixtures.crowded_survey(seed)
+  contours = fixtures.contours(Mesh(points) catch _ { return }, interval)
+  (runs, ridges) = (contours.runs_by_level(), contours.ridges())
+  for level in runs.chunks_by(item => item.run.level) {
+    (segments, sides) = (contours.segments(level), contours.lower_grounds(level, ridges))
+    for k, Stroke { segment, is_ridge } in contours.strokes(level, ridges) {
+      expect sides[k]
+        == if is_ridge { :both } else if segments[k] == segment { :right } else { :left }
+    }
+  }
 }

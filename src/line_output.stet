@@ -8,8 +8,7 @@ import ./joining { Line }
 import ./levels { Interval }
 import ./numerals { Notation, fields_room }
 import ./repeats
-import ./rounded_lines
-import ./rounding { Rounding }
+import ./rounding { Rounding, snapped_lines }
 import ./slicing { Position }
 import ./survey { Origin }
 
@@ -81,7 +80,7 @@ fn lines_of(
     strokes = contours.strokes(level, ridges)
     repeats.check(strokes.map(stroke => stroke.segment))
     exact = joining.lines(strokes)
-    if rounding.is_coarse { rounded_lines.lines(exact, rounding.unit) } else { exact }
+    if rounding.is_coarse { snapped_lines(exact, rounding.unit) } else { exact }
   })
 }
 

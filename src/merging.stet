@@ -1,10 +1,10 @@
 // Chooses which of a level's segments to draw when rounding brings their ends together, so that
 // none has zero length and none is drawn twice. The segments here are the pieces from snapping.
 import ./decimals { Unit, rounded }
-import ./gathering { Stroke }
 import ./repeats
 import ./sides { side_of }
-import ./slicing { Position, Segment }
+import ./slicing { Position, Segment, Side }
+import ./snapping { Pieces }
 import ./spots { Spot, spot_of }
 
 part proofs/merging
@@ -80,10 +80,11 @@ pub spec fn are_twins(a: Int, b: Int, segments: [Segment], unit: Int) -> Bool {
     and are_alike(segments[a], segments[b], unit)
 }
 
-// `stroke_at` gives the exact stroke that a piece was cut from, which is only needed for a twin.
-pub fn merge(segments: [Segment], unit: Unit, stroke_at: fn(Size) -> Stroke) -> Merger {
-  claim are_sound(result.fates, segments, unit)
+// The pieces were cut from the `exact` segments, which have the lower ground on these sides.
+pub fn merge(pieces: Pieces, exact: [Segment], lower_grounds: [Side], unit: Unit) -> Merger {
+  claim are_sound(result.fates, pieces.segments, unit)
 
+  Pieces { segments, sources } = pieces
   var merger = Merger { fates: [], cancelled: [] }, prints = List<u32>()
   for done, segment in segments {
     invariant merger.fates.size == done and prints.size == done
@@ -103,7 +104,11 @@ pub fn merge(segments: [Segment], unit: Unit, stroke_at: fn(Size) -> Stroke) -> 
 
     spec before = merger.fates
     way = way_of(segments[bundle[0]], unit)
-    merger.settle(bundle, bundle.map(index => Strand(stroke_at(index), way, unit)))
+    strands = bundle.map(piece => {
+      Strand(exact[sources[piece]], lower_grounds[sources[piece]], way, unit)
+    })
+
+    merger.settle(bundle, strands)
     proof settling_is_sound(bundles[done..], before, merger.fates, segments, unit)
   }
 
@@ -177,7 +182,6 @@ inline fn fingerprint(ends: (Spot, Spot)) -> u32 {
 
 // The exact segment behind one of a bundle of twins. A bundle's are all turned to run one way.
 data Strand { segment: Segment, lower_ground: Side }
-type Side = left | right | both
 
 // Whether a rounded segment runs east or west, and north or south, as 1, -1 or 0 for each.
 type Way = (Int, Int)
@@ -187,13 +191,16 @@ fn way_of(segment: Segment, unit: Unit) -> Way {
   (Int((end.0 - start.0).sign()), Int((end.1 - start.1).sign()))
 }
 
-fn Strand.new(stroke: Stroke, way: Way, unit: Unit) -> Strand {
-  own = way_of(stroke.segment, unit)
-  is_turned = own.0 * way.0 + own.1 * way.1 < 0
-  Strand {
-    segment: if is_turned { stroke.segment.reversed() } else { stroke.segment },
-    lower_ground: if stroke.is_ridge { :both } else if is_turned { :left } else { :right },
-  }
+fn Strand.new(segment: Segment, lower_ground: Side, way: Way, unit: Unit) -> Strand {
+  own = way_of(segment, unit)
+  if own.0 * way.0 + own.1 * way.1 >= 0 { return Strand { segment, lower_ground } }
+  Strand { segment: segment.reversed(), lower_ground: opposite(lower_ground) }
+}
+
+table opposite(side: Side) -> Side {
+  :left  => :right
+  :right => :left
+  :both  => :both
 }
 
 // Taking out strands in opposite pairs leaves as many arriving at each point as leaving it, so no

@@ -1,28 +1,31 @@
 import ./geometry { max_height, max_offset }
 
-// A stroke between two points, which are given in tenths of a millimetre.
-fn stroke(from: (Int, Int), to: (Int, Int), is_ridge: Bool = false) -> Stroke {
+// A strand between two points, which are given in tenths of a millimetre.
+fn strand(from: (Int, Int), to: (Int, Int), lower_ground: Side = :right) -> Strand {
   start = Position { x: from.0, y: from.1, scale: 10 }
   end = Position { x: to.0, y: to.1, scale: 10 }
-  Stroke { segment: Segment { level: 7, start, end }, is_ridge }
+  Strand { segment: Segment { level: 7, start, end }, lower_ground }
 }
 
-fn eastward(y: Int) -> Stroke { stroke((0, y), (50, y)) }
-fn westward(y: Int) -> Stroke { stroke((50, y), (0, y)) }
-fn ridge(y: Int) -> Stroke { stroke((0, y), (50, y), true) }
+fn eastward(y: Int) -> Strand { strand((0, y), (50, y)) }
+fn westward(y: Int) -> Strand { strand((50, y), (0, y)) }
+fn ridge(y: Int) -> Strand { strand((0, y), (50, y), :both) }
 
-fn merged(strokes: [Stroke], unit: Unit = 1) -> Merger {
-  merge(strokes.map(each => each.segment), unit, index => strokes[index])
+// Each strand is a piece by itself.
+fn merged(strands: [Strand], unit: Unit = 1) -> Merger {
+  segments = strands.map(each => each.segment)
+  pieces = Pieces { segments, sources: List.filled_by(strands.size, source => Size(source)) }
+  merge(pieces, segments, strands.map(each => each.lower_ground), unit)
 }
 
 test "a segment whose ends round to one point isn't drawn" {
-  strokes = [stroke((5, 5), (14, 14)), stroke((14, 14), (15, 14)), stroke((6, 5), (7, 5))]
-  expect merged(strokes) == Merger { fates: [:shrunk, :kept, :shrunk], cancelled: [] }
-  expect merged(strokes, 10).fates == [:kept, :kept, :kept]
+  strands = [strand((5, 5), (14, 14)), strand((14, 14), (15, 14)), strand((6, 5), (7, 5))]
+  expect merged(strands) == Merger { fates: [:shrunk, :kept, :shrunk], cancelled: [] }
+  expect merged(strands, 10).fates == [:kept, :kept, :kept]
 }
 
 test "segments that only have the same middle are both drawn" {
-  expect merged([stroke((0, 0), (50, 50)), stroke((0, 50), (50, 0))]).fates == [:kept, :kept]
+  expect merged([strand((0, 0), (50, 50)), strand((0, 50), (50, 0))]).fates == [:kept, :kept]
 }
 
 test "high ground with no width is drawn once, and low ground isn't drawn" {
@@ -53,14 +56,15 @@ test "the earliest twin has the row, whichever way it runs" {
   expect merged([eastward(1), westward(2), eastward(3)]).fates == [:kept, :hidden, :hidden]
 }
 
-test "twins that are parts of longer strokes are placed by where they run side by side" {
-  // The first stroke starts further west and south, and passes north of the second.
-  strokes = [stroke((900, 30), (0, 0)), stroke((600, 16), (700, 17))]
-  twins = [strokes[1].segment.reversed(), strokes[1].segment]
-  expect merge(twins, 1, index => strokes[index]).fates == [:ridge, :hidden]
+test "twins that are parts of longer segments are placed by where they run side by side" {
+  // The first segment starts further west and south, and passes north of the second.
+  exact = [strand((900, 30), (0, 0)).segment, strand((600, 16), (700, 17)).segment]
+  twins = Pieces { segments: [exact[1].reversed(), exact[1]], sources: [0, 1] }
+  expect merge(twins, exact, [:right, :right], 1).fates == [:ridge, :hidden]
 
-  ditch = strokes.map(each => Stroke { ..each, segment: each.segment.reversed() })
-  expect merge(twins, 1, index => ditch[index]).fates == [:hidden, :hidden]
+  ditch = exact.map(segment => segment.reversed())
+  expect merge(twins, ditch, [:right, :right], 1).fates == [:hidden, :hidden]
+  expect merge(twins, exact, [:left, :left], 1).fates == [:hidden, :hidden]
 }
 
 test "strands are told apart exactly, however long and close they are" {

@@ -71,7 +71,7 @@ fn fill_row(edit row: [Snippet], scale: Rise, precision: Precision) {
   }
 }
 
-inline fn first_of(scale: Int) -> Int { scale * (scale - 1) / 2 }
+inline fn first_of(scale: Int) -> Int { (scale * (scale - 1)) >> 1 }
 
 // Writes the coordinates along one axis, which are measured from `corner`.
 type Ruler {

@@ -57,13 +57,19 @@ pub fn check(segments: [Segment]) {
   }
 
   order = List.filled_by(segments.size, index => u64(index))
-  if any_in(segments, order, segments.map(segment => fingerprint(segment))) {
-    fail Repeated { level: segments[0].level }
-  }
+  check_rows(segments, order, segments.map(segment => fingerprint(segment)))
+}
+
+// The same, for a caller that already has the fingerprints.
+pub fn check_rows(segments: [Segment], order: [u64], prints: [u32]) {
+  proved require are_fingerprints(prints, segments, order)
+  claim fails == has_repeat(segments, order)
+
+  if any_in(segments, order, prints) { fail Repeated { level: segments[0].level } }
 }
 
 // Only the rows that share a fingerprint are compared exactly, and most levels have none.
-pub fn any_in(segments: [Segment], order: [u64], prints: [u32]) -> Bool {
+fn any_in(segments: [Segment], order: [u64], prints: [u32]) -> Bool {
   proved require are_fingerprints(prints, segments, order)
   claim result == has_repeat(segments, order)
 

@@ -1,27 +1,40 @@
-// Cuts one level's exact lines into pieces, takes out those that rounding leaves undrawn, and
-// closes the gaps.
+// Takes one level's exact lines apart into steps for snapping, and makes lines again from the
+// pieces that are drawn, closing the gaps that the others leave.
 import ./decimals { Unit }
-import ./gathering { Stroke }
 import ./joining { Line }
 import ./merging { Merger }
-import ./slicing { Segment }
+import ./slicing { Segment, Side }
 import ./snapping { Pieces }
 import ./spots { spot_of }
 
-// The lines' points are still exact, and are rounded as they're written.
-pub fn lines(exact: [Line], unit: Unit) -> List<Line> {
-  whole = steps_of(exact)
-  Pieces { segments, sources } = take snapping.pieces(whole.segments, unit)
-  steps = Steps {
-    segments,
-    is_ridge: sources.map(source => whole.is_ridge[source]),
-    next: next_pieces(sources, whole.next),
+// The lines' steps, numbered in the order that they come, each with the one that follows it.
+pub data Steps { segments: List<Segment>, lower_grounds: List<Side>, next: List<Size?> }
+
+pub fn steps_of(exact: [Line]) -> Steps {
+  var steps = Steps { segments: [], lower_grounds: [], next: [] }
+  for line in exact {
+    (first, count) = (steps.segments.size, line.points.size - Int(not line.is_closed))
+    for k in 0..count {
+      end = line.points[if k + 1 < line.points.size { k + 1 } else { 0 }]
+      steps.segments.push(Segment { level: line.level, start: line.points[k], end })
+      steps.lower_grounds.push(if line.is_ridge { :both } else { :right })
+      steps.next.push(
+        if k + 1 < count { first + k + 1 } else if line.is_closed { first } else { none }
+      )
+    }
   }
 
-  merger = merging.merge(steps.segments, unit, step => Stroke {
-    segment: whole.segments[sources[step]],
-    is_ridge: steps.is_ridge[step],
-  })
+  steps
+}
+
+// The pieces were cut from the exact steps, and the merger has chosen among them.
+pub fn rejoin(exact: Steps, take pieces: Pieces, merger: Merger, unit: Unit) -> List<Line> {
+  Pieces { segments, sources } = take pieces
+  steps = Steps {
+    segments,
+    lower_grounds: sources.map(source => exact.lower_grounds[source]),
+    next: next_pieces(sources, exact.next),
+  }
 
   drawn_chains(steps, merger).map(chain => line_along(steps.segments, chain, unit))
 }
@@ -32,11 +45,11 @@ fn drawn_chains(steps: Steps, merger: Merger) -> List<Chain> {
   // Every step that's drawn is in exactly one chain, exactly once, and the others are in none.
   claim every step, fate in merger.fates { times_in(result, step) == Int(fate.is_step) }
 
-  Steps { is_ridge, next, .. } = steps
+  Steps { lower_grounds, next, .. } = steps
   fates = merger.fates
   in_ridge = List.filled_by(
     fates.size,
-    step => fates[step].is_step and (is_ridge[step] or fates[step] is :ridge),
+    step => fates[step].is_step and (lower_grounds[step] is :both or fates[step] is :ridge),
   )
   in_slope = List.filled_by(fates.size, step => fates[step].is_step and not in_ridge[step])
 
@@ -54,26 +67,6 @@ fn drawn_chains(steps: Steps, merger: Merger) -> List<Chain> {
   var chains = chains_of(along_slope, in_slope, false) + chains_of(along_ridge, in_ridge, true)
   chains.sort_by_int(chain => chain.first)
   chains
-}
-
-// The lines' steps, numbered in the order that they come, each with the one that follows it.
-type Steps { segments: List<Segment>, is_ridge: List<Bool>, next: List<Size?> }
-
-fn steps_of(exact: [Line]) -> Steps {
-  var steps = Steps { segments: [], is_ridge: [], next: [] }
-  for line in exact {
-    (first, count) = (steps.segments.size, line.points.size - Int(not line.is_closed))
-    for k in 0..count {
-      end = line.points[if k + 1 < line.points.size { k + 1 } else { 0 }]
-      steps.segments.push(Segment { level: line.level, start: line.points[k], end })
-      steps.is_ridge.push(line.is_ridge)
-      steps.next.push(
-        if k + 1 < count { first + k + 1 } else if line.is_closed { first } else { none }
-      )
-    }
-  }
-
-  steps
 }
 
 // The piece that follows each piece, given the step that follows each whole step.

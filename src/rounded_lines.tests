@@ -4,6 +4,7 @@ import ./geometry { Offset, Point }
 import ./levels { Interval }
 import ./mesh { Mesh }
 import ./plain/snapping as plain
+import ./rounding { snapped_lines }
 import ./slicing { Position }
 import ./spots { Spot }
 
@@ -21,7 +22,7 @@ fn line(points: [(Int, Int)], is_ridge: Bool = false) -> Line {
 
 // The lines in whole millimetres.
 fn drawn(exact: [Line]) -> List<Text> {
-  lines(exact, 1).map(each => {
+  snapped_lines(exact, 1).map(each => {
     points = each.points.map(at => spot_of(at, 1)).map(((x, y)) => "{x},{y}").join(" ")
     if each.is_closed { "closed {points}" } else { points }
   })
@@ -73,7 +74,7 @@ test "a line that zigzags between two points passes once" {
 test "a line's pieces keep its direction, and a ridge's pieces are ridges" {
   exact = [line([(90, 3), (0, 0)], true), line([(60, 50), (60, 4)]), line([(30, 4), (30, 50)])]
   expect drawn(exact) == ["9,0 6,0 3,0 0,0", "6,5 6,0", "3,0 3,5"]
-  expect lines(exact, 1).map(each => each.is_ridge) == [true, false, false]
+  expect snapped_lines(exact, 1).map(each => each.is_ridge) == [true, false, false]
 }
 
 test "a ridge stops where it's rounded onto another line" {
@@ -105,7 +106,7 @@ test "any survey's rounded lines keep the rules" (seed: u32) {
   (ridges, unit) = (contours.ridges(), Unit(sim.one_of([1, 1, 10])))
   for level in contours.runs_by_level().chunks_by(item => item.run.level) {
     exact = joining.lines(contours.strokes(level, ridges))
-    (rounded, places) = (lines(exact, unit), plain.places(contours.segments(level), unit))
+    (rounded, places) = (snapped_lines(exact, unit), plain.places(contours.segments(level), unit))
 
     // No step has zero length, and none is there twice.
     moves = rounded.flat_map(each => moves_of(each, unit))
@@ -140,7 +141,7 @@ fn rounded_levels(take ground: Mesh, interval: Interval, unit: Unit) -> List<Lis
   (runs, ridges) = (contours.runs_by_level(), contours.ridges())
   runs
     .chunks_by(item => item.run.level)
-    .map(level => lines(joining.lines(contours.strokes(level, ridges)), unit))
+    .map(level => snapped_lines(joining.lines(contours.strokes(level, ridges)), unit))
 }
 
 // 1 if the spot is to the left of the move, -1 if it's to the right, and 0 if it's in line.

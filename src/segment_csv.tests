@@ -9,7 +9,8 @@ import ./patch
 import ./plain/merging as plain_merging
 import ./plain/naive as plain_naive
 import ./plain/segment_csv as plain
-import ./slicing { Triangle }
+import ./repeats { Repeated }
+import ./slicing { Position, Triangle }
 
 fn csv(
   triangles: [Triangle],

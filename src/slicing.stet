@@ -79,7 +79,15 @@ pub fn Triangle.directed_slice(self, level: Height) -> Segment? {
     sides_of_cut(@high, @low, @middle, segment, @high.z - level)
   }
 
-  if turn(@low, @middle, @high) > 0 { segment } else { segment.reversed() }
+  if @lower_ground() is :right { segment } else { segment.reversed() }
+}
+
+// Which side of a segment the lower ground is on. A ridge has it on both.
+pub type Side = left | right | both
+
+// The side of every segment from `slice` that has this triangle's lower ground.
+pub fn Triangle.lower_ground(self) -> Side {
+  if turn(@low, @middle, @high) > 0 { :right } else { :left }
 }
 
 fn crossing(below: Point, above: Point, level: Height) -> Position {

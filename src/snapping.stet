@@ -34,7 +34,7 @@ pub fn pieces(segments: [Segment], unit: Unit) -> Pieces {
   cut
 }
 
-spec fn keep_levels(cut: Pieces, segments: [Segment]) -> Bool {
+pub spec fn keep_levels(cut: Pieces, segments: [Segment]) -> Bool {
   cut.sources.size == cut.segments.size and every k, piece in cut.segments {
     cut.sources[k] < segments.size and piece.level == segments[cut.sources[k]].level
   }
