@@ -13,15 +13,15 @@ pub data Bend { source: Size, distance: i128, at: Position }
 // They're in the order of their segments, and then along each.
 // An area with `many` segments or more has its halves searched on two cores.
 pub fn find(segments: [Segment], unit: Unit, many: Size = 200_000) -> List<Bend> {
-  level = Level(segments, unit, many)
-  var spans = parallel.filled_by(segments.size, source => Span {
-    start: level.cell_of(segments[source].start),
-    end: level.cell_of(segments[source].end),
+  finder = Finder(segments, unit, many)
+  var chords = parallel.filled_by(segments.size, source => Chord {
+    start: finder.cell_of(segments[source].start),
+    end: finder.cell_of(segments[source].end),
     source,
   })
 
   var found = List<Bend>()
-  level.search(edit spans, everywhere, true, edit found)
+  finder.search(edit chords, everywhere, true, edit found)
   found.sort_by(bend => (bend.source, bend.distance))
   found.dedup_by(bend => (bend.source, bend.distance))
   found
@@ -32,19 +32,20 @@ pub fn find(segments: [Segment], unit: Unit, many: Size = 200_000) -> List<Bend>
 data Cell { x: Coordinate, y: Coordinate }
 type Coordinate = Int where 0 <= it < 1 << 60
 
-data Level { segments: [Segment], unit: Unit, shift: Int, many: Size }
+// What stays the same throughout the search of one level.
+data Finder { segments: [Segment], unit: Unit, shift: Int, many: Size }
 
-fn Level.new(segments: [Segment], unit: Unit, many: Size) -> Level {
-  Level { segments, unit, shift: u64((i128(max_offset) * unit) >> 60).bit_width(), many }
+fn Finder.new(segments: [Segment], unit: Unit, many: Size) -> Finder {
+  Finder { segments, unit, shift: u64((i128(max_offset) * unit) >> 60).bit_width(), many }
 }
 
-inline fn Level.cell_of(self, position: Position) -> Cell {
+inline fn Finder.cell_of(self, position: Position) -> Cell {
   (x, y) = spot_of(position, @unit)
   Cell { x: Coordinate(x >> @shift), y: Coordinate(y >> @shift) }
 }
 
-// The cells of a segment's ends.
-data Span { start: Cell, end: Cell, source: Size }
+// The straight line between the cells of a segment's ends.
+data Chord { start: Cell, end: Cell, source: Size }
 
 // A rectangle of cells, which includes its sides.
 data Area { west: Coordinate, south: Coordinate, east: Coordinate, north: Coordinate }
@@ -60,10 +61,10 @@ inline fn Area.has(self, cell: Cell) -> Bool {
 }
 
 // The least area that has the same ends in it, if it has any.
-fn Area.shrunk_to(self, spans: [Span]) -> Area? {
+fn Area.shrunk_to(self, chords: [Chord]) -> Area? {
   var west = @east, south = @north, east = @west, north = @south, has_any = false
-  for span in spans {
-    for cell in [span.start, span.end] {
+  for chord in chords {
+    for cell in [chord.start, chord.end] {
       if not @has(cell) { continue }
 
       (west, east) = (min(west, cell.x), max(east, cell.x))
@@ -77,7 +78,7 @@ fn Area.shrunk_to(self, spans: [Span]) -> Area? {
 
 // Each point of a segment is less than a cell, along both axes, from the line between its ends'
 // cells. So it can only pass through an area that this line comes that close to.
-inline fn Span.comes_near(self, area: Area) -> Bool {
+inline fn Chord.comes_near(self, area: Area) -> Bool {
   (east, north) = (i128(@end.x - @start.x), i128(@end.y - @start.y))
   to_middle = (area.west + area.east - 2 * @start.x, area.south + area.north - 2 * @start.y)
   (east * to_middle.1 - north * to_middle.0).abs()
@@ -87,42 +88,42 @@ inline fn Span.comes_near(self, area: Area) -> Bool {
 // With this few segments in an area, each is compared with every end there.
 const few = 16
 
-// Adds the bends that are in the area, some more than once. `spans` has every segment that passes
+// Adds the bends that are in the area, some more than once. `chords` has every segment that passes
 // through it, and is overwritten. With `shrinks`, the area is first fitted to the ends in it.
-fn Level.search(self, edit spans: [Span], given: Area, shrinks: Bool, edit found: List<Bend>) {
-  if spans.size <= few {
-    @search_few(spans, given, edit found)
+fn Finder.search(self, edit chords: [Chord], given: Area, shrinks: Bool, edit found: List<Bend>) {
+  if chords.size <= few {
+    @search_few(chords, given, edit found)
     return
   }
 
-  area = if shrinks { given.shrunk_to(spans) else return } else { given }
+  area = if shrinks { given.shrunk_to(chords) else return } else { given }
   if area.west == area.east and area.south == area.north {
-    @search_cell(spans, area, edit found)
+    @search_cell(chords, area, edit found)
     return
   }
 
   (low, high) = area.halves()
   (middle, crossing) = if low.east < area.east {
-    divide(edit spans, cell => cell.x > low.east)
+    divide(edit chords, cell => cell.x > low.east)
   } else {
-    divide(edit spans, cell => cell.y > low.north)
+    divide(edit chords, cell => cell.y > low.north)
   }
 
   // After an uneven or ragged split, a half's ends may be all in one corner, or it may have none.
-  (total, end) = (spans.size, spans.size - crossing.size)
+  (total, end) = (chords.size, chords.size - crossing.size)
   is_poor = 8 * crossing.size > total or 8 * min(middle, end - middle) < total
-  high_end = put_near(edit spans, end, crossing, high)
+  high_end = put_near(edit chords, end, crossing, high)
   if total < @many {
-    @search(edit spans[middle..high_end], high, is_poor, edit found)
-    low_end = put_near(edit spans, middle, crossing, low)
-    @search(edit spans[..low_end], low, is_poor, edit found)
+    @search(edit chords[middle..high_end], high, is_poor, edit found)
+    low_end = put_near(edit chords, middle, crossing, low)
+    @search(edit chords[..low_end], low, is_poor, edit found)
     return
   }
 
-  var apart = spans[middle..high_end].list(), more = List<Bend>()
-  low_end = put_near(edit spans, middle, crossing, low)
+  var apart = chords[middle..high_end].list(), more = List<Bend>()
+  low_end = put_near(edit chords, middle, crossing, low)
   _ = parallel.both_complete(
-    () => @search(edit spans[..low_end], low, is_poor, edit found),
+    () => @search(edit chords[..low_end], low, is_poor, edit found),
     () => @search(edit apart, high, is_poor, edit more),
   )
   found.append(more)
@@ -138,55 +139,56 @@ fn Area.halves(self) -> (Area, Area) {
   }
 }
 
-// Puts the spans that are low at both ends first, and then those that are high at both. Returns
-// where the high ones start, and the other spans, whose room is left free at the end.
-inline fn divide(edit spans: [Span], is_high: fn(Cell) -> Bool) -> (Size, List<Span>) {
-  var middle: Size = 0, end: Size = 0, crossing = List<Span>()
-  for at in 0..spans.size {
-    span = spans[at]
-    if is_high(span.start) != is_high(span.end) {
-      crossing.push(span)
+// Puts the chords that are low at both ends first, and then those that are high at both. Returns
+// where the high ones start, and the other chords, whose room is left free at the end.
+inline fn divide(edit chords: [Chord], is_high: fn(Cell) -> Bool) -> (Size, List<Chord>) {
+  var middle: Size = 0, end: Size = 0, crossing = List<Chord>()
+  for at in 0..chords.size {
+    chord = chords[at]
+    if is_high(chord.start) != is_high(chord.end) {
+      crossing.push(chord)
       continue
     }
 
-    // Moving every span avoids a branch that the processor couldn't predict.
-    spans[end] = spans[at]
-    spans.swap(middle, end)
-    middle += Int(not is_high(span.start))
+    // Moving every chord avoids a branch that the processor couldn't predict.
+    chords[end] = chords[at]
+    chords.swap(middle, end)
+    middle += Int(not is_high(chord.start))
     end += 1
   }
 
   (middle, crossing)
 }
 
-// Stores the crossing spans that come near the half, from `start` on, and returns where they end.
-fn put_near(edit spans: [Span], start: Size, crossing: [Span], half: Area) -> Size {
+// Stores the crossing chords that come near the half, from `start` on, and returns where they end.
+fn put_near(edit chords: [Chord], start: Size, crossing: [Chord], half: Area) -> Size {
   var end = start
-  for span in crossing {
-    spans[end] = span
-    end += Int(span.comes_near(half))
+  for chord in crossing {
+    chords[end] = chord
+    end += Int(chord.comes_near(half))
   }
 
   end
 }
 
-simd fn Level.search_few(self, spans: [Span], area: Area, edit found: List<Bend>) {
-  require spans.size <= few
+simd fn Finder.search_few(self, chords: [Chord], area: Area, edit found: List<Bend>) {
+  require chords.size <= few
 
   var xs = [-1; 2 * few], ys = [-1; 2 * few]
-  for k, span in spans {
-    (xs[2 * k], ys[2 * k]) = (span.start.x, span.start.y)
-    (xs[2 * k + 1], ys[2 * k + 1]) = (span.end.x, span.end.y)
+  for k, chord in chords {
+    (xs[2 * k], ys[2 * k]) = (chord.start.x, chord.start.y)
+    (xs[2 * k + 1], ys[2 * k + 1]) = (chord.end.x, chord.end.y)
   }
 
-  for span in spans {
-    // Each bit stands for an end. Few are in the rectangle around a span, apart from its own.
-    Area { west, south, east, north } = Area.around(span.start, span.end)
+  for chord in chords {
+    // Each bit stands for an end. Few are in the rectangle around a chord, apart from its own.
+    Area { west, south, east, north } = Area.around(chord.start, chord.end)
     var inside: u32 = 0, own: u32 = 0
     for k in 0..2 * few {
       (x, y) = (xs[k], ys[k])
       is_inside = (west <= x) & (x <= east) & (south <= y) & (y <= north)
-      is_own = ((x == span.start.x) & (y == span.start.y)) | ((x == span.end.x) & (y == span.end.y))
+      is_own =
+        ((x == chord.start.x) & (y == chord.start.y)) | ((x == chord.end.x) & (y == chord.end.y))
       inside |= if is_inside { u32(1) << k } else { 0 }
       own |= if is_own { u32(1) << k } else { 0 }
     }
@@ -196,20 +198,20 @@ simd fn Level.search_few(self, spans: [Span], area: Area, edit found: List<Bend>
       k = inside.trailing_zeros()
       inside &= inside - 1
       cell = Cell { x: xs[k], y: ys[k] }
-      if area.has(cell) and span.comes_near(Area.around(cell, cell)) {
-        segment = @segments[spans[k / 2].source]
-        @try_end(span.source, if k % 2 == 0 { segment.start } else { segment.end }, edit found)
+      if area.has(cell) and chord.comes_near(Area.around(cell, cell)) {
+        segment = @segments[chords[k / 2].source]
+        @try_end(chord.source, if k % 2 == 0 { segment.start } else { segment.end }, edit found)
       }
     }
   }
 }
 
 // Any number of segments may end at one spot, so each spot is only tried once.
-fn Level.search_cell(self, spans: [Span], area: Area, edit found: List<Bend>) {
+fn Finder.search_cell(self, chords: [Chord], area: Area, edit found: List<Bend>) {
   var ends = Map<Spot, Position>()
-  for span in spans {
-    segment = @segments[span.source]
-    for (cell, at) in [(span.start, segment.start), (span.end, segment.end)] {
+  for chord in chords {
+    segment = @segments[chord.source]
+    for (cell, at) in [(chord.start, segment.start), (chord.end, segment.end)] {
       if area.has(cell) { ends[spot_of(at, @unit)] = at }
     }
 
@@ -217,14 +219,14 @@ fn Level.search_cell(self, spans: [Span], area: Area, edit found: List<Bend>) {
   }
 
   for _, at in ends {
-    for span in spans {
-      ends_there = @shift == 0 and (area.has(span.start) or area.has(span.end))
-      if not ends_there { @try_end(span.source, at, edit found) }
+    for chord in chords {
+      ends_there = @shift == 0 and (area.has(chord.start) or area.has(chord.end))
+      if not ends_there { @try_end(chord.source, at, edit found) }
     }
   }
 }
 
-fn Level.try_end(self, source: Size, at: Position, edit found: List<Bend>) {
+fn Finder.try_end(self, source: Size, at: Position, edit found: List<Bend>) {
   segment = @segments[source]
   if at == segment.start or at == segment.end { return }
 

@@ -36,14 +36,22 @@ type Builder {
 }
 
 // The vertices start..start + size, and where their lists begin in `ranks`.
-type Part { start: Count, size: Count, axis: Axis, along: Place, across: Place, spare: Place }
+type Part {
+  start: Count,
+  size: Count,
+  axis: Axis,
+  along: RankIndex,
+  across: RankIndex,
+  spare: RankIndex,
+}
+
 type Count = Int where 0 <= it <= 1 << 15
-type Place = Int where 0 <= it <= 3 << 15
+type RankIndex = Int where 0 <= it <= 3 << 15
 
 simd fn Builder.build(edit self, points: [Point], part: Part) {
   Part { start, size, axis, along, across, spare } = part
   if size <= 3 {
-    @place(points, start, size, if axis is :eastward { along } else { across })
+    @make_vertices(points, start, size, if axis is :eastward { along } else { across })
     @graph.add_smallest(start, size)
     return
   }
@@ -52,7 +60,7 @@ simd fn Builder.build(edit self, points: [Point], part: Part) {
   (last, first) = (@ranks[along + half - 1], @ranks[along + half])
   if size == 4 {
     if axis is :northward { @halve(across, 4, first, spare) }
-    @place(points, start, 4, if axis is :eastward { along } else { spare })
+    @make_vertices(points, start, 4, if axis is :eastward { along } else { spare })
     @fours.add(edit @graph, start, @vertex(last, axis), @vertex(first, axis))
     return
   }
@@ -74,7 +82,13 @@ simd fn Builder.build(edit self, points: [Point], part: Part) {
 }
 
 // Makes vertices of the points in a stretch of the eastward list.
-inline fn Builder.place(edit self, points: [Point], start: Count, size: Count, eastward: Place) {
+inline fn Builder.make_vertices(
+  edit self,
+  points: [Point],
+  start: Count,
+  size: Count,
+  eastward: RankIndex,
+) {
   for k in 0..size {
     index = u16.wrap(@ranks[eastward + k])
     @graph.points[start + k] = points[index]
@@ -88,7 +102,7 @@ inline fn Builder.vertex(self, item: u32, axis: Axis) -> Vertex {
 }
 
 // Copies a stretch of one list, with the points that come before `median` in the other list first.
-inline fn Builder.halve(edit self, from: Place, size: Count, median: u32, to: Place) {
+inline fn Builder.halve(edit self, from: RankIndex, size: Count, median: u32, to: RankIndex) {
   least_upper = median.rotate_left(16)
   var lower: Int = to, upper = to + size / 2
   for at in from..from + size {

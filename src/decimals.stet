@@ -106,8 +106,8 @@ pub inline fn Precision.put(self, edit out: [u8], whole: Int, units: Int) -> Siz
   proof spelled_in_parts(whole * @unit + units, @unit, magnitude, fraction)
   size += put_whole(edit out[size..size + 24], magnitude)
   out[size] = '.'
-  places = @put_fraction(edit out[size + 1..size + 18], u64(fraction))
-  size + places + Int(places > 0)
+  digit_count = @put_fraction(edit out[size + 1..size + 18], u64(fraction))
+  size + digit_count + Int(digit_count > 0)
 }
 
 const block = 100_000_000

@@ -20,9 +20,9 @@ test "a whole number of any length" {
 }
 
 test "a fraction has its leading zeros and no trailing ones, at any precision" (whole: u32) {
-  places = 1 + Sim.below(17)
-  digits = List.filled_by(places, _ => sim.one_of(["0", "0", "0", "1", "9"])).join("")
+  digit_count = 1 + Sim.below(17)
+  digits = List.filled_by(digit_count, _ => sim.one_of(["0", "0", "0", "1", "9"])).join("")
   units = digits.to_int() else panic("they're digits")
-  expect decimal(whole, units, 10.pow(places))
+  expect decimal(whole, units, 10.pow(digit_count))
     == "{whole}.{digits}".trim_end_chars("0").trim_suffix(".")
 }

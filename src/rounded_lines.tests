@@ -96,8 +96,8 @@ fn moves_of(each: Line, unit: Unit) -> List<(Spot, Spot)> {
 }
 
 // The pieces that the plain version cuts an exact line into.
-fn pieces_of(each: Line, places: [Spot], unit: Unit) -> List<(Spot, Spot)> {
-  steps_of([each]).segments.flat_map(segment => plain.pieces(segment, places, unit))
+fn pieces_of(each: Line, ends: [Spot], unit: Unit) -> List<(Spot, Spot)> {
+  steps_of([each]).segments.flat_map(segment => plain.pieces(segment, ends, unit))
 }
 
 test "any survey's rounded lines keep the rules" (seed: u32) {
@@ -106,7 +106,7 @@ test "any survey's rounded lines keep the rules" (seed: u32) {
   (ridges, unit) = (contours.ridges(), Unit(sim.one_of([1, 1, 10])))
   for level in contours.runs_by_level().chunks_by(item => item.run.level) {
     exact = joining.lines(contours.strokes(level, ridges))
-    (rounded, places) = (snapped_lines(exact, unit), plain.places(contours.segments(level), unit))
+    (rounded, ends) = (snapped_lines(exact, unit), plain.end_spots(contours.segments(level), unit))
 
     // No step has zero length, and none is there twice.
     moves = rounded.flat_map(each => moves_of(each, unit))
@@ -115,7 +115,7 @@ test "any survey's rounded lines keep the rules" (seed: u32) {
 
     // Unless it's a ridge, a line runs as exact ones do, and can only end where they end.
     slopes = exact.filter(each => not each.is_ridge)
-    downhill_right = Set.of(slopes.flat_map(each => pieces_of(each, places, unit)))
+    downhill_right = Set.of(slopes.flat_map(each => pieces_of(each, ends, unit)))
     open = slopes.filter(each => not each.is_closed).map(each => spots_of(each, unit))
     for each in rounded.filter(each => not each.is_ridge) {
       spots = spots_of(each, unit)
@@ -126,7 +126,7 @@ test "any survey's rounded lines keep the rules" (seed: u32) {
     }
 
     // The lines that share no piece with any are just their pieces, and in the same order.
-    cut = exact.map(each => pieces_of(each, places, unit)).filter(own => not own.is_empty())
+    cut = exact.map(each => pieces_of(each, ends, unit)).filter(own => not own.is_empty())
     all = cut.flatten()
     untouched = cut.filter(
       own => own.all(((a, b)) => all.count(move => move == (a, b) or move == (b, a)) == 1)

@@ -4,13 +4,13 @@ import ./bends
 import ./decimals { Unit }
 import ./slicing { Segment }
 
-// A piece's ends are exact ends of the level's segments, which round to the places that it joins.
+// A piece's ends are exact ends of the level's segments, which round to the spots that it joins.
 pub data Pieces {
   segments: List<Segment>,
   sources: List<Size>,  // for each piece, the index of the segment that it's a part of
 }
 
-// Each segment's pieces take its place, in order along it, and keep its direction.
+// Each segment's pieces stand in for it, in order along it, and keep its direction.
 pub fn pieces(segments: [Segment], unit: Unit) -> Pieces {
   claim keep_levels(result, segments)
 

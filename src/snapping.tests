@@ -34,10 +34,10 @@ test "a segment is drawn through the ends that it passes, even of one that has n
 }
 
 fn expect_plain_pieces(segments: [Segment], unit: Unit) {
-  places = plain.places(segments, unit)
+  spots = plain.end_spots(segments, unit)
   var expected = List<(Size, Spot, Spot)>()
   for source, segment in segments {
-    steps = plain.pieces(segment, places, unit)
+    steps = plain.pieces(segment, spots, unit)
     only = spot_of(segment.start, unit)
     if steps.is_empty() { expected.push((source, only, only)) }
     for (from, to) in steps { expected.push((source, from, to)) }

@@ -52,7 +52,7 @@ const byte_order_mark = "\u{feff}"
 
 fn join(take batches: List<Batch>) -> Survey {
   check_lines(batches)
-  if batches.all(batch => batch.spots.is_empty()) {
+  if batches.all(batch => batch.packed.is_empty()) {
     return Survey { origin: Origin { x: 0, y: 0 }, points: [] }
   }
 
@@ -74,7 +74,7 @@ fn check_lines(batches: [Batch]) {
     }
 
     lines_before = line_after(lines_before, batch.line_count)
-    has_readings = has_readings or not batch.spots.is_empty()
+    has_readings = has_readings or not batch.packed.is_empty()
   }
 }
 
@@ -114,15 +114,15 @@ const nowhere = Extent {
 simd fn extent_of(batch: Batch) -> Extent {
   claim result.holds(batch)
 
-  if batch.spots.is_empty() { return nowhere }
+  if batch.packed.is_empty() { return nowhere }
 
   var west: i32 = 0, south: i32 = 0, east: i32 = 0, north: i32 = 0
-  for spot in batch.spots {
-    (west, east) = (min(west, spot.east), max(east, spot.east))
-    (south, north) = (min(south, spot.north), max(north, spot.north))
+  for reading in batch.packed {
+    (west, east) = (min(west, reading.east), max(east, reading.east))
+    (south, north) = (min(south, reading.north), max(north, reading.north))
   }
 
-  (least, most) = (batch.place(west, south), batch.place(east, north))
+  (least, most) = (batch.coordinates(west, south), batch.coordinates(east, north))
   Extent { west: least.0, south: least.1, east: most.0, north: most.1 }
 }
 
@@ -140,19 +140,19 @@ fn Strips.new(width: Offset, point_count: Size) -> Strips {
   Strips { shift, count: (Int(width) >> shift) + 1 }
 }
 
-// Sorts a batch's spots by strip. Returns where each strip starts, and where the last one ends.
+// Sorts a batch's readings by strip. Returns where each strip starts, and where the last one ends.
 fn Strips.deal(self, edit batch: Batch, origin: Origin, width: Offset) -> List<u16> {
   proved require is_on_site(batch, origin, width), @count == (Int(width) >> @shift) + 1
-  claim is_on_site(batch, origin, width) and batch.spots.size == old batch.spots.size
-  claim are_starts(result, @count, batch.spots.size)
+  claim is_on_site(batch, origin, width) and batch.packed.size == old batch.packed.size
+  claim are_starts(result, @count, batch.packed.size)
 
   var starts = List<u16>.filled(@count + 1, 0)
-  if batch.spots.is_empty() { return starts }
-  if batch.spots.size > u16.max_value() { panic("a u16 can count a batch's spots") }
+  if batch.packed.is_empty() { return starts }
+  if batch.packed.size > u16.max_value() { panic("a u16 can count a batch's readings") }
 
-  (anchor, spots) = (Offset(batch.anchor.0 - origin.x), batch.spots.list())
-  spec strip_of = spots.map(spot => (Int(anchor) + spot.east) >> @shift)
-  for spot in spots { starts[(anchor + spot.east) >> @shift] += 1 }
+  (anchor, readings) = (Offset(batch.anchor.0 - origin.x), batch.packed.list())
+  spec strip_of = readings.map(reading => (Int(anchor) + reading.east) >> @shift)
+  for reading in readings { starts[(anchor + reading.east) >> @shift] += 1 }
 
   proof counts_add_up(strip_of, @count)
   for strip in 0..@count {
@@ -163,16 +163,16 @@ fn Strips.deal(self, edit batch: Batch, origin: Origin, width: Offset) -> List<u
     starts[strip + 1] += starts[strip]
   }
 
-  for left, spot in reverse spots {
-    // Each strip still has room for just those of its spots that are left.
+  for left, reading in reverse readings {
+    // Each strip still has room for just those of its readings that are left.
     invariant every strip, each in starts {
       each == before(strip_of, strip) + strip_of[..left].count_of(strip)
     }
 
     prove 1 <= strip_of[..left + 1].count_of(strip_of[left]) <= strip_of.count_of(strip_of[left])
-    edit start = starts[(anchor + spot.east) >> @shift]
+    edit start = starts[(anchor + reading.east) >> @shift]
     start -= 1
-    batch.spots[start] = spot
+    batch.packed[start] = reading
   }
 
   starts
@@ -181,16 +181,19 @@ fn Strips.deal(self, edit batch: Batch, origin: Origin, width: Offset) -> List<u
 // The different points in eastward order, or none if a place has two heights.
 fn in_order(edit batches: [Batch], origin: Origin, width: Offset) -> List<Point>? {
   proved require are_on_site(batches, origin, width)
-  claim if result is some(points) { points.size <= (old batches).sum(batch => batch.spots.size) }
+  claim if result is some(points) { points.size <= (old batches).sum(batch => batch.packed.size) }
 
-  count = spot_count(batches)
+  count = reading_count(batches)
   strips = Strips(width, count)
   var dealt = List.filled(batches.size, List<u16>())
   parallel.each_index(batches.size, k => {
     invariant are_on_site(batches, origin, width) and dealt.size == batches.size
-    invariant every index, batch in batches { batch.spots.size == (old batches)[index].spots.size }
+    invariant every index, batch in batches {
+      batch.packed.size == (old batches)[index].packed.size
+    }
+
     invariant every index in 0..k {
-      are_starts(dealt[index], strips.count, batches[index].spots.size)
+      are_starts(dealt[index], strips.count, batches[index].packed.size)
     }
 
     dealt[k] = strips.deal(edit batches[k], origin, width)
@@ -224,13 +227,13 @@ fn in_order(edit batches: [Batch], origin: Origin, width: Offset) -> List<Point>
   points
 }
 
-fn spot_count(batches: [Batch]) -> Size {
-  claim result == batches.sum(batch => batch.spots.size) and result <= Size.max_items()
+fn reading_count(batches: [Batch]) -> Size {
+  claim result == batches.sum(batch => batch.packed.size) and result <= Size.max_items()
 
   var count: Size = 0
   for batch in batches {
-    count += batch.spots.size
-    if count > Size.max_items() { panic("the spots fit in memory") }
+    count += batch.packed.size
+    if count > Size.max_items() { panic("the readings fit in memory") }
   }
 
   count
@@ -251,7 +254,7 @@ fn start_of(strip: Size, dealt: [List<u16>]) -> Int {
 fn gather(edit points: [Point], strip: Size, batches: [Batch], dealt: [List<u16>], origin: Origin) {
   proved require are_on_site(batches, origin, max_offset), dealt.size == batches.size
   proved require every index, starts in dealt {
-    strip + 1 < starts.size and starts[strip] <= starts[strip + 1] <= batches[index].spots.size
+    strip + 1 < starts.size and starts[strip] <= starts[strip + 1] <= batches[index].packed.size
   }
 
   proved require points.size == total_in(dealt, strip)
@@ -262,15 +265,15 @@ fn gather(edit points: [Point], strip: Size, batches: [Batch], dealt: [List<u16>
 
     proof totals_grow(dealt, index, strip)
     batch = batches[index]
-    spots = batch.spots[starts[strip]..starts[strip + 1]]
-    if spots.is_empty() { continue }
+    readings = batch.packed[starts[strip]..starts[strip + 1]]
+    if readings.is_empty() { continue }
 
     (x, y) = (Offset(batch.anchor.0 - origin.x), Offset(batch.anchor.1 - origin.y))
     spec first = filled
-    for done, spot in spots {
+    for done, reading in readings {
       invariant filled == first + done
 
-      points[filled] = Point { x: x + spot.east, y: y + spot.north, z: spot.z }
+      points[filled] = Point { x: x + reading.east, y: y + reading.north, z: reading.z }
       filled += 1
     }
   }

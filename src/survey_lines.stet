@@ -30,15 +30,15 @@ pub Invalid is Shown {
 pub data Reading { line: Int, x: Int, y: Int, z: Height }
 
 // A reading in half the space. It's measured from its batch's anchor.
-pub data Spot { line: u32, east: Distance, north: Distance, z: Height }
+pub data PackedReading { line: u32, east: Distance, north: Distance, z: Height }
 pub type Distance = i32 where -max_offset <= it <= max_offset
 
 // Lines are counted from the start of the batch, and parsing stops at an invalid one.
 pub data Batch {
   line_count: Int = 0,
   anchor: (Int, Int) = (0, 0),  // where the first reading is
-  spots: List<Spot> = [],
-  strays: List<Reading> = [],  // the readings that are too far from the anchor to be spots
+  packed: List<PackedReading> = [],
+  strays: List<Reading> = [],  // the readings that are too far from the anchor to pack
   heading: Int? = none,        // the first line that's a heading, if it's before every reading
   invalid: Invalid? = none,
 }
@@ -47,7 +47,7 @@ pub simd fn Batch.new(text: [u8]) -> Batch {
   simd512.enable()
 
   var batch = Batch {}, at: Size = 0
-  batch.spots.reserve(text.size / 24)
+  batch.packed.reserve(text.size / 24)
   while at < text.size and batch.invalid is none {
     batch.line_count += 1
     if at + window_size <= text.size
@@ -68,18 +68,18 @@ pub simd fn Batch.new(text: [u8]) -> Batch {
 pub fn Batch.readings(self, lines_before: Int) -> List<Reading> {
   var readings =
     @strays.map(stray => Reading { ..stray, line: line_after(lines_before, stray.line) })
-  for Spot { line, east, north, z } in @spots {
-    (x, y) = @place(east, north)
+  for PackedReading { line, east, north, z } in @packed {
+    (x, y) = @coordinates(east, north)
     readings.push(Reading { line: line_after(lines_before, line), x, y, z })
   }
 
   readings.sorted_by(reading => reading.line)
 }
 
-// The surveyor's coordinates of a place that's within the box around the batch's spots.
-pub fn Batch.place(self, east: i32, north: i32) -> (Int, Int) {
-  x = @anchor.0.checked_add(east) else panic("a spot's x was read as an Int")
-  y = @anchor.1.checked_add(north) else panic("a spot's y was read as an Int")
+// The surveyor's coordinates of a place that's within the box around the packed readings.
+pub fn Batch.coordinates(self, east: i32, north: i32) -> (Int, Int) {
+  x = @anchor.0.checked_add(east) else panic("a reading's x was read as an Int")
+  y = @anchor.1.checked_add(north) else panic("a reading's y was read as an Int")
   (x, y)
 }
 
@@ -88,11 +88,11 @@ pub fn line_after(lines_before: Int, line: Int) -> Int {
 }
 
 inline fn Batch.add(edit self, x: Int, y: Int, z: Height) {
-  if @spots.is_empty() { @anchor = (x, y) }
+  if @packed.is_empty() { @anchor = (x, y) }
 
   if distance(x, @anchor.0) is some(east) and distance(y, @anchor.1) is some(north) {
     line = u32.of(@line_count) else panic("a u32 can count a batch's lines")
-    @spots.push(Spot { line, east, north, z })
+    @packed.push(PackedReading { line, east, north, z })
   } else {
     @strays.push(Reading { line: @line_count, x, y, z })
   }
@@ -107,16 +107,16 @@ fn Batch.add_line(edit self, whole_line: [u8]) {
   line = @line_count
   match parse_line(whole_line) {
     :blank => {}
-    :heading if @spots.is_empty() => @heading = @heading else line
+    :heading if @packed.is_empty() => @heading = @heading else line
     :heading | :malformed => @invalid = Invalid { line, problem: :malformed }
     :numbers(x, y, height) if Height.of(height) is some(z) => @add(x, y, z)
     :numbers(_, _, _) => @invalid = Invalid { line, problem: :height_out_of_range }
   }
 }
 
-type Line = blank | heading | numbers(Int, Int, Int) | malformed
+type Content = blank | heading | numbers(Int, Int, Int) | malformed
 
-fn parse_line(whole_line: [u8]) -> Line {
+fn parse_line(whole_line: [u8]) -> Content {
   // A file of the wrong kind can be one huge line.
   claim never allocates
 

@@ -9,18 +9,18 @@ import ./snapping
 // One level's rows, in order.
 pub fn drawn(triangles: [Triangle], level: Height, unit: Int) -> List<Row> {
   segments = triangles.filter_map(triangle => triangle.slice(level)).sorted()
-  places = snapping.places(segments, unit)
+  spots = snapping.end_spots(segments, unit)
 
   // The exact steps that have each piece. A ridge is here in both directions, so it cancels itself.
   var steps = Map<(Spot, Spot), List<Step>>()
   for step in triangles.filter_map(triangle => step_of(triangle, level)) {
-    for piece in snapping.pieces(Segment { level, start: step.from, end: step.to }, places, unit) {
+    for piece in snapping.pieces(Segment { level, start: step.from, end: step.to }, spots, unit) {
       steps.get_or_insert(piece, []).push(step)
     }
   }
 
   var rows = List<Row>(), seen = Set<(Spot, Spot)>()
-  for (a, b) in segments.flat_map(segment => snapping.pieces(segment, places, unit)) {
+  for (a, b) in segments.flat_map(segment => snapping.pieces(segment, spots, unit)) {
     if not seen.add((min(a, b), max(a, b))) { continue }
 
     (there, back) = (copy (steps.get((a, b)) else []), copy (steps.get((b, a)) else []))

@@ -1,18 +1,18 @@
-// The rule for which places a rounded segment is drawn through, read directly, which the tests
+// The rule for which spots a rounded segment is drawn through, read directly, which the tests
 // compare the program with. It's far too slow for a real survey.
 import big { Integer }
 import ../slicing { Segment }
 import ./segment_csv { Spot, spot }
 
-// The places that the level's ends round to.
-pub fn places(segments: [Segment], unit: Int) -> List<Spot> {
+// The spots that the level's ends round to.
+pub fn end_spots(segments: [Segment], unit: Int) -> List<Spot> {
   Set.of(segments.flat_map(each => [spot(each.start, unit), spot(each.end, unit)])).keys()
 }
 
-// The steps between the places that the segment passes through, in the order that it meets them.
-pub fn pieces(segment: Segment, places: [Spot], unit: Int) -> List<(Spot, Spot)> {
+// The steps between the spots that the segment passes through, in the order that it meets them.
+pub fn pieces(segment: Segment, spots: [Spot], unit: Int) -> List<(Spot, Spot)> {
   (a, b) = (spot(segment.start, unit), spot(segment.end, unit))
-  var met = places
+  var met = spots
     .filter(at => min(a.0, b.0) <= at.0 <= max(a.0, b.0) and min(a.1, b.1) <= at.1 <= max(a.1, b.1))
     .filter_map(at => point_at(segment, at, unit).map(share => (share, at)))
   met.sort_with((first, second) => first.0.is_below(second.0))
@@ -26,8 +26,8 @@ fn Share.is_below(self, other: Share) -> Bool {
   @part.mul(other.whole).compare(other.part.mul(@whole)) < 0
 }
 
-// A point of the segment that rounds to the place, if it has any.
-pub fn point_at(segment: Segment, place: Spot, unit: Int) -> Share? {
+// A point of the segment that rounds to the target spot, if it has any.
+pub fn point_at(segment: Segment, target: Spot, unit: Int) -> Share? {
   Segment { start, end, .. } = segment
   east = Coordinate(start.x, start.scale, end.x, end.scale, unit)
   north = Coordinate(start.y, start.scale, end.y, end.scale, unit)
@@ -35,7 +35,7 @@ pub fn point_at(segment: Segment, place: Spot, unit: Int) -> Share? {
   // If any point does, then so does the middle of the part that's within half a unit both ways.
   one = Integer.from_int(1)
   var from = Share { part: Integer.from_int(0), whole: one }, to = Share { part: one, whole: one }
-  for (coordinate, count) in [(east, place.0), (north, place.1)] {
+  for (coordinate, count) in [(east, target.0), (north, target.1)] {
     if coordinate.change.is_zero() { continue }
 
     way = coordinate.change.sign()
@@ -51,7 +51,7 @@ pub fn point_at(segment: Segment, place: Spot, unit: Int) -> Share? {
     whole: from.whole.mul(to.whole).mul_int(2),
   }
 
-  if (east.rounded_at(middle), north.rounded_at(middle)) == place { middle } else { none }
+  if (east.rounded_at(middle), north.rounded_at(middle)) == target { middle } else { none }
 }
 
 // Along a segment, it's (first + share * change) / scale half units.

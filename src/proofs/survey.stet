@@ -1,4 +1,4 @@
-// What shows that sorting the spots into strips stays within its lists and within the site.
+// What shows that sorting the readings into strips stays within its lists and within the site.
 part of survey
 
 spec fn Extent.encloses(self, other: Extent) -> Bool {
@@ -9,12 +9,12 @@ spec fn Extent.holds(self, batch: Batch) -> Bool {
   lies_within(batch, @west, @south, @east, @north)
 }
 
-// The batch's spots are in the box, and so is its anchor if it has any.
+// The batch's readings are in the box, and so is its anchor if it has any.
 spec fn lies_within(batch: Batch, west: Int, south: Int, east: Int, north: Int) -> Bool {
   (x, y) = batch.anchor
-  (batch.spots.size == 0 or (west <= x <= east and south <= y <= north))
-    and every spot in batch.spots {
-      west <= x + spot.east <= east and south <= y + spot.north <= north
+  (batch.packed.size == 0 or (west <= x <= east and south <= y <= north))
+    and every reading in batch.packed {
+      west <= x + reading.east <= east and south <= y + reading.north <= north
     }
 }
 
@@ -26,13 +26,13 @@ spec fn are_on_site(batches: [Batch], origin: Origin, width: Int) -> Bool {
   every batch in batches { is_on_site(batch, origin, width) }
 }
 
-spec fn are_starts(starts: [u16], strip_count: Int, spot_count: Int) -> Bool {
+spec fn are_starts(starts: [u16], strip_count: Int, count: Int) -> Bool {
   starts.size == strip_count + 1
-    and (every start in starts { start <= spot_count })
+    and (every start in starts { start <= count })
     and every strip in 0..strip_count { starts[strip] <= starts[strip + 1] }
 }
 
-// How many spots are in the strips before this one.
+// How many readings are in the strips before this one.
 spec fn before(strip_of: [Int], strip: Int) -> Int { strip_of.count(each => each < strip) }
 
 proof fn counts_add_up(strip_of: [Int], strip_count: Int) {
@@ -66,11 +66,11 @@ proof fn totals_grow(dealt: [List<u16>], index: Int, strip: Int) {
 proof fn strips_fit(dealt: [List<u16>], batches: [Batch], strip_count: Int) {
   require dealt.size == batches.size
   require every index, starts in dealt {
-    are_starts(starts, strip_count, batches[index].spots.size)
+    are_starts(starts, strip_count, batches[index].packed.size)
   }
 
   claim every strip in 0..strip_count { total_in(dealt, strip) >= 0 }
   claim every strip in 0..strip_count + 1 {
-    0 <= total_before(dealt, strip) <= batches.sum(batch => batch.spots.size)
+    0 <= total_before(dealt, strip) <= batches.sum(batch => batch.packed.size)
   }
 }
