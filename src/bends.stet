@@ -1,7 +1,7 @@
 // Finds the rounded ends that each of a level's segments passes through. The level's area is halved
 // until few segments are in each part, and only those that come close to an end are tried exactly.
 import parallel
-import ./decimals { Unit }
+import ./fixed_point { Unit }
 import ./geometry { max_offset }
 import ./slicing { Position, Segment }
 import ./spots { Spot, passes_through, spot_of }

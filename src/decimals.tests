@@ -10,9 +10,6 @@ expect [0, 7, 70, 1000, 12_500, -7, -1000, -12_034].map(
   units => decimal(units.floor_div(1000), units.floor_mod(1000), 1000)
 ) == ["0", "0.007", "0.07", "1", "12.5", "-0.007", "-1", "-12.034"]
 
-expect [1, 2, 3, 4, 10, 11, 200_000_000].map(scale => Int(unit_for(scale)))
-  == [1, 10, 10, 100, 100, 1000, 100_000_000_000_000_000]
-
 test "a whole number of any length" {
   power = 10.pow(each(0..19))
   whole = each(power, power - 1, -power, 1 - power, Int.min_value(), Int.max_value())

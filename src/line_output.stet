@@ -1,7 +1,8 @@
 // Writes contour lines as CSV or DXF, in the surveyor's own coordinates.
 import cores
 import ./cuts
-import ./decimals { DecimalCount }
+import ./decimals { room }
+import ./fixed_point { DecimalCount }
 import ./gathering { Contours, PatchRun, Ridges, jobs_of }
 import ./geometry { Height }
 import ./joining { Line }
@@ -121,7 +122,7 @@ fn add_polyline(edit text: List<u8>, line: Line, layer_name: Str, notation: Nota
 fn add_x_and_y(edit text: List<u8>, point: Position, notation: Notation) {
   require point.scale <= notation.rounding.greatest_scale
 
-  var x = [u8(0); decimals.room], y = [u8(0); decimals.room]
+  var x = [u8(0); room], y = [u8(0); room]
   (x_size, y_size) = (notation.put_x(edit x, point), notation.put_y(edit y, point))
   text.extend("10\n")
   text.extend(x[..x_size])

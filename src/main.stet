@@ -3,7 +3,7 @@ import cli
 import cores
 import io
 import ./cuts { Cuts }
-import ./decimals { DecimalCount }
+import ./fixed_point { DecimalCount }
 import ./gathering { Contours }
 import ./levels { Interval, Levels }
 import ./line_output

@@ -1,6 +1,6 @@
 // Chooses which of a level's segments to draw when rounding brings their ends together, so that
 // none has zero length and none is drawn twice. The segments here are the pieces from snapping.
-import ./decimals { Unit, rounded }
+import ./fixed_point { Unit, rounded }
 import ./repeats
 import ./sides { side_of }
 import ./slicing { Position, Segment, Side }

@@ -1,7 +1,8 @@
 // Writes coordinates by copying their text from tables, which is several times faster than working
 // out their digits. A coordinate that the tables don't cover is left to decimals.
 import parallel
-import ./decimals { Precision, is_fine_enough, room, rounded }
+import ./decimals { Precision, room }
+import ./fixed_point { is_fine_enough, rounded }
 import ./rounding { Rounding }
 import ./slicing { Position, Rise }
 import ./spelling { point_and_fraction, spelled }
@@ -62,7 +63,7 @@ fn fill_row(edit row: [Snippet], scale: Rise, precision: Precision) {
   for rest in 0..scale {
     invariant every done in 0..rest { is_fraction(row[done], done, scale, precision.unit) }
 
-    (whole, nearest) = decimals.split(rest, scale, precision.unit)
+    (whole, nearest) = fixed_point.split(rest, scale, precision.unit)
     units = if nearest == precision.unit { 0 } else { nearest }
     size = precision.put(edit out, 0, units)
     proof decimals.spelled_in_parts(units, precision.unit, 0, units)
@@ -104,9 +105,9 @@ pub proof fn fields_keep_apart(
   claim field(corner, a, a_scale, unit) != field(corner, b, b_scale, unit)
 
   if a * b_scale < b * a_scale {
-    decimals.rounding_keeps_apart(a, a_scale, b, b_scale, unit)
+    fixed_point.rounding_keeps_apart(a, a_scale, b, b_scale, unit)
   } else {
-    decimals.rounding_keeps_apart(b, b_scale, a, a_scale, unit)
+    fixed_point.rounding_keeps_apart(b, b_scale, a, a_scale, unit)
   }
 
   (a_count, b_count) =
@@ -140,7 +141,7 @@ inline fn Ruler.put(
   (whole, rest) = (u64(numerator) / u64(scale), u64(numerator) % u64(scale))
   var marks = u32(whole + @phase)
   if fractions.may_carry {
-    marks += u32(decimals.carries(Int(rest), scale, fractions.precision.unit))
+    marks += u32(fixed_point.carries(Int(rest), scale, fractions.precision.unit))
   }
 
   if scale > fractions.scale_count or marks / 10_000 >= @leads.size {
@@ -175,7 +176,7 @@ simd fn Ruler.put_digits(
   require out.size == room, numerator >= 0
   claim result <= room and out[..result] == field(@corner, numerator, scale, precision.unit)
 
-  (whole, units) = decimals.split(numerator, scale, precision.unit)
+  (whole, units) = fixed_point.split(numerator, scale, precision.unit)
   carries = units == precision.unit
   precision.put(edit out, @corner + whole + Int(carries), if carries { 0 } else { units })
 }

@@ -1,6 +1,6 @@
 import random
 import sim
-import ./decimals { DecimalCount }
+import ./fixed_point { DecimalCount }
 
 test "the tables give the text that working out the digits does" (seed: u32) {
   greatest_scale = Rise(sim.one_of([1, 3, 40, 30_000, 10_000_000, 10_000_001, 200_000_000]))

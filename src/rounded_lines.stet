@@ -1,6 +1,6 @@
 // Takes one level's exact lines apart into steps for snapping, and makes lines again from the
 // pieces that are drawn, closing the gaps that the others leave.
-import ./decimals { Unit }
+import ./fixed_point { Unit }
 import ./joining { Line }
 import ./merging { Merger }
 import ./slicing { Segment, Side }

@@ -2,13 +2,12 @@
 // cut into pieces at the rounded ends that they pass through, and pieces that round alike are
 // merged. Every format snaps in the same way. Positions stay exact here, and are rounded to the
 // run's unit as they're written.
-import ./decimals { DecimalCount, Unit, is_fine_enough }
+import ./fixed_point { DecimalCount, Unit, is_fine_enough, is_power_of_ten }
 import ./joining { Line }
 import ./merging { Merger, are_alike, are_sound, has_length }
 import ./rounded_lines
 import ./slicing { Rise, Segment, Side }
 import ./snapping { Pieces, keep_levels }
-import ./spelling { is_power_of_ten }
 
 // How finely a run writes x and y.
 pub type Rounding {
@@ -35,13 +34,13 @@ pub fn Rounding.new(greatest_scale: Rise, max_decimals: DecimalCount?) -> Roundi
   }
 
   if max_decimals is some(count) {
-    unit = decimals.unit_with(count)
+    unit = fixed_point.unit_with(count)
     if unit < greatest_scale * greatest_scale {
       return Rounding { unit, is_coarse: true, greatest_scale }
     }
   }
 
-  Rounding { unit: decimals.unit_for(greatest_scale), is_coarse: false, greatest_scale }
+  Rounding { unit: fixed_point.unit_for(greatest_scale), is_coarse: false, greatest_scale }
 }
 
 // Cuts one level's segments into pieces, and chooses which of those are drawn.

@@ -1,7 +1,7 @@
 // Writes segments as CSV, in the surveyor's own coordinates.
 import cores
 import ./cuts
-import ./decimals { DecimalCount }
+import ./fixed_point { DecimalCount }
 import ./gathering { Contours, PatchRun, jobs_of }
 import ./numerals { Notation, fields_room }
 import ./repeats { are_fingerprints }

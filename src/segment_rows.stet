@@ -1,7 +1,7 @@
 // Chooses each level's rows for the `segments` format, and puts them in order.
 import parallel
 import sorted/numbers
-import ./decimals { Unit }
+import ./fixed_point { Unit }
 import ./gathering { Contours, PatchRun, Ridges }
 import ./repeats
 import ./rounding { Rounding, snapped_rows, stay_apart }

@@ -1,7 +1,7 @@
 // Cuts each of a level's segments at every rounded end that it passes through, which is known as
 // snap rounding. Once rounded, two pieces have the same ends, or only meet at an end of both.
 import ./bends
-import ./decimals { Unit }
+import ./fixed_point { Unit }
 import ./slicing { Segment }
 
 // A piece's ends are exact ends of the level's segments, which round to the spots that it joins.

@@ -1,4 +1,5 @@
 // How a number is to be written, said as plainly as it can be. Only claims use this.
+import ./fixed_point { is_power_of_ten }
 
 part proofs/spelling
 
@@ -33,12 +34,6 @@ pub spec fn without_last_zeros(text: [u8]) -> [u8] {
   } else {
     text
   }
-}
-
-pub spec fn is_power_of_ten(number: Int) -> Bool {
-  decreases number
-
-  number == 1 or (number >= 10 and number % 10 == 0 and is_power_of_ten(number / 10))
 }
 
 // Different numbers are spelled differently.

@@ -1,5 +1,5 @@
 // Rounded positions, and which of them a segment passes through.
-import ./decimals { Unit, rounded }
+import ./fixed_point { Unit, rounded }
 import ./sides { side_of }
 import ./slicing { Position, Segment }
 
@@ -10,8 +10,8 @@ pub inline fn spot_of(position: Position, unit: Unit) -> Spot {
   claim result.0 == rounded(position.x, position.scale, unit)
     and result.1 == rounded(position.y, position.scale, unit)
 
-  (x, x_units) = decimals.split(position.x, position.scale, unit)
-  (y, y_units) = decimals.split(position.y, position.scale, unit)
+  (x, x_units) = fixed_point.split(position.x, position.scale, unit)
+  (y, y_units) = fixed_point.split(position.y, position.scale, unit)
   (i128(x) * unit + x_units, i128(y) * unit + y_units)
 }
 
