@@ -143,7 +143,7 @@ All of this is about the code that runs. The proofs about contours take the tria
 their patches of up to 8,192. For `segments`, they reach the text of one level's rows. For `lines`
 and `dxf`, they stop before the text, so what those two formats write is only tested.
 
-Finding the segments (src/agreement.stet puts the first two together):
+Finding the segments (src/slicing/agreement.stet puts the first two together):
 
 - The sweep gives naive slicing's segments, for any triangles at any interval, and neither panics.
 - Each finds a triangle once at each multiple of the interval where slicing that triangle's own
@@ -162,7 +162,7 @@ Finding the segments (src/agreement.stet puts the first two together):
 Writing them:
 
 - A row of `segments` has its segment's level, and each end's coordinates rounded once to the run's
-  number of decimals, with a half going up. src/spelling.stet says how a number is written. That
+  number of decimals, with a half going up. src/writing/spelling.stet says how a number is written. That
   each segment which is to be drawn gets a row is only tested.
 - Unless `--decimals` takes digits away, there are enough decimals that two different x's, or two
   different y's, are never written the same. That there are no more than the steepest cut edge calls
@@ -191,8 +191,8 @@ Joining them, before any rounding:
 
 Reading the survey:
 
-- No input can make an index or a sum go out of range in src/survey.stet or src/survey_lines.stet.
-  That leaves out simple counters, the sort in src/ordering.stet, and nine assumptions that are
+- No input can make an index or a sum go out of range in src/reading/survey.stet or src/reading/survey_lines.stet.
+  That leaves out simple counters, the sort in src/triangulating/ordering.stet, and nine assumptions that are
   checked as it runs. The tightest of those, that a batch of lines has fewer than 65,536 points, is
   tested.
 - Parsing a line takes no memory beyond the line itself, however long it is.
@@ -244,3 +244,17 @@ with. The plain sweep is proved to give plain naive slicing's segments too.
 
 Nothing checks that `naive.contours` doesn't skip a whole patch that no level cuts, since that would
 change only its time.
+
+## Finding your way in the code
+
+src/main.stet is the command line. A survey goes through these folders of src/ in turn.
+
+| Folder | What it does | Start at |
+|-|-|-|
+| reading/ | It turns a survey's text into points. | survey.stet |
+| triangulating/ | It joins the points into triangles. | mesh.stet |
+| slicing/ | It finds each level's segments, by both methods. | naive.stet and sweep.stet |
+| timing/ | It runs the two methods, compares them and times them. | race.stet |
+| joining/ | It joins a level's segments into lines. | joining.stet |
+| rounding/ | It does what `--decimals` asks to a level. | rounding.stet |
+| writing/ | It writes CSV and DXF. | segment_csv.stet and line_output.stet |

@@ -1,14 +1,14 @@
 // Helpers that several modules' tests share.
 import random
 import sim
-import ./cuts { Cuts, Run }
-import ./gathering { Contours }
 import ./geometry { Height, Offset, Point, max_height }
-import ./levels { Interval }
-import ./mesh { Mesh }
-import ./naive
-import ./patch { Patch }
-import ./slicing { Segment, Triangle }
+import ./slicing/cuts { Cuts, Run }
+import ./slicing/gathering { Contours }
+import ./slicing/levels { Interval }
+import ./slicing/naive
+import ./slicing/patch { Patch }
+import ./slicing/slicing { Segment, Triangle }
+import ./triangulating/mesh { Mesh }
 
 pub fn triangles(patches: [Patch], points: [Point]) -> List<Triangle> {
   patches.flat_map(

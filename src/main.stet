@@ -2,19 +2,19 @@
 import cli
 import cores
 import io
-import ./cuts { Cuts }
-import ./fixed_point { DecimalCount }
-import ./gathering { Contours }
-import ./levels { Interval, Levels }
-import ./line_output
-import ./mesh { Mesh }
-import ./patch { Patch }
-import ./race { Rounds }
-import ./repeats
-import ./segment_csv
-import ./survey
-import ./sweep
-import ./terrain { PointCount }
+import ./reading/survey
+import ./rounding/fixed_point { DecimalCount }
+import ./slicing/cuts { Cuts }
+import ./slicing/gathering { Contours }
+import ./slicing/levels { Interval, Levels }
+import ./slicing/patch { Patch }
+import ./slicing/repeats
+import ./slicing/sweep
+import ./timing/race { Rounds }
+import ./timing/terrain { PointCount }
+import ./triangulating/mesh { Mesh }
+import ./writing/line_output
+import ./writing/segment_csv
 
 // Draws contours by a sweep and by naive slicing, and times the two. All lengths are millimetres.
 type Command =

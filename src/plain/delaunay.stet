@@ -3,8 +3,8 @@
 // It's Delaunay's, by Guibas and Stolfi's divide and conquer. The cuts alternate in
 // direction, as Dwyer's do, so that the halves stay compact and a merge removes few edges.
 import random
-import ./edges { Edge, Edges, reversed }
 import ../geometry { Point, is_in_circle, max_offset, turn }
+import ./edges { Edge, Edges, reversed }
 
 // Returns each triangle's corners in anticlockwise order, or no triangles if the points are all on
 // one line. No two points may have the same x and y.

@@ -1,7 +1,7 @@
 // The rules for joining, read directly, which the tests compare the program with. It works from the
 // triangles alone, and takes directions from their slopes. It's far too slow for a real survey.
 import ../geometry { Height, turn }
-import ../slicing { Position, Triangle }
+import ../slicing/slicing { Position, Triangle }
 
 // A position in its lowest terms, so that the same place is always the same value.
 pub fn reduced(position: Position) -> Position {

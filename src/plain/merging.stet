@@ -1,7 +1,7 @@
 // The rules for which segments are drawn after rounding, read directly, which the tests compare the
 // program with. It's far too slow for a real survey.
 import ../geometry { Height }
-import ../slicing { Segment, Triangle }
+import ../slicing/slicing { Segment, Triangle }
 import ./joining { Step, cross, offset, step_of }
 import ./segment_csv { Row, Spot }
 import ./snapping

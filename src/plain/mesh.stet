@@ -1,7 +1,7 @@
 // The plain way to make triangles that are ready to slice, which the tests compare a Mesh with.
-import ./delaunay
 import ../geometry { Point }
-import ../slicing { Triangle }
+import ../slicing/slicing { Triangle }
+import ./delaunay
 
 // No two points may have the same x and y.
 pub fn triangles_of(points: [Point]) -> List<Triangle> {

@@ -2,8 +2,8 @@
 must only panic explicitly
 
 import ../geometry { Height }
-import ../levels { Levels }
-import ../slicing { Segment, Triangle }
+import ../slicing/levels { Levels }
+import ../slicing/slicing { Segment, Triangle }
 
 // Slices every triangle at every level.
 pub fn contours(triangles: [Triangle], levels: Levels) -> List<Segment> {

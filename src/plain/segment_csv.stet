@@ -1,7 +1,7 @@
 // The plain way to write segments as CSV, which the tests compare the fast one with.
 import ../geometry { Height }
-import ../slicing { Position, Segment }
-import ../survey { Origin }
+import ../reading/survey { Origin }
+import ../slicing/slicing { Position, Segment }
 
 // A rounded position, in units east and north of the site's corner.
 pub type Spot = (i128, i128)

@@ -1,5 +1,5 @@
 import ../geometry { Point, max_height, max_offset }
-import ../slicing { Triangle }
+import ../slicing/slicing { Triangle }
 
 fn csv(segments: [Segment], origin: Origin) -> Text {
   var output = List<u8>()

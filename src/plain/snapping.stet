@@ -1,7 +1,7 @@
 // The rule for which spots a rounded segment is drawn through, read directly, which the tests
 // compare the program with. It's far too slow for a real survey.
 import big { Integer }
-import ../slicing { Segment }
+import ../slicing/slicing { Segment }
 import ./segment_csv { Spot, spot }
 
 // The spots that the level's ends round to.

@@ -2,8 +2,8 @@
 must only panic explicitly
 
 import ../geometry { Height, Offset, Point }
-import ../survey { Origin, Survey }
-import ../survey_lines { Invalid }
+import ../reading/survey { Origin, Survey }
+import ../reading/survey_lines { Invalid }
 
 type Reading { line: Int, x: Int, y: Int, z: Height }
 

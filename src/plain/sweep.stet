@@ -2,9 +2,9 @@
 must only panic explicitly
 
 import ../geometry { Height, max_height }
-import ../levels { Interval, Levels }
+import ../slicing/levels { Interval, Levels }
+import ../slicing/slicing { Segment, Triangle }
 import ./naive { all_segments, segments_at }
-import ../slicing { Segment, Triangle }
 
 part proofs/sweep
 
