@@ -2,13 +2,41 @@
 import random
 import sim
 import ./geometry { Height, Offset, Point, max_height }
+import ./plain/joining as plain
+import ./reading/survey { Origin }
+import ./rounding/fixed_point { DecimalCount }
 import ./slicing/cuts { Cuts, Run }
 import ./slicing/gathering { Contours }
-import ./slicing/levels { Interval }
+import ./slicing/levels { Interval, Levels }
 import ./slicing/naive
 import ./slicing/patch { Patch }
-import ./slicing/slicing { Segment, Triangle }
+import ./slicing/slicing { Position, Segment, Triangle }
 import ./triangulating/mesh { Mesh }
+import ./writing/line_output { Layout }
+import ./writing/segment_csv
+
+// A position's x, y and scale, which are always the same for the same place.
+pub type LowestTerms = (Int, Int, Int)
+
+pub fn lowest_terms(position: Position) -> LowestTerms {
+  Position { x, y, scale } = plain.reduced(position)
+  (x, y, scale)
+}
+
+// A segment's level and its ends, which are the same whichever way it runs.
+pub type Undirected = (Int, LowestTerms, LowestTerms)
+
+pub fn undirected(level: Int, a: Position, b: Position) -> Undirected {
+  (level, min(lowest_terms(a), lowest_terms(b)), max(lowest_terms(a), lowest_terms(b)))
+}
+
+// The position of a point that's given in tenths of a millimetre.
+pub fn in_tenths(point: (Int, Int)) -> Position { Position { x: point.0, y: point.1, scale: 10 } }
+
+// A segment between two such points.
+pub fn between(from: (Int, Int), to: (Int, Int)) -> Segment {
+  Segment { level: 0, start: in_tenths(from), end: in_tenths(to) }
+}
 
 pub fn triangles(patches: [Patch], points: [Point]) -> List<Triangle> {
   patches.flat_map(
@@ -97,3 +125,27 @@ pub fn contours(take ground: Mesh, interval: Interval) -> Contours {
   (patches, points) = ground.into_parts()
   Contours(found, patches, points)
 }
+
+// The contours of any triangles, which may overlap as no mesh's do.
+pub fn loose_contours(loose: [Triangle], levels: Levels) -> Contours {
+  var points = List<Point>()
+  patches = patch.pack_loose(loose, edit points)
+  Contours(naive.contours(patches, levels), patches, points)
+}
+
+// All that the writer of `segments` writes.
+pub fn segments_text(found: Contours, origin: Origin, max_decimals: DecimalCount? = none) -> Text {
+  segment_csv.write(found, origin, max_decimals, List<u8>(), collect).into_text_lossy()
+}
+
+// The same for the writer of `lines` and `dxf`.
+pub fn lines_text(
+  found: Contours,
+  origin: Origin,
+  layout: Layout = :csv,
+  max_decimals: DecimalCount? = none,
+) -> Text {
+  line_output.write(found, origin, layout, max_decimals, List<u8>(), collect).into_text_lossy()
+}
+
+fn collect(edit all: List<u8>, text: [u8]) { all.extend(text) }

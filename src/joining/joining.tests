@@ -1,5 +1,5 @@
 import sim
-import ../fixtures { any_points, grid }
+import ../fixtures { any_points, grid, undirected }
 import ../geometry { Offset, Point, max_height, max_offset, turn }
 import ../plain/joining as plain
 import ../plain/mesh as plain_mesh
@@ -136,10 +136,6 @@ test "any survey's lines are the plain version's" (seed: u32) {
 
   expect lines_on(ground, interval).map(line => (line.level, points_of(line), line.is_closed))
     == expected
-}
-
-fn undirected(level: Height, a: Position, b: Position) -> (Height, Position, Position) {
-  (level, min(plain.reduced(a), plain.reduced(b)), max(plain.reduced(a), plain.reduced(b)))
 }
 
 fn steps_of(line: Line) -> List<(Position, Position)> {

@@ -1,17 +1,8 @@
-import ../geometry { Point }
+import ../fixtures { triangle }
 
 // There are only a few heights, so that vertices often tie, and often sit on a level.
 type FewHeights = i32 where -4 <= it <= 4
 type SmallInterval = Int where 1 <= it <= 5
-
-fn triangle(x: u16, corners: [Height; 3]) -> Triangle {
-  heights = corners.sorted()
-  Triangle {
-    low: Point { x, y: 0, z: heights[0] },
-    middle: Point { x: i32(x) + 1, y: 0, z: heights[1] },
-    high: Point { x, y: 1, z: heights[2] },
-  }
-}
 
 test "a triangle is active from just above its lowest vertex up to its highest" {
   triangles = [triangle(0, [0, 5, 20]), triangle(1, [10, 10, 10]), triangle(2, [10, 15, 30])]
@@ -26,7 +17,7 @@ test "the sweep gives naive slicing's segments" (
   corners: List<(u16, FewHeights, FewHeights, FewHeights)>,
   interval: SmallInterval,
 ) {
-  triangles = corners.map(((x, a, b, c)) => triangle(x, [a, b, c]))
+  triangles = corners.map(((x, a, b, c)) => triangle(x, [a, b, c], draws_top_edge: true))
   levels = Levels(-4, 4, interval)
   expect contours(triangles, levels).sorted() == naive.contours(triangles, levels).sorted()
 }

@@ -1,15 +1,10 @@
+import ../fixtures { between }
 import ../geometry { max_height, max_offset }
 
-// A strand between two points, which are given in tenths of a millimetre.
-fn strand(from: (Int, Int), to: (Int, Int), lower_ground: Side = :right) -> Strand {
-  start = Position { x: from.0, y: from.1, scale: 10 }
-  end = Position { x: to.0, y: to.1, scale: 10 }
-  Strand { segment: Segment { level: 7, start, end }, lower_ground }
-}
-
-fn eastward(y: Int) -> Strand { strand((0, y), (50, y)) }
-fn westward(y: Int) -> Strand { strand((50, y), (0, y)) }
-fn ridge(y: Int) -> Strand { strand((0, y), (50, y), :both) }
+fn slope(segment: Segment) -> Strand { Strand { segment, lower_ground: :right } }
+fn eastward(y: Int) -> Strand { slope(between((0, y), (50, y))) }
+fn westward(y: Int) -> Strand { slope(between((50, y), (0, y))) }
+fn ridge(y: Int) -> Strand { Strand { ..eastward(y), lower_ground: :both } }
 
 // Each strand is a piece by itself.
 fn merged(strands: [Strand], unit: Unit = 1) -> Merger {
@@ -19,13 +14,15 @@ fn merged(strands: [Strand], unit: Unit = 1) -> Merger {
 }
 
 test "a segment whose ends round to one point isn't drawn" {
-  strands = [strand((5, 5), (14, 14)), strand((14, 14), (15, 14)), strand((6, 5), (7, 5))]
+  strands =
+    [between((5, 5), (14, 14)), between((14, 14), (15, 14)), between((6, 5), (7, 5))].map(slope)
   expect merged(strands) == Merger { fates: [:shrunk, :kept, :shrunk], cancelled: [] }
   expect merged(strands, 10).fates == [:kept, :kept, :kept]
 }
 
 test "segments that only have the same middle are both drawn" {
-  expect merged([strand((0, 0), (50, 50)), strand((0, 50), (50, 0))]).fates == [:kept, :kept]
+  expect merged([between((0, 0), (50, 50)), between((0, 50), (50, 0))].map(slope)).fates
+    == [:kept, :kept]
 }
 
 test "high ground with no width is drawn once, and low ground isn't drawn" {
@@ -58,7 +55,7 @@ test "the earliest twin has the row, whichever way it runs" {
 
 test "twins that are parts of longer segments are placed by where they run side by side" {
   // The first segment starts further west and south, and passes north of the second.
-  exact = [strand((900, 30), (0, 0)).segment, strand((600, 16), (700, 17)).segment]
+  exact = [between((900, 30), (0, 0)), between((600, 16), (700, 17))]
   twins = Pieces { segments: [exact[1].reversed(), exact[1]], sources: [0, 1] }
   expect merge(twins, exact, [:right, :right], 1).fates == [:ridge, :hidden]
 

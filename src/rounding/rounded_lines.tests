@@ -1,9 +1,8 @@
 import sim
-import ../fixtures
+import ../fixtures { in_tenths }
 import ../geometry { Offset, Point }
 import ../plain/snapping as plain
 import ../slicing/levels { Interval }
-import ../slicing/slicing { Position }
 import ../triangulating/mesh { Mesh }
 import ./rounding { snapped_lines }
 import ./spots { Spot }
@@ -13,7 +12,7 @@ fn line(points: [(Int, Int)], is_ridge: Bool = false) -> Line {
   is_closed = points.first() == points.last()
   Line {
     level: 0,
-    points: points[..points.size - Int(is_closed)].map(((x, y)) => Position { x, y, scale: 10 }),
+    points: points[..points.size - Int(is_closed)].map(in_tenths),
     is_closed,
     is_ridge,
     route: proof_only([]),

@@ -1,16 +1,10 @@
 import sim
-import ../fixtures
+import ../fixtures { between }
 import ../geometry { max_height, max_offset }
 import ../plain/snapping as plain
 import ../slicing/slicing { Position }
 import ../triangulating/mesh { Mesh }
 import ./spots { Spot, spot_of }
-
-// A segment between two points, which are given in tenths of a millimetre.
-fn between(from: (Int, Int), to: (Int, Int)) -> Segment {
-  start = Position { x: from.0, y: from.1, scale: 10 }
-  Segment { level: 0, start, end: Position { x: to.0, y: to.1, scale: 10 } }
-}
 
 // Each piece's source and rounded ends.
 fn rounded_pieces(segments: [Segment], unit: Unit) -> List<(Size, Spot, Spot)> {

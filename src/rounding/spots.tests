@@ -1,12 +1,7 @@
 import sim
+import ../fixtures { between }
 import ../geometry { max_height, max_offset }
 import ../plain/snapping as plain
-
-// A segment between two points, which are given in tenths of a millimetre.
-fn between(from: (Int, Int), to: (Int, Int)) -> Segment {
-  start = Position { x: from.0, y: from.1, scale: 10 }
-  Segment { level: 0, start, end: Position { x: to.0, y: to.1, scale: 10 } }
-}
 
 // The spots from (0, 0) to (2, 2) that it passes through, in whole millimetres.
 fn passed(segment: Segment) -> List<Spot> {

@@ -1,38 +1,28 @@
 import random
 import sim
-import ../fixtures { any_points, grid }
+import ../fixtures { LowestTerms, Undirected, any_points, grid, lowest_terms, undirected }
 import ../plain/mesh as plain
 import ../slicing/naive
 import ../slicing/slicing { Position, Segment, Triangle }
 import ../slicing/sweep
 
-// A position in its lowest terms, so that the same place is always the same value.
-type Place = (Int, Int, Int)
-
-fn place(position: Position) -> Place {
-  common = position.x.gcd(position.y).gcd(position.scale)
-  (position.x / common, position.y / common, position.scale / common)
-}
-
-fn undirected(level: Int, a: Position, b: Position) -> (Int, Place, Place) {
-  (level, min(place(a), place(b)), max(place(a), place(b)))
-}
-
-fn drawn(segments: [Segment]) -> List<(Int, Place, Place)> {
+fn drawn(segments: [Segment]) -> List<Undirected> {
   segments.map(segment => undirected(segment.level, segment.start, segment.end)).sorted()
 }
 
 // The spec's rule read directly: cut each edge that has one end below the level and one that isn't,
 // join a triangle's two cuts, and keep each segment that has a length, once.
-fn model(mesh: Mesh, interval: Int) -> List<(Int, Place, Place)> {
-  var found = Set<(Int, Place, Place)>()
+fn model(mesh: Mesh, interval: Int) -> List<Undirected> {
+  var found = Set<Undirected>()
   for level in Int(mesh.lowest) - 1..=Int(mesh.highest) + 1 {
     if level % interval != 0 { continue }
     for Triangle { low: a, middle: b, high: c, .. } in fixtures.triangles(
       mesh.patches, mesh.points,
     ) {
       ends = [(a, b), (b, c), (c, a)].filter_map(((from, to)) => model_cut(from, to, level))
-      if ends is [p, q] and place(p) != place(q) { found.add(undirected(level, p, q)) }
+      if ends is [p, q] and lowest_terms(p) != lowest_terms(q) {
+        found.add(undirected(level, p, q))
+      }
     }
   }
 
@@ -49,7 +39,7 @@ fn model_cut(a: Point, b: Point, level: Int) -> Position? {
   }
 }
 
-fn swept(mesh: Mesh, interval: Interval) -> List<(Int, Place, Place)> {
+fn swept(mesh: Mesh, interval: Interval) -> List<Undirected> {
   drawn(
     fixtures.segments(
       sweep.contours(mesh.patches, mesh.levels(interval)),
@@ -59,7 +49,7 @@ fn swept(mesh: Mesh, interval: Interval) -> List<(Int, Place, Place)> {
   )
 }
 
-fn sliced(mesh: Mesh, interval: Interval) -> List<(Int, Place, Place)> {
+fn sliced(mesh: Mesh, interval: Interval) -> List<Undirected> {
   drawn(
     fixtures.segments(
       naive.contours(mesh.patches, mesh.levels(interval)),
@@ -114,7 +104,7 @@ test "with many vertices on a level, both ways match a model" (
 
 test "contours close, unless they reach the edge of the site" (seed: u32) {
   // Odd heights never sit on an even level, so each end inside the site joins exactly one other.
-  var rng = random.new(seed), ends = Map<(Int, Place), Int>()
+  var rng = random.new(seed), ends = Map<(Int, LowestTerms), Int>()
   mesh = grid(List.filled_by(5, _ => List.filled_by(5, _ => Height(2 * rng.below(6) + 1))))
   for (level, start, end) in swept(mesh, 2) {
     for at in [start, end] { ends.increment((level, at)) }

@@ -1,36 +1,18 @@
 import random
 import sim
-import ../fixtures { any_points }
+import ../fixtures { any_points, lines_text, loose_contours, segments_text }
 import ../geometry { Point, max_height, max_offset }
 import ../slicing/levels { Levels }
-import ../slicing/naive
-import ../slicing/patch
 import ../slicing/repeats { Repeated }
 import ../slicing/slicing { Triangle }
 import ../triangulating/mesh { Mesh }
-import ./segment_csv
-
-fn text_of(
-  contours: Contours,
-  origin: Origin,
-  layout: Layout = :csv,
-  max_decimals: DecimalCount? = none,
-) -> Text {
-  write(contours, origin, layout, max_decimals, List<u8>(), (edit all, text) => all.extend(text))
-    .into_text_lossy()
-}
-
-fn segments_of(contours: Contours, origin: Origin, max_decimals: DecimalCount?) -> Text {
-  segment_csv
-    .write(contours, origin, max_decimals, List<u8>(), (edit all, text) => all.extend(text))
-    .into_text_lossy()
-}
 
 fn rows_of(csv: Str) -> List<List<Text>> {
   csv.lines()[1..].map(row => row.split(',').map(field => "{field}"))
 }
 
-fn undirected(level: Str, a: [Text], b: [Text]) -> Text {
+// A step's text, which is the same whichever way it runs.
+fn spelled_step(level: Str, a: [Text], b: [Text]) -> Text {
   "{level} {[a.join(","), b.join(",")].sorted()}"
 }
 
@@ -52,19 +34,19 @@ fn rows_in_dxf(dxf: Str) -> List<List<Text>> {
 
 // The lines have to be numbered in turn, and their steps spelled just as the segments are.
 fn expect_same_segments(contours: Contours, origin: Origin, max_decimals: DecimalCount? = none) {
-  segments = segments_of(contours, origin, max_decimals)
+  segments = segments_text(contours, origin, max_decimals)
   var steps = List<Text>()
-  rows = rows_of(text_of(contours, origin, :csv, max_decimals))
-  expect rows_in_dxf(text_of(contours, origin, :dxf(none), max_decimals)) == rows
+  rows = rows_of(lines_text(contours, origin, :csv, max_decimals))
+  expect rows_in_dxf(lines_text(contours, origin, :dxf(none), max_decimals)) == rows
   for index, line in rows.chunks_by(row => row[..2].join(",")) {
     expect line[0][1] == "{index + 1}"
     for k in 1..line.size {
-      steps.push(undirected(line[k][0], line[k - 1][2..], line[k][2..]))
+      steps.push(spelled_step(line[k][0], line[k - 1][2..], line[k][2..]))
     }
   }
 
   expect steps.sorted()
-    == rows_of(segments).map(row => undirected(row[0], row[1..3], row[3..])).sorted()
+    == rows_of(segments).map(row => spelled_step(row[0], row[1..3], row[3..])).sorted()
 }
 
 test "both layouts have the segments that are written loose" (seed: u32) {
@@ -93,9 +75,9 @@ test "enough lines for several jobs" {
 test "the order of the points doesn't change the lines" (seed: u32) {
   var points = any_points(60, 8, 8, 4, seed), rng = random.new(seed)
   origin = Origin { x: 0, y: 0 }
-  expected = text_of(fixtures.contours(Mesh(points), 1), origin)
+  expected = lines_text(fixtures.contours(Mesh(points), 1), origin)
   rng.shuffle(edit points)
-  expect text_of(fixtures.contours(Mesh(points, 9), 1), origin) == expected
+  expect lines_text(fixtures.contours(Mesh(points, 9), 1), origin) == expected
 }
 
 test "a segment that's drawn twice is refused" {
@@ -106,10 +88,8 @@ test "a segment that's drawn twice is refused" {
     high: east,
   })
 
-  var points = List<Point>()
-  patches = patch.pack_loose(slopes, edit points)
-  contours = Contours(naive.contours(patches, Levels(0, 10, 10)), patches, points)
-  expect text_of(
+  contours = loose_contours(slopes, Levels(0, 10, 10))
+  expect lines_text(
     contours,
     Origin { x: 0, y: 0 },
     each(Layout.csv, Layout.dxf(none)),

@@ -1,15 +1,13 @@
 import random
 import sim
-import ../fixtures
+import ../fixtures { Undirected, loose_contours, segments_text, undirected }
 import ../geometry { Height, Offset, Point, max_height, max_offset, turn }
 import ../plain/merging as plain_merging
 import ../plain/naive as plain_naive
 import ../plain/segment_csv as plain
 import ../slicing/levels { Levels }
-import ../slicing/naive
-import ../slicing/patch
 import ../slicing/repeats { Repeated }
-import ../slicing/slicing { Position, Triangle }
+import ../slicing/slicing { Triangle }
 import ../triangulating/mesh { Mesh }
 
 fn csv(
@@ -18,27 +16,15 @@ fn csv(
   origin: Origin,
   max_decimals: DecimalCount? = none,
 ) -> Text {
-  var points = List<Point>()
-  patches = patch.pack_loose(triangles, edit points)
-  found = naive.contours(patches, levels)
-  contours = Contours(found, patches, points)
-  write(contours, origin, max_decimals, List<u8>(), (edit all, text) => all.extend(text))
-    .into_text_lossy()
-}
-
-fn lowest_terms(position: Position) -> (Int, Int, Int) {
-  common = position.x.gcd(position.y).gcd(position.scale)
-  (position.x / common, position.y / common, position.scale / common)
+  segments_text(loose_contours(triangles, levels), origin, max_decimals)
 }
 
 // Leaves out each triangle that would draw a segment again.
 fn without_repeats(triangles: [Triangle], levels: Levels) -> List<Triangle> {
-  var kept = List<Triangle>(), drawn = Set<(Height, (Int, Int, Int), (Int, Int, Int))>()
+  var kept = List<Triangle>(), drawn = Set<Undirected>()
   for triangle in triangles {
-    own = plain_naive.contours([triangle], levels).map(segment => {
-      (start, end) = (lowest_terms(segment.start), lowest_terms(segment.end))
-      (segment.level, min(start, end), max(start, end))
-    })
+    own = plain_naive.contours([triangle], levels)
+      .map(segment => undirected(segment.level, segment.start, segment.end))
 
     if own.any(segment => drawn.has(segment)) { continue }
     drawn.extend(own)
