@@ -7,8 +7,8 @@ set -eu
 
 . "$(dirname "$0")/shared/survey.sh"
 
-# expect CHECKSUM [OPTIONS]
-expect() {
+# expect_checksum CHECKSUM [OPTIONS]: traces survey.csv into segments.csv.
+expect_checksum() {
   "$PROGRAM" trace survey.csv --interval 250 ${2-} > segments.csv
   found=$(cksum < segments.csv)
   test "$found" = "$1" || { echo "expected the checksum $1, and not $found"; exit 1; }
@@ -20,8 +20,8 @@ undirected() {
     | LC_ALL=C sort | cksum
 }
 
-# expect_lines [OPTION...]: joins the survey that was last traced.
-expect_lines() {
+# expect_same_segments [OPTION...]: survey.csv's lines and DXF have just what segments.csv has.
+expect_same_segments() {
   "$PROGRAM" trace survey.csv --interval 250 --format lines "$@" > lines.csv
   steps=$(awk -F, '$2 == line { print $1 "," from "," $3 "," $4 } { line = $2; from = $3 "," $4 }' \
     lines.csv | undirected)
@@ -49,24 +49,25 @@ on_one_core="taskset -c 0"
 $on_one_core true || { on_one_core=; echo "taskset can't be used, so one core isn't tried"; }
 
 survey 1600 1250 1000 1  # scattered
-expect '2033413655 152991875'
-expect_lines
-expect '1788222439 84621090' '--decimals 0'
-expect_lines --decimals 0
+expect_checksum '2033413655 152991875'
+expect_same_segments
+expect_checksum '1788222439 84621090' '--decimals 0'
+expect_same_segments --decimals 0
 
 survey 800 600 1 50      # a grid, where points share circles and there are many ridges on a level
-expect '1023401253 13760334'
-expect_lines
+expect_checksum '1023401253 13760334'
+expect_same_segments
 
 survey 3 100000 1000 50  # a strip, which is nearly all seam
-expect '3471706484 30730992'
-expect_lines
+expect_checksum '3471706484 30730992'
+expect_same_segments
 
-# A pipe's pieces end anywhere.
-test "$(cat survey.csv | "$PROGRAM" trace --interval 250 | cksum)" = "$found"
+# A pipe's pieces end anywhere, and it gives the same segments as the file.
+cat survey.csv | "$PROGRAM" trace --interval 250 > piped.csv
+cmp piped.csv segments.csv
 
-expect '3428736722 20836001' '--decimals 0'
-expect_lines --decimals 0
+expect_checksum '3428736722 20836001' '--decimals 0'
+expect_same_segments --decimals 0
 
 # A hill on a grid that's turned 30 degrees, whose straight sides are lined with slivers.
 awk 'BEGIN {
@@ -78,5 +79,5 @@ awk 'BEGIN {
 }' > survey.csv
 for count in 0 1; do
   "$PROGRAM" trace survey.csv --interval 250 --decimals $count > segments.csv
-  expect_lines --decimals $count
+  expect_same_segments --decimals $count
 done

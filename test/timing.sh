@@ -20,6 +20,11 @@ for rounds in 1 5 101; do sort -n speedups.$rounds | sed -n 51p; done > medians
 echo "median speedups at 1, 5 and 101 rounds:" $(cat medians)
 awk '$1 > 1 { sweep++ } 0 < $1 && $1 < 1 { naive++ } END { exit sweep != 3 && naive != 3 }' medians
 
+# With a real clock, each line of the benchmark ends in a speedup.
+"$PROGRAM" bench -n 1000 -n 50000 -i 2000 -i 250 > table
+cat table
+test "$(grep -c '[0-9]x$' table)" = 4
+
 # Half of a benchmark's rounds take at least their median, so it can't end sooner than those would.
 start=$(date +%s%N)
 "$PROGRAM" bench --points 100000 --interval 10 --rounds 200 > table

@@ -55,7 +55,7 @@ test "any survey's pieces are the plain version's" (seed: u32) {
 }
 
 // The ends are on a few lines, so that segments pass through other ends however fine the unit is.
-test "so are the pieces of long and short segments, at any number of decimals" (count: u8) {
+test "long and short segments have the plain version's pieces, at any decimals" (count: u8) {
   steps = [1, 1000, max_height * (max_offset / 8)]
   ends = List.filled_by(2 + count / 8, _ => {
     step = sim.one_of(steps)
@@ -71,7 +71,7 @@ test "so are the pieces of long and short segments, at any number of decimals" (
   expect_plain_pieces(segments, Unit(10.pow(Sim.below(17))))
 }
 
-test "and of many segments that leave one place, or pass through it" (count: u8) {
+test "many segments that leave or cross one place have the plain version's pieces" (count: u8) {
   (unit, middle) = (Unit(10.pow(Sim.below(17))), 1000 * max_height)
   segments = List.filled_by(count / 4, _ => {
     reach = sim.one_of([1, 1000, max_height])
@@ -88,7 +88,7 @@ test "and of many segments that leave one place, or pass through it" (count: u8)
 }
 
 // The ends are along a few rays, and those on a ray are less than 10^-12 mm apart.
-test "and of segments whose ends only differ in their last decimals" (count: u8) {
+test "ends that only differ in their last decimals give the plain version's pieces" (count: u8) {
   ends = List.filled_by(2 + count / 4, _ => {
     Position { x: 1 + Sim.below(2), y: 1 + Sim.below(2), scale: max_height - 50 * Sim.below(20) }
   })

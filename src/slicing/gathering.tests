@@ -22,13 +22,13 @@ test "a level edge is a ridge if the ground is lower on both sides" {
   expect strokes_on([[1, 1], [10, 10], [2, 3]]) == ["ridge 0,12 and 12,12"]
 }
 
-test "it isn't one if the ground beyond it is level or higher" {
+test "a level edge isn't a ridge if the ground beyond it is level or higher" {
   beyond: Height = each(10, 19)
   expect strokes_on([[1, 1], [10, 10], [beyond, beyond]]) == ["0,12 to 12,12"]
   expect strokes_on([[beyond, beyond], [10, 10], [1, 1]]) == ["12,12 to 0,12"]
 }
 
-test "nor is it one along the site's edge" {
+test "a level edge along the site's edge isn't a ridge" {
   expect strokes_on([[10, 10], [1, 1], [10, 10]]) == ["0,24 to 12,24", "12,0 to 0,0"]
 }
 
