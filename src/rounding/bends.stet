@@ -39,6 +39,10 @@ fn Finder.new(segments: [Segment], unit: Unit, many: Size) -> Finder {
   Finder { segments, unit, shift: u64((i128(max_offset) * unit) >> 60).bit_width(), many }
 }
 
+// If so, ends in the same cell round to the same spot, which allows some shortcuts. A larger cell
+// has many spots, so a segment may pass through another end's spot without leaving its own cell.
+inline fn Finder.cells_are_spots(self) -> Bool { @shift == 0 }
+
 inline fn Finder.cell_of(self, position: Position) -> Cell {
   (x, y) = spot_of(position, @unit)
   Cell { x: Coordinate(x >> @shift), y: Coordinate(y >> @shift) }
@@ -193,7 +197,8 @@ simd fn Finder.search_few(self, chords: [Chord], area: Area, edit found: List<Be
       own |= if is_own { u32(1) << k } else { 0 }
     }
 
-    if @shift == 0 { inside &= ~own }
+    // A segment is never cut at the spot of one of its own ends.
+    if @cells_are_spots() { inside &= ~own }
     while inside != 0 {
       k = inside.trailing_zeros()
       inside &= inside - 1
@@ -215,12 +220,14 @@ fn Finder.search_cell(self, chords: [Chord], area: Area, edit found: List<Bend>)
       if area.has(cell) { ends[spot_of(at, @unit)] = at }
     }
 
-    if @shift == 0 and not ends.is_empty() { break }
+    // The area is one cell. If that's one spot, the first end that's found stands for all the rest.
+    if @cells_are_spots() and not ends.is_empty() { break }
   }
 
   for _, at in ends {
     for chord in chords {
-      ends_there = @shift == 0 and (area.has(chord.start) or area.has(chord.end))
+      // An end in this cell is then at the spot that's being tried, so there's no cut to make.
+      ends_there = @cells_are_spots() and (area.has(chord.start) or area.has(chord.end))
       if not ends_there { @try_end(chord.source, at, edit found) }
     }
   }

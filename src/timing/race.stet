@@ -50,12 +50,23 @@ pub fn run(
   (found, score_of(mesh, levels, found, rounds, naive_ns, sweep_ns))
 }
 
+// Warming up slices at most this many levels, so that it adds only about 1% to a long run.
+const warm_up_levels = 32
+
+// On up to this many patches, or some 30,000 points, a call is short enough for a slow start to
+// show in its time, and for repeating it to cost little.
+const few_patches = 8
+
+// A slow start can last for several calls. After this many, a small survey has the same winner at
+// one timed round as at 101, which test/timing.sh checks.
+const small_survey_rounds = 10
+
 // A process's first few calls touch new code and memory, and wake its other threads, which would
-// count against whichever method went first. That matters most on a small survey. A large one gets
-// one round at a few levels, so that it takes next to no longer.
+// count against whichever method went first.
 fn warm_up(mesh: Mesh, levels: Levels, sweep_patches: fn([Patch], Levels) -> List<Cuts>) {
-  coarse = mesh.levels(levels.interval * (1 + levels.heights.size / 32))
-  _ = take_turns(mesh.patches, coarse, if mesh.patches.size <= 8 { 10 } else { 1 }, sweep_patches)
+  coarse = mesh.levels(levels.interval * (1 + levels.heights.size / warm_up_levels))
+  rounds = if mesh.patches.size <= few_patches { small_survey_rounds } else { 1 }
+  _ = take_turns(mesh.patches, coarse, rounds, sweep_patches)
 }
 
 // What each method found in the last round, and how long it took in each.
@@ -81,13 +92,18 @@ fn take_turns(
     turns.sliced = timed(edit turns.naive_ns, () => naive.contours(patches, levels))
     turns.swept.clear()
     turns.swept = timed(edit turns.sweep_ns, () => sweep_patches(patches, levels))
-
-    // Using every round's results keeps the compiler from leaving out their work.
-    (naive_count, sweep_count) = (cuts.count(turns.sliced), cuts.count(turns.swept))
-    if naive_count != sweep_count { fail Disagreement { naive_count, sweep_count } }
+    use_results(turns.sliced, turns.swept)
   }
 
   turns
+}
+
+// Reading every round's results keeps the compiler from leaving out their work. This isn't the
+// comparison of the methods, since equal counts show little. `agreed` makes that once, after the
+// last round, where its own work can't disturb a time.
+fn use_results(sliced: [Cuts], swept: [Cuts]) {
+  (naive_count, sweep_count) = (cuts.count(sliced), cuts.count(swept))
+  if naive_count != sweep_count { fail Disagreement { naive_count, sweep_count } }
 }
 
 // Like `run`, but makes many calls in a round, which is slower and steadier.
@@ -152,7 +168,8 @@ fn score_of(
   }
 }
 
-// Returns the segments, or fails unless both ways found the same ones equally often.
+// This is the comparison of the methods. It returns the segments, or fails unless both ways found
+// the same ones equally often.
 fn agreed(take sliced: List<Cuts>, swept: [Cuts]) -> List<Cuts> {
   require sliced.size == swept.size
   claim succeeds == every index in 0..swept.size { (old sliced)[index].is_same_as(swept[index]) }
