@@ -169,7 +169,6 @@ fn Strips.deal(self, edit batch: Batch, origin: Origin, width: Offset) -> List<u
       each == before(strip_of, strip) + strip_of[..left].count_of(strip)
     }
 
-    prove 1 <= strip_of[..left + 1].count_of(strip_of[left]) <= strip_of.count_of(strip_of[left])
     edit start = starts[(anchor + reading.east) >> @shift]
     start -= 1
     batch.packed[start] = reading

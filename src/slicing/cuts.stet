@@ -116,10 +116,7 @@ inline fn have_same_items(ours: [u16], theirs: [u16], edit unmatched: [u32]) -> 
     invariant unmatched.sum() == ours.size - done
     invariant every item in theirs[..done] { item < unmatched.size }
 
-    if unmatched[triangle] == 0 {
-      prove ours.count_of(triangle) < theirs.count_of(triangle)
-      return false
-    }
+    if unmatched[triangle] == 0 { return false }
 
     unmatched[triangle] -= 1
   }

@@ -183,12 +183,6 @@ inline fn pick_hits<L: Lane>(edit picked: Picked, groups: [u8], lows: [L], reach
   picked.clear()
   for done, group in groups {
     invariant picked.size <= if done == 0 { 0 } else { (Int(groups[done - 1]) + 1) * group_size }
-    invariant every triangle: u16 {
-      picked.items().count_of(triangle) == Int(
-        is_hit(lows, reaches, triangle, probe.int())
-          and groups[..done].has(u8(triangle / group_size))
-      )
-    }
 
     at = Int(group) * group_size
     (group_lows, group_reaches) = (lows[at..at + group_size], reaches[at..at + group_size])

@@ -42,14 +42,12 @@ simd fn sweep_spans<L: Lane>(patch: Patch, spans: Spans<L>, levels: Levels) -> C
   var front = front_of(spans, inside[0] - patch.lowest, levels.interval)
   var cuts = Cuts(front.lows.size + front.lows.size / 4)
   var found = List<u16>.filled(front.lows.size, 0)
-  spec start = front
   for done, level in inside {
     invariant cuts.is_exact(patch, inside[..done]) and cuts.triangles.size <= done * max_size
     invariant every run in cuts.runs { done > 0 and run.level <= inside[done - 1] }
     invariant front.height == if done == 0 { 0 } else { inside[done - 1] - patch.lowest }
 
     height = level - patch.lowest
-    prove start.covers(u32(height))
     front.rise_to(height)
 
     // At a triangle's very top there's only a segment if it has an edge to draw.

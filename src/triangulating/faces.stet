@@ -18,7 +18,6 @@ pub simd fn pack_block(graph: Graph<u32>, is_unsettled: [Bool], first_point: Siz
   var firsts = List<u32>.filled(stretch, 0), corners = List<Corners>()
   for start in 0..graph.count by stretch {
     invariant all_describe_part(patches, graph.points, first_point)
-    invariant all_fit(drawing, graph.points, true)
 
     // Storing every edge avoids a branch that the processor couldn't predict.
     var count: Size = 0

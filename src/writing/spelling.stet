@@ -45,7 +45,6 @@ pub proof fn spelling_keeps_apart(a: Int, b: Int, unit: Int) {
   (a_whole, a_rest) = (decimal(a_size / unit), point_and_fraction(a_size % unit, unit))
   (b_whole, b_rest) = (decimal(b_size / unit), point_and_fraction(b_size % unit, unit))
   unfold spelled(a, unit)
-  prove spelled(a, unit)[0] == if a < 0 { '-' } else { a_whole[0] }
   prove a_whole + a_rest == spelled(a, unit)[Int(a < 0)..]
     and b_whole + b_rest == spelled(b, unit)[Int(b < 0)..]
   fraction_keeps_apart(a_size % unit, b_size % unit, unit)

@@ -44,8 +44,9 @@ proof fn quotient_is_close(number: Int, divisor: Int, most: Int, quotient: Int) 
   claim 0 <= quotient * divisor <= number and rest < 2 * divisor
   claim number % divisor == if rest < divisor { rest } else { rest - divisor }
 
-  // The inverse is rounded down, so the quotient is never too great.
   inverse = most / divisor
+
+  // The inverse is rounded down, so the quotient is never too great.
   prove inverse * divisor <= most and quotient * divisor <= number
 
   // It loses less than 1, which costs the quotient less than number / (most + 1).
@@ -147,11 +148,6 @@ proof fn kept_together<K: SortKey>(
   if size == 0 { return }
   last = size - 1
   kept_together(lows, highs, reached, height, triangle, is_kept, last)
-  if last < reached {
-    prove not_below(highs[..size], height)
-      == not_below(highs[..last], height)
-        + if height * max_size <= highs[last].exact() { [highs[last]] } else { [] }
-  }
 }
 
 proof fn reaching_go_by_height<L: Lane>(tops: [L.Key], spans: Spans<L>, height: Int) {
