@@ -5,7 +5,7 @@ import ../rounding/fixed_point { DecimalCount }
 import ../rounding/rounding { Rounding, stay_apart }
 import ../slicing/cuts
 import ../slicing/gathering { Contours, PatchRun, jobs_of }
-import ../slicing/repeats { are_fingerprints }
+import ../slicing/repeats { has_repeat }
 import ../slicing/slicing { Segment }
 import ./numerals { Notation, fields_room }
 import ./segment_rows { Drawing }
@@ -55,11 +55,7 @@ fn text_of(contours: Contours, runs: [PatchRun], drawing: Drawing, notation: Not
   var text = List<u8>()
   for level in runs.chunks_by(item => item.run.level) {
     (segments, order) = drawing.rows(contours, level)
-    prints = add_rows(edit text, segments, order, notation)
-
-    // Snapped segments were checked before they were cut. Exact ones are checked here, because
-    // their fingerprints take the same divisions as their text, and so come almost free.
-    if drawing is :exact { repeats.check_rows(segments, order, prints) }
+    add_rows(edit text, segments, order, notation)
   }
 
   text
@@ -67,13 +63,9 @@ fn text_of(contours: Contours, runs: [PatchRun], drawing: Drawing, notation: Not
 
 const page_size = 4096
 
-// Adds a row for each of one level's segments, and returns the rows' fingerprints.
-simd fn add_rows(
-  edit text: List<u8>,
-  segments: [Segment],
-  order: [u64],
-  notation: Notation,
-) -> List<u32> {
+// Adds a row for each of one level's segments. If two are the same it fails, and the text mustn't
+// be written.
+simd fn add_rows(edit text: List<u8>, segments: [Segment], order: [u64], notation: Notation) {
   proved require every segment in segments { notation.rounding.suits(segment.scale()) }
   proved require every segment in segments { segment.level == segments[0].level }
   proved require if notation.rounding.is_coarse {
@@ -81,7 +73,7 @@ simd fn add_rows(
   }
 
   claim text == old text + rows(notation, segments, order)
-  claim are_fingerprints(result, segments, order)
+  claim fails == (not notation.rounding.is_coarse and has_repeat(segments, order))
 
   label = "{segments[0].level}"
   var level = [u8(0); 16]
@@ -108,7 +100,10 @@ simd fn add_rows(
   }
 
   text.extend(page[..size])
-  prints
+
+  // Snapped rows are proved to differ. Exact ones are checked here, and not in a pass of their own,
+  // because a fingerprint takes the same divisions as a row's text.
+  if not notation.rounding.is_coarse { repeats.check_rows(segments, order, prints) }
 }
 
 // Writing a row may overwrite this many bytes, which is more than it keeps.
