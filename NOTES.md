@@ -23,13 +23,6 @@ None.
 11. Each time in a report is the median of exactly `--rounds` rounds, however long they take.
 
 ## Other rules
-- Since a vertex on a level is above it, a plateau on a level is outlined, and a valley floor or a
-  pit on a level draws nothing. A peak on a level draws nothing either, and a ridge is drawn once.
-- The surface fills the points' convex hull. Fewer than three points, or points all on one line, are
-  refused.
-- A point that's repeated counts once. Two heights for one place are refused, naming both lines.
-- Blank lines and `#` comments are skipped, and so is an `x,y,z` heading that's before the first
-  point. Any other line that isn't three whole numbers is refused.
 - In the `segments` format, a segment's direction means nothing.
 - A run uses the least number of decimals, n, for which 10^n is at least the square of the greatest
   rise along a cut edge, so steeper surveys get more, up to 17. Every format spells a coordinate the
@@ -38,7 +31,7 @@ None.
 - If a level would have the same segment twice, the run stops before that level is written. Lower
   levels may have been written by then.
 
-Joining, for the `lines` and `dxf` formats, where east is +x and north is +y:
+Joining, for the `lines` and `dxf` formats:
 - Only segments of one level join, at shared ends. Every end is kept, even along a straight run.
 - A ridge segment has lower ground on both sides, so one along the site's edge isn't a ridge. Every
   other segment runs with the lower ground on its right.
