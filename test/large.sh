@@ -1,8 +1,8 @@
 #!/bin/sh
-# Runs the built program, $PROGRAM, on surveys that are large enough for every core, for many blocks,
-# and for seams that a u16 can't number. The checksums are of what the plain program wrote, before
-# it was tuned, or with --decimals, of what slow/rounded.sh has checked. Their surveys are made by
-# whole-number arithmetic, so every awk makes the same.
+# Runs the built program, $PROGRAM, on surveys that are large enough for every core, for many
+# blocks, and for seams that a u16 can't number. The checksums are of what the plain program wrote,
+# before it was tuned, or with --decimals, of what slow/rounded.sh has checked. Their surveys are
+# made by whole-number arithmetic, so every awk makes the same.
 set -eu
 
 . "$(dirname "$0")/shared/survey.sh"
