@@ -27,15 +27,18 @@ pub fn steps_of(exact: [Line]) -> Steps {
   steps
 }
 
-// The pieces were cut from the exact steps, and the merger has chosen among them.
-pub fn rejoin(exact: Steps, take pieces: Pieces, merger: Merger, unit: Unit) -> List<Line> {
+// The same lines, with a step for each of the pieces that their steps were cut into.
+pub fn Steps.cut_into(take self, take pieces: Pieces) -> Steps {
   Pieces { segments, sources } = take pieces
-  steps = Steps {
+  Steps {
     segments,
-    lower_grounds: sources.map(source => exact.lower_grounds[source]),
-    next: next_pieces(sources, exact.next),
+    lower_grounds: sources.map(source => @lower_grounds[source]),
+    next: next_pieces(sources, @next),
   }
+}
 
+// The lines that are made of the steps which the merger has chosen.
+pub fn rejoin(steps: Steps, merger: Merger, unit: Unit) -> List<Line> {
   drawn_chains(steps, merger).map(chain => line_along(steps.segments, chain, unit))
 }
 

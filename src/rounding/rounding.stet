@@ -89,5 +89,5 @@ pub spec fn stay_apart(segments: [Segment], order: [u64], unit: Int) -> Bool {
 pub fn snapped_lines(exact: [Line], unit: Unit) -> List<Line> {
   steps = rounded_lines.steps_of(exact)
   (pieces, merger) = snap(steps.segments, steps.lower_grounds, unit)
-  rounded_lines.rejoin(steps, pieces, merger, unit)
+  rounded_lines.rejoin(steps.cut_into(pieces), merger, unit)
 }
