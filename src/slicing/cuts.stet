@@ -114,6 +114,8 @@ inline fn have_same_items(ours: [u16], theirs: [u16], edit unmatched: [u32]) -> 
     }
 
     invariant unmatched.sum() == ours.size - done
+
+    // Each of theirs has a tally, so the tallies speak for every triangle in either list.
     invariant every item in theirs[..done] { item < unmatched.size }
 
     if unmatched[triangle] == 0 { return false }

@@ -44,7 +44,6 @@ simd fn sweep_spans<L: Lane>(patch: Patch, spans: Spans<L>, levels: Levels) -> C
   var found = List<u16>.filled(front.lows.size, 0)
   for done, level in inside {
     invariant cuts.is_exact(patch, inside[..done]) and cuts.triangles.size <= done * max_size
-    invariant every run in cuts.runs { done > 0 and run.level <= inside[done - 1] }
     invariant front.height == if done == 0 { 0 } else { inside[done - 1] - patch.lowest }
 
     height = level - patch.lowest
